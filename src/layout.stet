@@ -1,0 +1,91 @@
+// A keyboard layout, and what makes one well formed. Whether it can be typed on isn't decided here.
+import json { Json }
+
+pub const max_keys = 128
+pub const max_layers = 16
+pub const max_required = 1_000
+
+// A physical key, which is its position in each layer's list.
+pub type Key = Int where 0 <= it < max_keys
+
+const name_characters = ascii_set("abcdefghijklmnopqrstuvwxyz0123456789-_")
+
+pub type LayerName = Text
+  where 1 <= it.size <= 32 and it.bytes.all(byte => name_characters.has(byte)),
+    "must be 1 to 32 lower-case letters, digits, - or _"
+
+// What a key does on one layer. A switch key names its target and doesn't give its position, so
+// that reordering the layers can't change it.
+pub type Meaning = transparent | blocked | character(Char) | hold(LayerName) | toggle(LayerName)
+
+pub Meaning is Shown {
+  fn text(self) -> Text {
+    match self {
+      :transparent => "transparent"
+      :blocked => "blocked"
+      :character(character) => "{character}"
+      :hold(name) => "hold:{name}"
+      :toggle(name) => "toggle:{name}"
+    }
+  }
+}
+
+pub Meaning is FromText {
+  misfit = "must be one character, transparent, blocked, hold:LAYER or toggle:LAYER"
+
+  fn read(text: Str) -> Meaning? {
+    if text.char_list() is [character] { return :character(character) }
+    match text.cut(':') {
+      ("transparent", none) => :transparent
+      ("blocked", none) => :blocked
+      ("hold", some(name)) => :hold(try LayerName.of(name))
+      ("toggle", some(name)) => :toggle(try LayerName.of(name))
+      else => none
+    }
+  }
+}
+
+// Returns the layer that a switch key targets, or none for any other key.
+pub fn Meaning.target(self) -> Str? {
+  match self {
+    :hold(name) | :toggle(name) => name
+    :transparent | :blocked | :character(_) => none
+  }
+}
+
+pub data Layer { name: LayerName, keys: List<Meaning> }
+
+pub type Required = Text
+  where it.char_count() <= max_required and Set.of(it.char_list()).size == it.char_count(),
+    "must have at most 1000 characters, and each only once"
+
+// The layers go from the bottom up, and the first is the base layer.
+pub data Layout { layers: List<Layer>, required: Required }
+  where 1 <= layers.size <= max_layers, "must have 1 to 16 layers",
+    1 <= layers[0].keys.size <= max_keys, "must have 1 to 128 keys",
+    every layer in layers { layer.keys.size == layers[0].keys.size },
+    "must have the same number of keys on each layer",
+    has_unique_names(layers), "must have a different name for each layer",
+    has_valid_targets(layers), "must switch only to its own layers, and not to the base layer"
+
+pub Layout is Json
+
+fn has_unique_names(layers: [Layer]) -> Bool {
+  every i in 0..layers.size {
+    every j in 0..i { layers[i].name != layers[j].name }
+  }
+}
+
+fn has_valid_targets(layers: [Layer]) -> Bool {
+  layers.all(layer => layer.keys.all(meaning => has_valid_target(layers, meaning)))
+}
+
+// The base layer is always on, so there's no switching to it.
+fn has_valid_target(layers: [Layer], meaning: Meaning) -> Bool {
+  name = meaning.target() else return true
+  position_of(layers, name) is some(position) and position > 0
+}
+
+fn position_of(layers: [Layer], name: Str) -> Size? {
+  layers.find_where(layer => layer.name == name)
+}

@@ -1,0 +1,57 @@
+// These tests run the real server on a simulated network, disk and clock.
+import json
+import tasks
+import server/scenarios { Reply, TestClient, anonymous, as_user, kill, start }
+import ./layout { Layout }
+import ./samples { layout_of }
+
+fn with_server(scene: fn()) {
+  scenarios.run(main, settings: ["OWNER_NAME=olga", "OWNER_PASSWORD=olga password"], scene)
+}
+
+fn sign_up(name: Str) -> TestClient {
+  as_user(name).with_login(anonymous().post("/join", "name={name}&password={name}+password", :form))
+}
+
+fn log_in(name: Str) -> TestClient {
+  as_user(name)
+    .with_login(anonymous().post("/login", "name={name}&password={name}+password", :form))
+}
+
+fn put_layout(client: TestClient, based_on: Int, layout: Layout) -> Reply {
+  client.put("/layout", json.object().put("based_on", based_on).put("layout", layout).finish())
+}
+
+fn first_layout() -> Layout {
+  layout_of("ab12", ["base a b c hold:num toggle:nav", "num 1 2 _ _ _", "nav < > _ _ _"])
+}
+
+test "only a maintainer can put a whole layout" with scenarios {
+  with_server(() => {
+    expect put_layout(anonymous(), 0, first_layout()).status() == 401
+    expect put_layout(sign_up("ann"), 0, first_layout()).status() == 403
+
+    reply = put_layout(log_in("olga"), 0, first_layout())
+    expect reply.int_at("version") == 1 and reply.text_at("author") == "olga"
+    expect reply.json_at("layout") == json.encode(first_layout())
+  })
+}
+
+test "a malformed layout gets 400, with the reason" with scenarios {
+  with_server(() => {
+    body = `{"based_on":0,"layout":{"required":"","layers":[{"name":"base","keys":["hold:x"]}]}}`
+    reply = log_in("olga").put("/layout", body)
+    expect reply.status() == 400 and reply.contains("switch only to its own layers")
+  })
+}
+
+test "of two layouts that replace the same version, only one is taken" with scenarios {
+  with_server(() => {
+    olga = log_in("olga")
+    statuses = simulate(only: [], () => {
+      tasks.map_index(2, _ => put_layout(olga, 0, first_layout()).status())
+    })
+
+    expect statuses.sorted() == [200, 409]
+  })
+}

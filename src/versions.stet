@@ -1,0 +1,36 @@
+// The routes for the accepted layout.
+import error
+import json { Json }
+import server/http { Request, Response, Staff }
+import server/verbs { Verbs }
+import ./accounts
+import ./layout { Layout }
+import ./state { database, State }
+
+pub fn add_routes(edit router: http.Router<Text>) { router.write("PUT /layout", replace_layout) }
+
+data VersionView is Json { version: Int, author: Text, accepted_at: Moment, layout: Layout }
+
+fn view(state: State, number: Int) -> VersionView {
+  version = state.version(number)
+  VersionView {
+    version: number,
+    author: version.author,
+    accepted_at: version.accepted_at,
+    layout: version.layout,
+  }
+}
+
+// `based_on` is the version that's being replaced, or 0 for the first layout.
+data Replacement is Json { based_on: Size, layout: Layout }
+
+fn replace_layout(caller: Staff<Text>, request: Request, new: Replacement) -> Response {
+  database.write(request, caller, (state, tx) => {
+    if new.based_on != state.latest() {
+      fail error.conflict("based_on isn't the current version", code: "stale")
+    }
+
+    number = state.publish(new.layout, accounts.caller_name(tx), tx.now)
+    http.json_of(200, view(state, number))
+  })
+}
