@@ -55,3 +55,19 @@ test "of two layouts that replace the same version, only one is taken" with scen
     expect statuses.sorted() == [200, 409]
   })
 }
+
+test "anyone can read each version, even after a crash" with scenarios {
+  with_server(() => {
+    expect anonymous().get("/layout").status() == 404
+
+    (olga, second) = (log_in("olga"), layout_of("x", ["base x"]))
+    expect put_layout(olga, 0, first_layout()).status() == 200
+    expect put_layout(olga, 1, second).status() == 200
+
+    kill()
+    start([])
+    expect anonymous().get("/layout").json_at("layout") == json.encode(second)
+    expect anonymous().get("/versions/1").json_at("layout") == json.encode(first_layout())
+    for number in [0, 3] { expect anonymous().get("/versions/{number}").status() == 404 }
+  })
+}

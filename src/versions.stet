@@ -1,13 +1,17 @@
 // The routes for the accepted layout.
 import error
 import json { Json }
-import server/http { Request, Response, Staff }
+import server/http { Anyone, Request, Response, Staff }
 import server/verbs { Verbs }
 import ./accounts
 import ./layout { Layout }
 import ./state { database, State }
 
-pub fn add_routes(edit router: http.Router<Text>) { router.write("PUT /layout", replace_layout) }
+pub fn add_routes(edit router: http.Router<Text>) {
+  router.read("GET /layout", show_current)
+  router.read("GET /versions/:number", show_version)
+  router.write("PUT /layout", replace_layout)
+}
 
 data VersionView is Json { version: Int, author: Text, accepted_at: Moment, layout: Layout }
 
@@ -19,6 +23,14 @@ fn view(state: State, number: Int) -> VersionView {
     accepted_at: version.accepted_at,
     layout: version.layout,
   }
+}
+
+fn show_current(_: Anyone, request: Request) -> VersionView {
+  database.read(request, state => view(state, state.latest()))
+}
+
+fn show_version(_: Anyone, request: Request, number: Int) -> VersionView {
+  database.read(request, state => view(state, number))
 }
 
 // `based_on` is the version that's being replaced, or 0 for the first layout.
