@@ -8,6 +8,9 @@ pub const max_required = 1_000
 // A physical key, which is its position in each layer's list.
 pub type Key = Int where 0 <= it < max_keys
 
+// A layer's place in the stack, where the base layer is 0.
+pub type LayerPosition = Int where 0 <= it < max_layers
+
 const name_characters = ascii_set("abcdefghijklmnopqrstuvwxyz0123456789-_")
 
 pub type LayerName = Text
@@ -69,6 +72,13 @@ pub data Layout { layers: List<Layer>, required: Required }
     has_valid_targets(layers), "must switch only to its own layers, and not to the base layer"
 
 pub Layout is Json
+
+pub fn Layout.key_count(self) -> Size { @layers[0].keys.size }
+
+// Returns where the layer that one of this layout's switch keys names is now.
+pub fn Layout.target_position(self, name: Str) -> LayerPosition {
+  position_of(@layers, name) else panic("a switch key targets one of its layout's layers")
+}
 
 fn has_unique_names(layers: [Layer]) -> Bool {
   every i in 0..layers.size {

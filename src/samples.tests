@@ -1,5 +1,6 @@
-// Helpers that write layouts briefly.
+// Helpers that write layouts and key sequences briefly.
 import ./layout { Layer, LayerName, Layout, Meaning, Required }
+import ./typing { Step }
 
 // Reads a meaning, where _ is short for transparent and # for blocked.
 pub fn meaning_of(word: Str) -> Meaning {
@@ -18,4 +19,12 @@ pub fn layout_of(required: Str, rows: [Str]) -> Layout {
   })
 
   Layout { layers, required }
+}
+
+// "+3 0 -3" holds key 3, taps key 0 and releases key 3.
+pub fn steps_of(text: Str) -> List<Step> {
+  text.words().map(word => Step {
+    action: if word[0] == '+' { :hold } else if word[0] == '-' { :release } else { :tap },
+    key: word.trim_chars(ascii_set("+-")).to_int() else panic("not a key"),
+  })
 }

@@ -1,0 +1,59 @@
+import ./samples { layout_of, steps_of }
+
+// Returns what these steps type, or none if one of them isn't possible.
+fn typed(rows: [Str], steps: Str) -> Text? {
+  layout = layout_of("", rows)
+  var stance = at_rest(), text = ""
+  for step in steps_of(steps) {
+    if stance.character(layout, step.key) is some(character) { text.push_char(character) }
+    stance = try stance.after(layout, step)
+  }
+
+  text
+}
+
+test "a layer is on while its key is held" {
+  expect typed(["base a hold:num", "num 1 _"], "0 +1 0 -1 0") == "a1a"
+}
+
+test "a toggled layer is on until it's toggled again" {
+  expect typed(["base a toggle:num", "num 1 _"], "0 1 0 0 1 0") == "a11a"
+}
+
+test "a key that's held can't be pressed on the layer that it reached" {
+  expect typed(["base a hold:num", "num 1 2"], each("+1 1", "+1 +1")) is none
+}
+
+test "a second key for the same layer frees the first" {
+  expect typed(["base hold:num hold:num", "num 1 _"], "+0 +1 -0 0") == "1"
+}
+
+test "a transparent key shows the next layer down that's on, and a blocked key doesn't" {
+  rows = ["base a b toggle:num toggle:top", "num 1 2 _ _", "top _ # _ _"]
+  expect typed(rows, "3 0 1") == "a"
+  expect typed(rows, "2 3 0 1") == "1"
+}
+
+test "the higher layer wins, whichever was turned on last" {
+  (base, num, nav) = ("base a hold:num hold:nav", "num 1 _ _", "nav < _ _")
+  steps = each("+1 +2 0", "+2 +1 0")
+  expect typed([base, num, nav], steps) == "<"
+  expect typed([base, nav, num], steps) == "1"
+}
+
+test "a held key keeps its layer after the layer that it was on goes off" {
+  expect typed(["base a hold:num b", "num 1 _ hold:nav", "nav < _ _"], "+1 +2 -1 0 -2 0") == "<a"
+}
+
+test "a layer that's held and toggled stays on until both end" {
+  expect typed(["base a hold:num b", "num 1 _ toggle:num"], "+1 2 -1 0 2 0") == "1a"
+}
+
+test "a step has to suit its key" {
+  expect typed(["base a hold:num", "num 1 _"], each("+0", "-0", "1", "-1", "2")) is none
+}
+
+test "the order in which keys were held doesn't matter" {
+  (first, second) = (HeldKey { key: 1, layer: 2 }, HeldKey { key: 4, layer: 1 })
+  expect at_rest().holding(first).holding(second) == at_rest().holding(second).holding(first)
+}
