@@ -1,4 +1,4 @@
-// Works out how to type each required character on a layout.
+// Works out how to type each required character on a layout, and whether it has a trap.
 import json { Json }
 import ./graph { Graph, Limits, explore }
 import ./layout { Key, Layout }
@@ -8,8 +8,9 @@ import ./typing { Step }
 pub data Sequence { character: Char, steps: List<Step> }
 pub Sequence is Json
 
-// Each required character is in one of the two lists.
-pub data Findings { sequences: List<Sequence>, unreachable: List<Char> }
+// Each required character is in one of the first two lists. `trap` is a shortest sequence after
+// which there's no way back to rest.
+pub data Findings { sequences: List<Sequence>, unreachable: List<Char>, trap: List<Step>? }
 
 // Returns none if the layout is over a limit.
 pub fn analyze(layout: Layout, limits: Limits) -> Findings? {
@@ -25,8 +26,10 @@ pub fn analyze(layout: Layout, limits: Limits) -> Findings? {
     }
   }
 
-  Findings { sequences, unreachable }
+  Findings { sequences, unreachable, trap: shortest_trap(graph) }
 }
+
+fn shortest_trap(graph: Graph) -> List<Step>? { graph.path_to(try graph.ways_back().find(false)) }
 
 data Tap { node: Size, key: Key }
 

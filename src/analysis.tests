@@ -33,3 +33,31 @@ test "a character is unreachable if a higher layer always covers it" {
   expect findings_for("1", [base, gate, num]).unreachable.is_empty()
   expect findings_for("1", [base, num, gate]).unreachable == ['1']
 }
+
+test "a toggled layer that covers its own toggle is a trap" {
+  expect findings_for("", ["base a toggle:num", "num 1 2"]).trap == steps_of("1")
+  expect findings_for("", ["base a toggle:num", "num 1 _"]).trap is none
+}
+
+test "a trap's sequence ends at the step that closes the way back" {
+  // The toggle still works while key 0 is down, and key 0 can't be held again once it's up.
+  expect findings_for("", ["base hold:fn a", "num 1 2", "fn _ toggle:num"]).trap
+    == steps_of("+0 1 -0")
+}
+
+test "two layers that are each safe can be a trap together" {
+  // Keys 0 and 1 turn a layer on. Keys 2 and 3 turn one off, but each layer covers the other's.
+  (num, nav) = ("num # _ _ #", "nav _ # # _")
+  base = "base toggle:num toggle:nav toggle:num toggle:nav"
+  expect findings_for("", [base, num, "nav _ _ _ _"]).trap is none
+  expect findings_for("", [base, "num _ _ _ _", nav]).trap is none
+  expect findings_for("", [base, num, nav]).trap == steps_of("0 1")
+}
+
+test "the way back may lead through another layer" {
+  expect findings_for("", ["base toggle:num a", "num 1 hold:fn", "fn toggle:num _"]).trap is none
+}
+
+test "a trap that nothing leads to doesn't count" {
+  expect findings_for("", ["base a b", "num 1 toggle:nav", "nav # #"]).trap is none
+}

@@ -57,3 +57,19 @@ pub fn Graph.path_to(self, position: Size) -> List<Step> {
   move = @nodes[position].moves_in[0]
   @path_to(move.from) + [move.step]
 }
+
+// Returns whether there's a way back to rest from each node, by following the moves backward.
+pub fn Graph.ways_back(self) -> List<Bool> {
+  var returns = List.filled(@nodes.size, false), pending: List<Size> = [0]
+  returns[0] = true
+  while pending.pop() is some(position) {
+    for move in @nodes[position].moves_in {
+      if not returns[move.from] {
+        returns[move.from] = true
+        pending.push(move.from)
+      }
+    }
+  }
+
+  returns
+}
