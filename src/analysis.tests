@@ -1,4 +1,6 @@
-import ./samples { layout_of, steps_of }
+import random
+import ./model
+import ./samples { layout_of, small_layout, steps_of }
 
 fn findings_for(required: Str, rows: [Str]) -> Findings {
   analyze(layout_of(required, rows), Limits {}) else panic("the layout is small")
@@ -60,4 +62,22 @@ test "the way back may lead through another layer" {
 
 test "a trap that nothing leads to doesn't count" {
   expect findings_for("", ["base a b", "num 1 toggle:nav", "nav # #"]).trap is none
+}
+
+test "the findings agree with a plain model" (seed: u64) {
+  var rng = random.new(seed)
+  layout = small_layout(edit rng)
+  found = analyze(layout, Limits {}) else panic("the layout is small")
+
+  for character in layout.required.chars {
+    steps = found.sequences.first_where(it => it.character == character)?.steps
+    expect steps?.size == model.fewest_to_type(layout, character)
+    expect found.unreachable.has(character) == (steps is none)
+    if steps is some(given) { expect model.play(layout, given)?.typed == character }
+  }
+
+  expect found.trap?.size == model.fewest_to_trap(layout)
+  if found.trap is some(steps) {
+    expect model.play(layout, steps) is some(last) and model.is_trapped(layout, last.keyboard)
+  }
 }

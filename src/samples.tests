@@ -1,4 +1,5 @@
 // Helpers that write layouts and key sequences briefly.
+import random
 import ./layout { Layer, LayerName, Layout, Meaning, Required }
 import ./typing { Step }
 
@@ -27,4 +28,17 @@ pub fn steps_of(text: Str) -> List<Step> {
     action: if word[0] == '+' { :hold } else if word[0] == '-' { :release } else { :tap },
     key: word.trim_chars(ascii_set("+-")).to_int() else panic("not a key"),
   })
+}
+
+const small_words = "_ _ _ # a b c hold:x hold:y hold:z toggle:x toggle:y toggle:z"
+
+// A layout of four keys and four layers, about half of whose keys are switches.
+pub fn small_layout(edit rng: random.Rng) -> Layout {
+  words = small_words.words().list()
+  layers = ["base", "x", "y", "z"].map(name => Layer {
+    name,
+    keys: List.filled_by(4, _ => meaning_of(words[rng.below(words.size)])),
+  })
+
+  Layout { layers, required: "abc" }
 }

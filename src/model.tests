@@ -1,0 +1,95 @@
+// A slow keyboard that's written from the spec's words, and calls none of the code that it checks.
+import ./layout { Layout, Meaning }
+import ./typing { Step }
+
+// `down` has, for each key, the layer that it's holding on, or "".
+pub data Keyboard { toggled: List<Text>, down: List<Text> }
+
+pub fn resting(layout: Layout) -> Keyboard {
+  Keyboard { toggled: [], down: layout.layers[0].keys.map<Text>(_ => "") }
+}
+
+fn shown(layout: Layout, keyboard: Keyboard, key: Int) -> Meaning {
+  var seen = Meaning.blocked
+  for position, layer in layout.layers {
+    is_on = position == 0 or keyboard.toggled.has(layer.name) or keyboard.down.has(layer.name)
+    if is_on and layer.keys[key] != :transparent { seen = layer.keys[key] }
+  }
+
+  seen
+}
+
+// A finger can do just one thing to each key. This is that, and what comes of it.
+pub data Touch { step: Step, keyboard: Keyboard, typed: Char? }
+
+fn touch(layout: Layout, keyboard: Keyboard, key: Int) -> Touch {
+  var touched = Touch { step: Step { action: :tap, key }, keyboard, typed: none }
+  if keyboard.down[key] != "" {
+    touched.step.action = :release
+    touched.keyboard.down[key] = ""
+    return touched
+  }
+
+  match shown(layout, keyboard, key) {
+    :character(character) => touched.typed = character
+    :hold(name) => {
+      touched.step.action = :hold
+      touched.keyboard.down[key] = name
+    }
+    :toggle(name) => touched.keyboard.toggled = if keyboard.toggled.has(name) {
+      keyboard.toggled.filter(other => other != name)
+    } else {
+      (keyboard.toggled + [name]).sorted()
+    }
+    :transparent | :blocked => {}
+  }
+
+  touched
+}
+
+pub fn touches(layout: Layout, keyboard: Keyboard) -> List<Touch> {
+  List.filled_by(keyboard.down.size, key => touch(layout, keyboard, key))
+}
+
+// Returns the last step's touch, or none if a step isn't possible.
+pub fn play(layout: Layout, steps: [Step]) -> Touch? {
+  var last: Touch? = none
+  for step in steps {
+    options = touches(layout, last?.keyboard else resting(layout))
+    last = try options.first_where(option => option.step == step)
+  }
+
+  last
+}
+
+// Returns the fewest steps from `start` to a keyboard that's wanted.
+pub fn fewest_steps(layout: Layout, start: Keyboard, is_wanted: fn(Keyboard) -> Bool) -> Int? {
+  var seen = Set.of([start]), level: List<Keyboard> = [start], count = 0
+  while not level.is_empty() {
+    if level.any(keyboard => is_wanted(keyboard)) { return count }
+    var next = List<Keyboard>()
+    for option in level.flat_map(keyboard => touches(layout, keyboard)) {
+      if not seen.has(option.keyboard) { next.push(option.keyboard) }
+      seen.add(option.keyboard)
+    }
+
+    level = next
+    count += 1
+  }
+
+  none
+}
+
+pub fn is_trapped(layout: Layout, keyboard: Keyboard) -> Bool {
+  fewest_steps(layout, keyboard, other => other == resting(layout)) is none
+}
+
+pub fn fewest_to_type(layout: Layout, character: Char) -> Int? {
+  1 + try fewest_steps(layout, resting(layout), keyboard => {
+    touches(layout, keyboard).any(option => option.typed == character)
+  })
+}
+
+pub fn fewest_to_trap(layout: Layout) -> Int? {
+  fewest_steps(layout, resting(layout), keyboard => is_trapped(layout, keyboard))
+}
