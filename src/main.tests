@@ -71,3 +71,23 @@ test "anyone can read each version, even after a crash" with scenarios {
     for number in [0, 3] { expect anonymous().get("/versions/{number}").status() == 404 }
   })
 }
+
+test "a version has a shortest sequence for each required character" with scenarios {
+  with_server(() => {
+    _ = put_layout(log_in("olga"), 0, first_layout())
+    reply = anonymous().get("/layout")
+    expect reply.int_at("sequences.size") == 4
+    expect reply.json_at("sequences.3")
+      == `{"character":"2","steps":[{"action":"hold","key":3},{"action":"tap","key":1}]}`
+  })
+}
+
+test "even a maintainer can't put a layout that's unsound" with scenarios {
+  with_server(() => {
+    reply = put_layout(log_in("olga"), 0, layout_of("a!", ["base a toggle:num", "num 1 2"]))
+    expect reply.status() == 422 and reply.text_at("error") == "unsound"
+    expect reply.json_at("flaws")
+      == `{"unreachable":["!"],"trap":[{"action":"tap","key":1}],"too_complex":false}`
+    expect anonymous().get("/layout").status() == 404
+  })
+}

@@ -2,12 +2,14 @@
 import error
 import server/saved_state { Tx }
 import server/store
+import ./analysis { Sequence }
 import ./layout { Layout }
+import ./verdict { Sound }
 
 pub const maintainer_role = 1
 
 // A layout that was accepted. `author` is a member's name.
-pub data Version { layout: Layout, author: Text, accepted_at: Moment }
+pub data Version { layout: Layout, sequences: List<Sequence>, author: Text, accepted_at: Moment }
 
 // Versions are numbered from 1, and the last is the current layout.
 pub type State { pub readonly versions: store.Table<Int, Version> = store.Table() }
@@ -20,10 +22,11 @@ pub fn State.latest(self) -> Int { @versions.size() }
 
 pub fn State.version(self, number: Int) -> Version { error.found(@versions.get(number)) }
 
-// Makes this the current layout, and returns its number.
-pub fn State.publish(edit self, layout: Layout, author: Str, now: Moment) -> Int {
+// Makes this the current layout, and returns its number. It's the only way to add a version.
+pub fn State.publish(edit self, sound: Sound, author: Str, now: Moment) -> Int {
   number = @latest() + 1
-  @versions.insert(number, Version { layout, author, accepted_at: now })
+  version = Version { layout: sound.layout, sequences: sound.sequences, author, accepted_at: now }
+  @versions.insert(number, version)
   number
 }
 

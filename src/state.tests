@@ -2,7 +2,12 @@
 import ./samples { layout_of }
 
 fn sample_version(row: Str) -> Version {
-  Version { layout: layout_of("", [row]), author: "mia", accepted_at: Moment.epoch() }
+  Version {
+    layout: layout_of("", [row]),
+    sequences: [],
+    author: "mia",
+    accepted_at: Moment.epoch(),
+  }
 }
 
 // Returns whether the rules allow this change to a State that has one version.

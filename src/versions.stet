@@ -4,8 +4,10 @@ import json { Json }
 import server/http { Anyone, Request, Response, Staff }
 import server/verbs { Verbs }
 import ./accounts
+import ./analysis { Sequence }
 import ./layout { Layout }
 import ./state { database, State }
+import ./verdict { Flaws }
 
 pub fn add_routes(edit router: http.Router<Text>) {
   router.read("GET /layout", show_current)
@@ -13,7 +15,13 @@ pub fn add_routes(edit router: http.Router<Text>) {
   router.write("PUT /layout", replace_layout)
 }
 
-data VersionView is Json { version: Int, author: Text, accepted_at: Moment, layout: Layout }
+data VersionView is Json {
+  version: Int,
+  author: Text,
+  accepted_at: Moment,
+  layout: Layout,
+  sequences: List<Sequence>,
+}
 
 fn view(state: State, number: Int) -> VersionView {
   version = state.version(number)
@@ -22,6 +30,7 @@ fn view(state: State, number: Int) -> VersionView {
     author: version.author,
     accepted_at: version.accepted_at,
     layout: version.layout,
+    sequences: version.sequences,
   }
 }
 
@@ -36,13 +45,24 @@ fn show_version(_: Anyone, request: Request, number: Int) -> VersionView {
 // `based_on` is the version that's being replaced, or 0 for the first layout.
 data Replacement is Json { based_on: Size, layout: Layout }
 
+data Unsound is Json { error: Text = "unsound", message: Text, flaws: Flaws }
+
+fn refuse_unsound(flaws: Flaws) -> Response {
+  http.json(422, json.encode(Unsound { message: "the layout can't be accepted", flaws }))
+}
+
 fn replace_layout(caller: Staff<Text>, request: Request, new: Replacement) -> Response {
+  sound = match request.compute(() => verdict.judge(new.layout)) {
+    :sound(found) => found
+    :flawed(flaws) => return refuse_unsound(flaws)
+  }
+
   database.write(request, caller, (state, tx) => {
     if new.based_on != state.latest() {
       fail error.conflict("based_on isn't the current version", code: "stale")
     }
 
-    number = state.publish(new.layout, accounts.caller_name(tx), tx.now)
+    number = state.publish(sound, accounts.caller_name(tx), tx.now)
     http.json_of(200, view(state, number))
   })
 }
