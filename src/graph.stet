@@ -9,8 +9,8 @@ pub data Limits { stances: Size = 50_000, steps: Size = 64 }
 // A step that's taken from the node at `from`.
 data Move { from: Size, step: Step }
 
-// `distance` is the fewest steps that reach the stance from rest. `moves_in` has every move to it
-// from another stance, and the first is the one that found it.
+// `distance` is the fewest steps that reach the stance from rest. `moves_in` has one move from each
+// other stance that leads to it, and the first is the one that found it.
 pub data Node { stance: Stance, distance: Size, moves_in: List<Move> }
 
 // The first node is the stance at rest, and the others follow in order of their distance.
@@ -28,7 +28,8 @@ pub fn explore(layout: Layout, limits: Limits) -> Graph? {
       next = stance.after(layout, step) else continue
       if next == stance { continue }
       if positions.get(next) is some(to) {
-        nodes[to].moves_in.push(Move { from, step })
+        // Many keys may toggle the same layer, and keeping them all would only take memory.
+        if nodes[to].moves_in.last()?.from != from { nodes[to].moves_in.push(Move { from, step }) }
       } else {
         if nodes.size >= limits.stances or distance >= limits.steps { return none }
         positions[next] = nodes.size

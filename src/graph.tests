@@ -24,3 +24,9 @@ test "a layout is explored up to each limit, and not past it" {
   expect paths(rows, Limits { stances: 8, steps: 3 })?.size == 8
   expect paths(rows, each(Limits { stances: 7, steps: 3 }, Limits { stances: 8, steps: 2 })) is none
 }
+
+test "two keys that do the same make one move" {
+  layout = layout_of("", ["base toggle:num toggle:num", "num _ _"])
+  graph = explore(layout, Limits {}) else panic("the layout is small")
+  expect graph.nodes.map(node => node.moves_in.size) == [1, 1]
+}
