@@ -58,6 +58,9 @@ pub fn Meaning.target(self) -> Str? {
 
 pub data Layer { name: LayerName, keys: List<Meaning> }
 
+// One key on one layer.
+pub data Place { layer: LayerName, key: Key }
+
 pub type Required = Text
   where it.char_count() <= max_required and Set.of(it.char_list()).size == it.char_count(),
     "must have at most 1000 characters, and each only once"
@@ -91,11 +94,16 @@ fn has_valid_targets(layers: [Layer]) -> Bool {
 }
 
 // The base layer is always on, so there's no switching to it.
-fn has_valid_target(layers: [Layer], meaning: Meaning) -> Bool {
+pub fn has_valid_target(layers: [Layer], meaning: Meaning) -> Bool {
   name = meaning.target() else return true
   position_of(layers, name) is some(position) and position > 0
 }
 
-fn position_of(layers: [Layer], name: Str) -> Size? {
+pub fn position_of(layers: [Layer], name: Str) -> Size? {
   layers.find_where(layer => layer.name == name)
+}
+
+// Returns none if there's no such layer or key.
+pub fn meaning_at(layers: [Layer], place: Place) -> Meaning? {
+  layers[try position_of(layers, place.layer)].keys.get(place.key)
 }

@@ -1,6 +1,7 @@
-// Helpers that write layouts and key sequences briefly.
+// Helpers that write layouts, key sequences and changes briefly.
 import random
-import ./layout { Layer, LayerName, Layout, Meaning, Required }
+import ./changes { Change, Reorder, SetKey, Swap }
+import ./layout { Layer, LayerName, Layout, Meaning, Place }
 import ./typing { Step }
 
 // Reads a meaning, where _ is short for transparent and # for blocked.
@@ -41,4 +42,22 @@ pub fn small_layout(edit rng: random.Rng) -> Layout {
   })
 
   Layout { layers, required: "abc" }
+}
+
+// "num.2" is key 2 on the layer num.
+pub fn place_of(text: Str) -> Place {
+  (layer, key) = text.cut('.')
+  Place { layer, key: key?.to_int() else panic("not a key") }
+}
+
+pub fn set_key(place: Str, meaning: Str) -> Change {
+  :set(SetKey { at: place_of(place), meaning: meaning_of(meaning) })
+}
+
+pub fn swap_keys(first: Str, second: Str) -> Change {
+  :swap(Swap { first: place_of(first), second: place_of(second) })
+}
+
+pub fn reorder(names: Str) -> Change {
+  :reorder(Reorder { layers: names.words().list().map<LayerName>(name => name) })
 }
