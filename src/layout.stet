@@ -78,6 +78,8 @@ pub Layout is Json
 
 pub fn Layout.key_count(self) -> Size { @layers[0].keys.size }
 
+pub fn Layout.order(self) -> List<LayerName> { @layers.map(layer => layer.name) }
+
 // Returns where the layer that one of this layout's switch keys names is now.
 pub fn Layout.target_position(self, name: Str) -> LayerPosition {
   position_of(@layers, name) else panic("a switch key targets one of its layout's layers")
