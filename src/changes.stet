@@ -1,4 +1,5 @@
 // The changes that an edit is made of.
+import error
 import json { Json }
 import ./layout { Layer, LayerName, Layout, Meaning, Place }
 import ./layout { has_valid_target, meaning_at, position_of }
@@ -12,7 +13,7 @@ pub data Reorder { layers: List<LayerName> }
 pub type Change = set(SetKey) | swap(Swap) | reorder(Reorder)
 pub Change is Json { tag = :member("type") }
 
-pub table Reason | message: Literal {
+pub table Reason | message: error.Sentence {
   no_such_key    | "names a layer or a key that the layout doesn't have"
   bad_target     | "must switch to one of the layout's layers, and not to the base layer"
   bad_order      | "must name each layer once, with the base layer first"

@@ -17,6 +17,8 @@ pub State is store.Tables
 
 pub const database = saved_state.Database<State>.new()
 
+pub fn State.new() -> State { State {} }
+
 // Returns the current version's number, which is 0 until there's a layout.
 pub fn State.latest(self) -> Int { @versions.size() }
 
