@@ -2,8 +2,9 @@
 import json
 import tasks
 import server/scenarios { Reply, TestClient, anonymous, as_user, kill, start }
+import ./changes { Change }
 import ./layout { Layout }
-import ./samples { layout_of }
+import ./samples { layout_of, reorder, set_key, swap_keys }
 
 fn with_server(scene: fn()) {
   scenarios.run(main, settings: ["OWNER_NAME=olga", "OWNER_PASSWORD=olga password"], scene)
@@ -89,5 +90,105 @@ test "even a maintainer can't put a layout that's unsound" with scenarios {
     expect reply.json_at("flaws")
       == `{"unreachable":["!"],"trap":[{"action":"tap","key":1}],"too_complex":false}`
     expect anonymous().get("/layout").status() == 404
+  })
+}
+
+// Runs a scene in which the first layout is version 1, and passes it the owner.
+fn with_layout(scene: fn(TestClient)) {
+  with_server(() => {
+    olga = log_in("olga")
+    expect put_layout(olga, 0, first_layout()).status() == 200
+    scene(olga)
+  })
+}
+
+fn submit(client: TestClient, based_on: Int, list: List<Change>) -> Reply {
+  body = json.object().put("title", "An edit").put("based_on", based_on).put("changes", list)
+  client.post("/edits", body.finish())
+}
+
+fn current_layout() -> Layout {
+  json.decode<Layout>(anonymous().get("/layout").json_at("layout"))
+}
+
+fn current_version() -> Int { anonymous().get("/layout").int_at("version") }
+
+test "edits that merge into a sound layout are accepted at once" with scenarios {
+  with_layout(_ => {
+    (ann, bo) = (sign_up("ann"), sign_up("bo"))
+    first = submit(ann, 1, [reorder("base nav num")])
+    expect first.status() == 201 and first.text_at("status") == "accepted"
+    expect submit(bo, 1, [swap_keys("num.0", "num.2")]).int_at("version") == 3
+
+    expect anonymous().get("/layout").text_at("author") == "bo"
+    expect current_layout()
+      == layout_of("ab12", ["base a b c hold:num toggle:nav", "nav < > _ _ _", "num _ 2 1 _ _"])
+  })
+}
+
+test "an edit is held if the merge loses a character" with scenarios {
+  with_layout(_ => {
+    ann = sign_up("ann")
+    expect submit(ann, 1, [swap_keys("base.2", "base.3")]).text_at("status") == "accepted"
+    reply = submit(ann, 1, [swap_keys("num.0", "num.2")])
+    expect reply.status() == 201 and reply.text_at("status") == "held"
+    expect reply.json_at("hold.flaws.unreachable") == `["1"]` and reply.int_at("hold.against") == 2
+    expect current_version() == 2
+  })
+}
+
+test "an edit that makes a trap is held, with the sequence that shows it" with scenarios {
+  with_layout(_ => {
+    reply = submit(sign_up("ann"), 1, [set_key("nav.4", "x")])
+    expect reply.text_at("status") == "held" and current_version() == 1
+    expect reply.json_at("hold.flaws.trap") == `[{"action":"tap","key":4}]`
+  })
+}
+
+test "an edit that would undo an accepted one is held" with scenarios {
+  with_layout(_ => {
+    ann = sign_up("ann")
+    _ = submit(ann, 1, [set_key("base.2", "x")])
+    reply = submit(ann, 1, [set_key("base.2", "y")])
+    expect reply.text_at("status") == "held" and current_version() == 2
+    expect reply.json_at("hold.conflicts")
+      == `[{"type":"key","at":{"layer":"base","key":2},"current":"x","proposed":"y"}]`
+  })
+}
+
+test "an edit that can't be merged at all is refused" with scenarios {
+  with_layout(olga => {
+    (ann, change) = (sign_up("ann"), set_key("base.2", "x"))
+    expect submit(anonymous(), 1, [change]).status() == 401
+    expect submit(ann, 2, [change]).text_at("error") == "no_such_version"
+    expect submit(ann, 1, [change, set_key("sym.0", "x")]).text_at("field") == "changes[1]"
+    expect submit(ann, 1, [set_key("base.2", "c")]).text_at("error") == "no_effect"
+
+    _ = put_layout(olga, 1, layout_of("a", ["base a b c"]))
+    expect submit(ann, 1, [change]).text_at("error") == "reshaped"
+  })
+}
+
+test "edits that arrive together are all merged" with scenarios {
+  with_layout(_ => {
+    ann = sign_up("ann")
+    numbers = simulate(only: [], () => {
+      tasks.map_index(3, i => submit(ann, 1, [set_key("nav.{i}", "{i}")]).int_at("version"))
+    })
+
+    expect numbers.sorted() == [2, 3, 4]
+    expect current_layout().layers[2] == layout_of("", ["nav 0 1 2 _ _"]).layers[0]
+  })
+}
+
+test "of two edits that arrive together and are unsound together, one is held" with scenarios {
+  with_layout(_ => {
+    ann = sign_up("ann")
+    pair = [swap_keys("base.2", "base.3"), swap_keys("num.0", "num.2")]
+    statuses = simulate(only: [], () => {
+      tasks.map_index(2, i => submit(ann, 1, [pair[i]]).text_at("status"))
+    })
+
+    expect statuses.sorted() == ["accepted", "held"] and current_version() == 2
   })
 }

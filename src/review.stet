@@ -1,17 +1,11 @@
 // Works out what would come of an edit: merges it into a version, and judges the result.
 import error
 import ./changes { Change }
-import ./layout { Layout, max_keys, max_layers }
+import ./edit_record { Proposal }
+import ./layout { Layout }
 import ./merge { Conflict, Side }
 import ./state { State }
-import ./verdict { Sound, Verdict }
-
-// There's room to set every key of the largest layout.
-pub type Changes = List<Change>
-  where it.size <= max_keys * max_layers, "must have at most 2048 changes"
-
-// Some changes, and the version that their author made them on.
-pub data Proposal { based_on: Int, changes: Changes }
+import ./verdict { Flaws, Sound, Verdict }
 
 // `layout` is the result of the merge, and is what the verdict is about.
 pub type Review {
@@ -40,6 +34,10 @@ pub fn review(state: State, proposal: Proposal, against: Int) -> Review? {
 // Returns the layout if it can be accepted without a maintainer.
 pub fn Review.uncontested(self) -> Sound? {
   if @conflicts.is_empty() and @verdict is :sound(sound) { sound } else { none }
+}
+
+pub fn Review.flaws(self) -> Flaws? {
+  if @verdict is :flawed(flaws) { flaws } else { none }
 }
 
 // `field` is where the request has these changes.

@@ -1,5 +1,4 @@
 import ./samples { layout_of, reorder, set_key, steps_of, swap_keys }
-import ./verdict { Flaws }
 
 // Version 1 is this layout, and version 2 has the accepted changes too.
 fn history(required: Str, rows: [Str], accepted: [Change]) -> State {
@@ -22,7 +21,7 @@ fn flaws_when_merged(state: State, edited: [Change]) -> Flaws? {
   expect review_of(state, edited, against: 1).uncontested() is not none
   merged = review_of(state, edited, against: 2)
   expect merged.conflicts.is_empty() and merged.uncontested() is none
-  if merged.verdict is :flawed(flaws) { flaws } else { none }
+  merged.flaws()
 }
 
 test "two sound edits can together put a character under the key that reaches it" {

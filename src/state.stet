@@ -3,6 +3,7 @@ import error
 import server/saved_state { Tx }
 import server/store
 import ./analysis { Sequence }
+import ./edit_record { EditRecord }
 import ./layout { Layout }
 import ./verdict { Sound }
 
@@ -12,7 +13,11 @@ pub const maintainer_role = 1
 pub data Version { layout: Layout, sequences: List<Sequence>, author: Text, accepted_at: Moment }
 
 // Versions are numbered from 1, and the last is the current layout.
-pub type State { pub readonly versions: store.Table<Int, Version> = store.Table() }
+pub type State {
+  pub readonly versions: store.Table<Int, Version> = store.Table(),
+  pub edits: store.Table<Text, EditRecord> = store.Table(),
+}
+
 pub State is store.Tables
 
 pub const database = saved_state.Database<State>.new()
@@ -26,6 +31,10 @@ pub fn State.version(self, number: Int) -> Version { error.found(@versions.get(n
 
 // Makes this the current layout, and returns its number. It's the only way to add a version.
 pub fn State.publish(edit self, sound: Sound, author: Str, now: Moment) -> Int {
+  if @versions.get(@latest())?.layout == sound.layout {
+    fail error.conflict("that would leave the layout as it is", code: "no_effect")
+  }
+
   number = @latest() + 1
   version = Version { layout: sound.layout, sequences: sound.sequences, author, accepted_at: now }
   @versions.insert(number, version)
@@ -36,12 +45,15 @@ pub State is saved_state.Stored {
   keeps_members = true
 
   fn rules(before: State, after: State, edit tx: Tx) {
-    State { versions } = after
+    State { versions, edits } = after
 
     only_grows = versions.all_changes(before.versions, (number, old_version, _) => {
       old_version is none and number == before.latest() + 1
     })
 
     tx.guard_rule("versions are added one at a time, and never changed", only_grows)
+
+    is_signed = edits.all_new_values(before.edits, row => row.author_id, id => id == tx.user_id)
+    tx.guard_rule("an edit is in the name of the member who sent it", is_signed)
   }
 }

@@ -1,4 +1,5 @@
 // These tests break each rule in `State.rules` on purpose, which the routes never do.
+import ./edit_record { Proposal }
 import ./samples { layout_of }
 
 fn sample_version(row: Str) -> Version {
@@ -25,4 +26,20 @@ test "versions are added one at a time, and never changed" {
   expect not is_allowed(state => state.versions.put(3, sample_version("base b")))
   expect not is_allowed(state => state.versions.put(1, sample_version("base b")))
   expect not is_allowed(state => state.versions.remove(1))
+}
+
+fn held_edit(author_id: Str) -> EditRecord {
+  EditRecord {
+    author_id,
+    author: author_id,
+    title: "An edit",
+    proposal: Proposal { based_on: 1, changes: [] },
+    submitted_at: Moment.epoch(),
+    status: :held,
+  }
+}
+
+test "an edit is in the name of the member who sent it" {
+  expect is_allowed(state => state.edits.put("new", held_edit("mia")))
+  expect not is_allowed(state => state.edits.put("new", held_edit("bo")))
 }

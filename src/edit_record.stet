@@ -1,0 +1,35 @@
+// What's stored about an edit.
+import json { Json }
+import ./changes { Change }
+import ./layout { max_keys, max_layers }
+import ./merge { Conflict }
+import ./verdict { Flaws }
+
+pub type Title = Text where 1 <= it.char_count() <= 200, "must have 1 to 200 characters"
+
+// There's room to set every key of the largest layout.
+pub type Changes = List<Change>
+  where it.size <= max_keys * max_layers, "must have at most 2048 changes"
+
+// Some changes, and the version that their author made them on.
+pub data Proposal { based_on: Int, changes: Changes }
+
+// Why an edit was held when it was merged into the version `against`. The flaws are those of the
+// layout in which the edit wins each conflict.
+pub data Hold { against: Int, conflicts: List<Conflict>, flaws: Flaws? }
+pub Hold is Json { writes_null = true }
+
+pub type Status = held | accepted
+pub Status is Json
+
+// `version` is the one that the edit became. `hold` is none if it was accepted at once.
+pub data EditRecord {
+  author_id: Text,
+  author: Text,
+  title: Title,
+  proposal: Proposal,
+  submitted_at: Moment,
+  status: Status,
+  version: Int? = none,
+  hold: Hold? = none,
+} where (status is :accepted) == (version is not none)

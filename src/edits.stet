@@ -1,0 +1,104 @@
+// The routes by which members send edits.
+import error
+import json { Json }
+import server/http { Created, Reply, Request, Response, SignedIn }
+import server/saved_state { Tx }
+import server/verbs { Verbs }
+import ./accounts
+import ./changes { Change }
+import ./edit_record { Changes, EditRecord, Hold, Proposal, Status, Title }
+import ./review { Review }
+import ./state { database, State }
+
+pub fn add_routes(edit router: http.Router<Text>) { router.write("POST /edits", submit) }
+
+pub data EditView {
+  id: Text,
+  title: Text,
+  author: Text,
+  submitted_at: Moment,
+  based_on: Int,
+  changes: List<Change>,
+  status: Status,
+  version: Int?,
+  hold: Hold?,
+}
+
+pub EditView is Json { writes_null = true }
+
+pub fn view(id: Str, record: EditRecord) -> EditView {
+  EditView {
+    id,
+    title: record.title,
+    author: record.author,
+    submitted_at: record.submitted_at,
+    based_on: record.proposal.based_on,
+    changes: record.proposal.changes,
+    status: record.status,
+    version: record.version,
+    hold: record.hold,
+  }
+}
+
+pub fn reshaped() -> error.Error {
+  error.conflict(
+    "the layout's keys or layers have changed since the edit was made",
+    code: "reshaped",
+  )
+}
+
+data NewEdit is Json { title: Title, based_on: Int, changes: Changes }
+
+// A review can take a second, so it's done before the write, where it holds up nobody. If another
+// version is accepted meanwhile, the edit is reviewed again.
+fn submit(caller: SignedIn<Text>, request: Request, new: NewEdit) -> Response {
+  proposal = Proposal { based_on: new.based_on, changes: new.changes }
+  loop {
+    (against, reviewed) = database.read(request, state => {
+      (state.latest(), review.review(state, proposal, state.latest()))
+    })
+
+    response = database.write(request, caller, (state, tx) => {
+      if state.latest() != against {
+        tx.rollback()  // This lets the request write again.
+        fail error.conflict(code: "stale")
+      }
+
+      record = admit(edit state, tx, new.title, proposal, reviewed else fail reshaped())
+      id = tx.new_id()
+      state.edits.insert(id, record)
+      Created(view(id, record)).respond()
+    }) catch e {
+      if e.client_code() == "stale" { continue }
+      fail e
+    }
+
+    return response
+  }
+}
+
+// Publishes or holds an edit that was reviewed against the current version.
+fn admit(
+  edit state: State,
+  tx: Tx,
+  title: Title,
+  proposal: Proposal,
+  reviewed: Review,
+) -> EditRecord {
+  record = EditRecord {
+    author_id: tx.user_id,
+    author: accounts.caller_name(tx),
+    title,
+    proposal,
+    submitted_at: tx.now,
+    status: :held,
+  }
+
+  if reviewed.uncontested() is some(sound) {
+    version = state.publish(sound, record.author, tx.now)
+    return EditRecord { ..record, status: :accepted, version }
+  }
+
+  hold = Hold { against: state.latest(), conflicts: reviewed.conflicts, flaws: reviewed.flaws() }
+  EditRecord { ..record, hold }
+}
