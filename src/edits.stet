@@ -1,7 +1,7 @@
-// The routes by which members send edits.
+// The routes by which members send edits, and anyone reads them.
 import error
 import json { Json }
-import server/http { Created, Reply, Request, Response, SignedIn }
+import server/http { Anyone, Created, Reply, Request, Response, SignedIn }
 import server/saved_state { Tx }
 import server/verbs { Verbs }
 import ./accounts
@@ -10,7 +10,11 @@ import ./edit_record { Changes, EditRecord, Hold, Proposal, Status, Title }
 import ./review { Review }
 import ./state { database, State }
 
-pub fn add_routes(edit router: http.Router<Text>) { router.write("POST /edits", submit) }
+pub fn add_routes(edit router: http.Router<Text>) {
+  router.read("GET /edits", list_edits)
+  router.read("GET /edits/:id", show_edit)
+  router.write("POST /edits", submit)
+}
 
 pub data EditView {
   id: Text,
@@ -38,6 +42,29 @@ pub fn view(id: Str, record: EditRecord) -> EditView {
     version: record.version,
     hold: record.hold,
   }
+}
+
+fn show_edit(_: Anyone, request: Request, id: Str) -> EditView {
+  database.read(request, state => view(id, state.find_edit(id)))
+}
+
+type PageSize = Int where 1 <= it <= 200
+data Wanted is http.Query { status: Status? = none, from: Text = "", limit: PageSize = 50 }
+
+data EditPage { edits: List<EditView>, next: Text? }
+EditPage is Json { writes_null = true }
+
+fn list_edits(_: Anyone, request: Request, wanted: Wanted) -> EditPage {
+  database.read(request, state => {
+    page = if wanted.status is some(status) {
+      rows = state.edits.all_with_key(it => it.status, status.name)
+      rows.page(wanted.from, wanted.limit, (id, record) => view(id, record))
+    } else {
+      state.edits.all().page(wanted.from, wanted.limit, (id, record) => view(id, record))
+    }
+
+    EditPage { edits: page.items, next: page.next }
+  })
 }
 
 pub fn reshaped() -> error.Error {

@@ -192,3 +192,47 @@ test "of two edits that arrive together and are unsound together, one is held" w
     expect statuses.sorted() == ["accepted", "held"] and current_version() == 2
   })
 }
+
+test "anyone can list edits, oldest first, by status and in pages" with scenarios {
+  with_layout(_ => {
+    ann = sign_up("ann")
+    ids = ["base.0", "base.2", "base.1"].map(place => {
+      submit(ann, 1, [set_key(place, "x")]).text_at("id")
+    })
+
+    expect anonymous().get("/edits").int_at("edits.size") == 3
+    expect anonymous().get("/edits/{ids[1]}").text_at("status") == "accepted"
+    expect anonymous().get("/edits/nothing").status() == 404
+
+    first = anonymous().get("/edits?status=held&limit=1")
+    second = anonymous().get("/edits?status=held&limit=1&from={first.text_at("next")}")
+    expect first.text_at("edits.0.id") == ids[0] and second.text_at("edits.0.id") == ids[2]
+    expect second.json_at("next") == "null"
+  })
+}
+
+fn submit_with_key(client: TestClient, i: Int) -> Reply {
+  submit(client.with_header("idempotency-key", "key-{i}"), 1, [set_key("nav.{i}", "{i}")])
+}
+
+// This runs many times, with a crash, a power loss or a disk fault at each point in turn.
+test "whatever fails, an acknowledged edit is kept and a retry doesn't save it twice"
+    with scenarios {
+  with_layout(_ => {
+    ann = sign_up("ann")
+    replies = simulate(() => tasks.map_index(2, i => submit_with_key(ann, i)))
+
+    saved = anonymous().get("/edits")
+    for reply in replies {
+      if reply.end is :status(201) { expect saved.contains(reply.text_at("id")) }
+    }
+
+    expect current_version() == 1 + saved.int_at("edits.size")
+
+    for i in 0..2 {
+      expect submit_with_key(ann, i).text_at("status") == "accepted"
+    }
+
+    expect anonymous().get("/edits").int_at("edits.size") == 2 and current_version() == 3
+  })
+}

@@ -12,10 +12,16 @@ pub const maintainer_role = 1
 // A layout that was accepted. `author` is a member's name.
 pub data Version { layout: Layout, sequences: List<Sequence>, author: Text, accepted_at: Moment }
 
+pub data EditIndexes { status: store.Index<Text> }
+
+pub EditIndexes is store.Indexes<Text, EditRecord> {
+  fn add_keys(edit self, _id: Text, record: EditRecord) { @status.add(record.status.name) }
+}
+
 // Versions are numbered from 1, and the last is the current layout.
 pub type State {
   pub readonly versions: store.Table<Int, Version> = store.Table(),
-  pub edits: store.Table<Text, EditRecord> = store.Table(),
+  pub edits: store.Table<Text, EditRecord, store.InMemory, EditIndexes> = store.Table(),
 }
 
 pub State is store.Tables
@@ -28,6 +34,8 @@ pub fn State.new() -> State { State {} }
 pub fn State.latest(self) -> Int { @versions.size() }
 
 pub fn State.version(self, number: Int) -> Version { error.found(@versions.get(number)) }
+
+pub fn State.find_edit(self, id: Str) -> EditRecord { error.found(@edits.get(id)) }
 
 // Makes this the current layout, and returns its number. It's the only way to add a version.
 pub fn State.publish(edit self, sound: Sound, author: Str, now: Moment) -> Int {
