@@ -19,10 +19,17 @@ pub data Proposal { based_on: Int, changes: Changes }
 pub data Hold { against: Int, conflicts: List<Conflict>, flaws: Flaws? }
 pub Hold is Json { writes_null = true }
 
-pub type Status = held | accepted
+pub type Status = held | accepted | rejected | withdrawn
 pub Status is Json
 
-// `version` is the one that the edit became. `hold` is none if it was accepted at once.
+pub type Note = Text where it.char_count() <= 2_000, "must have at most 2000 characters"
+
+// Who ended an edit's hold. `by` is a member's name.
+pub data Decision { by: Text, at: Moment, note: Note }
+pub Decision is Json
+
+// `version` is the one that the edit became. `hold` and `decision` are none if it was accepted at
+// once.
 pub data EditRecord {
   author_id: Text,
   author: Text,
@@ -32,4 +39,5 @@ pub data EditRecord {
   status: Status,
   version: Int? = none,
   hold: Hold? = none,
+  decision: Decision? = none,
 } where (status is :accepted) == (version is not none)

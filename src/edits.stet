@@ -6,7 +6,7 @@ import server/saved_state { Tx }
 import server/verbs { Verbs }
 import ./accounts
 import ./changes { Change }
-import ./edit_record { Changes, EditRecord, Hold, Proposal, Status, Title }
+import ./edit_record { Changes, Decision, EditRecord, Hold, Proposal, Status, Title }
 import ./review { Review }
 import ./state { database, State }
 
@@ -26,6 +26,7 @@ pub data EditView {
   status: Status,
   version: Int?,
   hold: Hold?,
+  decision: Decision?,
 }
 
 pub EditView is Json { writes_null = true }
@@ -41,6 +42,7 @@ pub fn view(id: Str, record: EditRecord) -> EditView {
     status: record.status,
     version: record.version,
     hold: record.hold,
+    decision: record.decision,
   }
 }
 

@@ -236,3 +236,37 @@ test "whatever fails, an acknowledged edit is kept and a retry doesn't save it t
     expect anonymous().get("/edits").int_at("edits.size") == 2 and current_version() == 3
   })
 }
+
+// Sends an edit that makes a trap, and returns its path.
+fn submit_trap(client: TestClient) -> Text {
+  reply = submit(client, 1, [set_key("nav.4", "x")])
+  expect reply.text_at("status") == "held"
+  "/edits/{reply.text_at("id")}"
+}
+
+test "only a maintainer can reject a held edit, and that's final" with scenarios {
+  with_layout(olga => {
+    ann = sign_up("ann")
+    path = submit_trap(ann)
+    expect ann.post("{path}/reject", `{}`).status() == 403
+    expect olga.post("{path}/reject", `{"note":"No way out"}`).text_at("status") == "rejected"
+
+    shown = anonymous().get(path)
+    expect shown.text_at("decision.by") == "olga" and shown.text_at("decision.note") == "No way out"
+    expect ann.post("{path}/withdraw", `{}`).text_at("error") == "not_held"
+    expect anonymous().get("/edits?status=held").int_at("edits.size") == 0
+  })
+}
+
+test "only its author can withdraw a held edit" with scenarios {
+  with_layout(olga => {
+    ann = sign_up("ann")
+    path = submit_trap(ann)
+    for other in [olga, sign_up("bo")] {
+      expect other.post("{path}/withdraw", `{}`).status() == 403
+    }
+
+    expect ann.post("{path}/withdraw", `{}`).text_at("status") == "withdrawn"
+    expect olga.post("{path}/reject", `{}`).text_at("error") == "not_held"
+  })
+}

@@ -3,7 +3,7 @@ import error
 import server/saved_state { Tx }
 import server/store
 import ./analysis { Sequence }
-import ./edit_record { EditRecord }
+import ./edit_record { EditRecord, Status }
 import ./layout { Layout }
 import ./verdict { Sound }
 
@@ -49,6 +49,15 @@ pub fn State.publish(edit self, sound: Sound, author: Str, now: Moment) -> Int {
   number
 }
 
+// Returns whether the member whom a change is for may give a held edit this status.
+pub fn may_decide(tx: Tx, held: EditRecord, status: Status) -> Bool {
+  match status {
+    :accepted | :rejected => tx.role >= maintainer_role
+    :withdrawn => tx.user_id == held.author_id
+    :held => false
+  }
+}
+
 pub State is saved_state.Stored {
   keeps_members = true
 
@@ -63,5 +72,16 @@ pub State is saved_state.Stored {
 
     is_signed = edits.all_new_values(before.edits, row => row.author_id, id => id == tx.user_id)
     tx.guard_rule("an edit is in the name of the member who sent it", is_signed)
+
+    is_final = edits.all_old_rows(before.edits, row => row.status is :held)
+    tx.guard_rule("only a held edit can change", is_final)
+
+    is_allowed = edits.all_changes(before.edits, (_, old_row, new_row) => match (old_row, new_row) {
+      (none, _) => true
+      (some(held), some(decided)) => may_decide(tx, held, decided.status)
+      (some(_), none) => false
+    })
+
+    tx.guard_rule("a held edit is decided by a maintainer, or withdrawn by its author", is_allowed)
   }
 }

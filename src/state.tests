@@ -11,21 +11,26 @@ fn sample_version(row: Str) -> Version {
   }
 }
 
-// Returns whether the rules allow this change to a State that has one version.
-fn is_allowed(change: fn(edit State)) -> Bool {
+// Returns whether the rules allow this change to a State with one version and two of Ann's edits.
+// Mia is the only maintainer.
+fn is_allowed(user: Str, change: fn(edit State)) -> Bool {
   var before = State {}
   before.versions.put(1, sample_version("base a"))
-  var after = copy before, tx = saved_state.fake_tx("mia", Moment.epoch(), maintainer_role)
+  before.edits.put("held", held_edit("ann"))
+  before.edits.put("rejected", decided_edit(:rejected))
+
+  role = if user == "mia" { maintainer_role } else { 0 }
+  var after = copy before, tx = saved_state.fake_tx(user, Moment.epoch(), role)
   change(edit after)
   saved_state.run_rules(before, after, edit tx)
   tx.broken_rule is none
 }
 
 test "versions are added one at a time, and never changed" {
-  expect is_allowed(state => state.versions.put(2, sample_version("base b")))
-  expect not is_allowed(state => state.versions.put(3, sample_version("base b")))
-  expect not is_allowed(state => state.versions.put(1, sample_version("base b")))
-  expect not is_allowed(state => state.versions.remove(1))
+  expect is_allowed("mia", state => state.versions.put(2, sample_version("base b")))
+  expect not is_allowed("mia", state => state.versions.put(3, sample_version("base b")))
+  expect not is_allowed("mia", state => state.versions.put(1, sample_version("base b")))
+  expect not is_allowed("mia", state => state.versions.remove(1))
 }
 
 fn held_edit(author_id: Str) -> EditRecord {
@@ -40,6 +45,23 @@ fn held_edit(author_id: Str) -> EditRecord {
 }
 
 test "an edit is in the name of the member who sent it" {
-  expect is_allowed(state => state.edits.put("new", held_edit("mia")))
-  expect not is_allowed(state => state.edits.put("new", held_edit("bo")))
+  expect is_allowed("mia", state => state.edits.put("new", held_edit("mia")))
+  expect not is_allowed("mia", state => state.edits.put("new", held_edit("bo")))
+}
+
+fn decided_edit(status: Status) -> EditRecord {
+  EditRecord { ..held_edit("ann"), status, version: if status is :accepted { 2 } else { none } }
+}
+
+test "only a held edit can change" {
+  expect not is_allowed("mia", state => state.edits.put("rejected", decided_edit(:accepted)))
+  expect not is_allowed("ann", state => state.edits.put("rejected", decided_edit(:withdrawn)))
+}
+
+test "a held edit is decided by a maintainer, or withdrawn by its author" {
+  (user, status) = (each("mia", "ann", "bo"), each(Status.accepted, :rejected, :withdrawn))
+  decider = if status is :withdrawn { "ann" } else { "mia" }
+  expect is_allowed(user, state => state.edits.put("held", decided_edit(status)))
+    == (user == decider)
+  expect not is_allowed(user, state => state.edits.remove("held"))
 }
