@@ -5,13 +5,44 @@ import server/http { Request, Response, SignedIn, Staff }
 import server/saved_state { Tx }
 import server/verbs { Verbs }
 import ./accounts
-import ./edit_record { Decision, EditRecord, Note, Status }
+import ./edit_record { Changes, Decision, EditRecord, Note, Settlement, Status }
 import ./edits
+import ./merge { Side }
+import ./review
 import ./state { database, may_decide, State }
+import ./versions
 
 pub fn add_routes(edit router: http.Router<Text>) {
+  router.write("POST /edits/:id/accept", accept)
   router.write("POST /edits/:id/reject", reject)
   router.write("POST /edits/:id/withdraw", withdraw)
+}
+
+// `against` is the version that the maintainer looked at, which has to be the current one still.
+data Acceptance is Json { against: Int, keep: Side? = none, repairs: Changes = [], note: Note = "" }
+
+fn accept(caller: Staff<Text>, request: Request, id: Str, given: Acceptance) -> Response {
+  settlement = Settlement { keep: given.keep, repairs: given.repairs }
+  outcome = database.read(request, state => {
+    review.review(state, state.find_edit(id).proposal, given.against, settlement)
+  })
+
+  database.write(request, caller, (state, tx) => {
+    held = held_edit(state, tx, id, :accepted)
+    state.check_is_current(given.against)
+    reviewed = outcome else fail edits.reshaped()
+    if given.keep is none and not reviewed.conflicts.is_empty() {
+      fail error.conflict("the edit has conflicts, so say which side to keep", code: "conflicts")
+    }
+
+    version = match reviewed.verdict {
+      :sound(sound) => state.publish(sound, held.author, tx.now)
+      :flawed(flaws) => return versions.refuse_unsound(flaws)
+    }
+
+    decision = Decision { by: accounts.caller_name(tx), at: tx.now, note: given.note, settlement }
+    save(edit state, id, EditRecord { ..held, status: :accepted, version, decision })
+  })
 }
 
 data Remark is Json { note: Note = "" }

@@ -2,7 +2,7 @@
 import json { Json }
 import ./changes { Change }
 import ./layout { max_keys, max_layers }
-import ./merge { Conflict }
+import ./merge { Conflict, Side }
 import ./verdict { Flaws }
 
 pub type Title = Text where 1 <= it.char_count() <= 200, "must have 1 to 200 characters"
@@ -24,8 +24,12 @@ pub Status is Json
 
 pub type Note = Text where it.char_count() <= 2_000, "must have at most 2000 characters"
 
-// Who ended an edit's hold. `by` is a member's name.
-pub data Decision { by: Text, at: Moment, note: Note }
+// How a maintainer makes a held edit acceptable: which side to keep in every conflict, and what to
+// change after the merge.
+pub data Settlement { keep: Side? = none, repairs: Changes = [] }
+
+// Who ended an edit's hold. `by` is a member's name, and there's a settlement if they accepted it.
+pub data Decision { by: Text, at: Moment, note: Note, settlement: Settlement? = none }
 pub Decision is Json
 
 // `version` is the one that the edit became. `hold` and `decision` are none if it was accepted at

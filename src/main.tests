@@ -270,3 +270,66 @@ test "only its author can withdraw a held edit" with scenarios {
     expect olga.post("{path}/reject", `{}`).text_at("error") == "not_held"
   })
 }
+
+test "a held edit is accepted only once it's been repaired" with scenarios {
+  with_layout(olga => {
+    ann = sign_up("ann")
+    path = submit_trap(ann)
+    refusal = olga.post("{path}/accept", `{"against":1}`)
+    expect refusal.status() == 422 and refusal.int_at("flaws.trap.size") == 1
+
+    repairs: List<Change> = [set_key("nav.2", "toggle:nav")]
+    body = json.object().put("against", 1).put("repairs", repairs).finish()
+    expect ann.post("{path}/accept", body).status() == 403
+    accepted = olga.post("{path}/accept", body)
+    expect accepted.int_at("version") == 2
+    expect accepted.json_at("decision.settlement.repairs") == json.encode(repairs)
+
+    expect anonymous().get("/layout").text_at("author") == "ann"
+    expect current_layout() == changes.apply(first_layout(), repairs + [set_key("nav.4", "x")])
+    expect olga.post("{path}/reject", `{}`).text_at("error") == "not_held"
+  })
+}
+
+test "a held edit can be accepted as it is, once a later one has made it sound" with scenarios {
+  with_layout(olga => {
+    ann = sign_up("ann")
+    path = submit_trap(ann)
+    _ = submit(ann, 1, [set_key("nav.2", "toggle:nav")])
+    expect olga.post("{path}/accept", `{"against":1}`).text_at("error") == "stale"
+    expect olga.post("{path}/accept", `{"against":3}`).text_at("field") == "against"
+    expect olga.post("{path}/accept", `{"against":2}`).int_at("version") == 3
+  })
+}
+
+test "a maintainer has to choose which side of a conflict to keep" with scenarios {
+  (keep, kept) = each(("current", "x"), ("proposed", "y"))
+  with_layout(olga => {
+    ann = sign_up("ann")
+    _ = submit(ann, 1, [set_key("base.2", "x")])
+    id = submit(ann, 1, [set_key("base.2", "y"), set_key("nav.2", "z")]).text_at("id")
+    expect olga.post("/edits/{id}/accept", `{"against":2}`).text_at("error") == "conflicts"
+
+    body = json.object().put("against", 2).put("keep", keep).finish()
+    expect olga.post("/edits/{id}/accept", body).status() == 200
+    expect current_layout()
+      == changes.apply(first_layout(), [set_key("base.2", kept), set_key("nav.2", "z")])
+  })
+}
+
+test "of an acceptance and a withdrawal that arrive together, only one counts" with scenarios {
+  with_layout(olga => {
+    ann = sign_up("ann")
+    path = submit_trap(ann)
+    _ = submit(ann, 1, [set_key("nav.2", "toggle:nav")])
+    statuses = simulate(only: [], () => {
+      tasks.map_index(2, i => match i {
+        0 => olga.post("{path}/accept", `{"against":2}`).status()
+        else => ann.post("{path}/withdraw", `{}`).status()
+      })
+    })
+
+    expect statuses.sorted() == [200, 409]
+    expect current_version() == if statuses[0] == 200 { 3 } else { 2 }
+  })
+}

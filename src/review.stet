@@ -1,13 +1,13 @@
 // Works out what would come of an edit: merges it into a version, and judges the result.
 import error
 import ./changes { Change }
-import ./edit_record { Proposal }
+import ./edit_record { Proposal, Settlement }
 import ./layout { Layout }
-import ./merge { Conflict, Side }
-import ./state { State }
+import ./merge { Conflict }
+import ./state { State, Version }
 import ./verdict { Flaws, Sound, Verdict }
 
-// `layout` is the result of the merge, and is what the verdict is about.
+// `layout` is the result of the merge and any repairs, and is what the verdict is about.
 pub type Review {
   pub readonly layout: Layout,
   pub readonly conflicts: List<Conflict>,
@@ -16,19 +16,18 @@ pub type Review {
 
 // Merges a proposal into the version `against`. Returns none if that has other keys or layers than
 // the proposal was made for. Versions never change, so neither does the answer.
-pub fn review(state: State, proposal: Proposal, against: Int) -> Review? {
-  if not state.versions.has(proposal.based_on) {
-    fail error.with_field(error.bad_request("isn't a version", code: "no_such_version"), "based_on")
-  }
-
-  original = state.version(proposal.based_on).layout
+pub fn review(
+  state: State,
+  proposal: Proposal,
+  against: Int,
+  settlement: Settlement = Settlement {},
+) -> Review? {
+  original = named_version(state, proposal.based_on, "based_on").layout
+  current = named_version(state, against, "against").layout
   proposed = changed(original, proposal.changes, "changes")
-  merged = try merge.merge(original, state.version(against).layout, proposed, :proposed)
-  Review {
-    layout: merged.layout,
-    conflicts: merged.conflicts,
-    verdict: verdict.judge(merged.layout),
-  }
+  merged = try merge.merge(original, current, proposed, settlement.keep else :proposed)
+  repaired = changed(merged.layout, settlement.repairs, "repairs")
+  Review { layout: repaired, conflicts: merged.conflicts, verdict: verdict.judge(repaired) }
 }
 
 // Returns the layout if it can be accepted without a maintainer.
@@ -40,7 +39,12 @@ pub fn Review.flaws(self) -> Flaws? {
   if @verdict is :flawed(flaws) { flaws } else { none }
 }
 
-// `field` is where the request has these changes.
+// Here and below, `field` is where the request has the value.
+fn named_version(state: State, number: Int, field: Literal) -> Version {
+  state.versions.get(number)
+    else fail error.with_field(error.bad_request("isn't a version", code: "no_such_version"), field)
+}
+
 fn changed(layout: Layout, list: [Change], field: Literal) -> Layout {
   changes.apply(layout, list) catch misfit {
     refusal = error.bad_request(misfit.reason.message, code: "bad_change")

@@ -37,6 +37,13 @@ pub fn State.version(self, number: Int) -> Version { error.found(@versions.get(n
 
 pub fn State.find_edit(self, id: Str) -> EditRecord { error.found(@edits.get(id)) }
 
+// Whoever replaces a version has to have seen it, or they could undo a change without knowing.
+pub fn State.check_is_current(self, number: Int) {
+  if number != @latest() {
+    fail error.conflict("that isn't the current version", code: "stale")
+  }
+}
+
 // Makes this the current layout, and returns its number. It's the only way to add a version.
 pub fn State.publish(edit self, sound: Sound, author: Str, now: Moment) -> Int {
   if @versions.get(@latest())?.layout == sound.layout {

@@ -1,5 +1,4 @@
 // The routes for the accepted layout.
-import error
 import json { Json }
 import server/http { Anyone, Request, Response, Staff }
 import server/verbs { Verbs }
@@ -47,7 +46,7 @@ data Replacement is Json { based_on: Size, layout: Layout }
 
 data Unsound is Json { error: Text = "unsound", message: Text, flaws: Flaws }
 
-fn refuse_unsound(flaws: Flaws) -> Response {
+pub fn refuse_unsound(flaws: Flaws) -> Response {
   http.json(422, json.encode(Unsound { message: "the layout can't be accepted", flaws }))
 }
 
@@ -58,10 +57,7 @@ fn replace_layout(caller: Staff<Text>, request: Request, new: Replacement) -> Re
   }
 
   database.write(request, caller, (state, tx) => {
-    if new.based_on != state.latest() {
-      fail error.conflict("based_on isn't the current version", code: "stale")
-    }
-
+    state.check_is_current(new.based_on)
     number = state.publish(sound, accounts.caller_name(tx), tx.now)
     http.json_of(200, view(state, number))
   })
