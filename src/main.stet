@@ -12,6 +12,7 @@ import server/saved_state
 import ./accounts
 import ./decisions
 import ./edits
+import ./preview
 import ./state { database, maintainer_role }
 import ./versions
 
@@ -20,6 +21,7 @@ fn add_routes(edit router: http.Router<Text>) {
   versions.add_routes(edit router)
   edits.add_routes(edit router)
   decisions.add_routes(edit router)
+  preview.add_routes(edit router)
   router.health("/healthz", () => true)
 }
 

@@ -333,3 +333,23 @@ test "of an acceptance and a withdrawal that arrive together, only one counts" w
     expect current_version() == if statuses[0] == 200 { 3 } else { 2 }
   })
 }
+
+test "a preview shows the merge with the current version, and saves nothing" with scenarios {
+  with_layout(_ => {
+    ann = sign_up("ann")
+    _ = submit(ann, 1, [swap_keys("base.2", "base.3")])
+
+    list: List<Change> = [swap_keys("num.0", "num.2")]
+    flawed = ann.post("/preview", json.object().put("based_on", 1).put("changes", list).finish())
+    expect flawed.int_at("against") == 2 and flawed.json_at("flaws.unreachable") == `["1"]`
+    expect flawed.json_at("sequences") == "null"
+
+    repairs: List<Change> = [set_key("nav.0", "1")]
+    body = json.object().put("based_on", 1).put("changes", list).put("repairs", repairs).finish()
+    repaired = ann.post("/preview", body)
+    expect repaired.json_at("flaws") == "null" and repaired.int_at("sequences.size") == 4
+    expect repaired.text_at("layout.layers.2.keys.0") == "1"
+
+    expect current_version() == 2 and anonymous().get("/edits").int_at("edits.size") == 1
+  })
+}

@@ -1,0 +1,44 @@
+// The route that shows what would come of an edit, and saves nothing.
+import json { Json }
+import server/http { Request, SignedIn }
+import server/verbs { Verbs }
+import ./analysis { Sequence }
+import ./edit_record { Changes, Proposal, Settlement }
+import ./edits
+import ./layout { Layout }
+import ./merge { Conflict, Side }
+import ./review
+import ./state { database }
+import ./verdict { Flaws }
+
+pub fn add_routes(edit router: http.Router<Text>) { router.read("POST /preview", preview) }
+
+// With `keep` and `repairs`, a maintainer can try out a way to accept a held edit.
+data Trial is Json { based_on: Int, changes: Changes, keep: Side? = none, repairs: Changes = [] }
+
+// It has either flaws or sequences.
+data Preview {
+  against: Int,
+  conflicts: List<Conflict>,
+  flaws: Flaws?,
+  layout: Layout,
+  sequences: List<Sequence>?,
+}
+
+Preview is Json { writes_null = true }
+
+fn preview(_: SignedIn<Text>, request: Request, trial: Trial) -> Preview {
+  proposal = Proposal { based_on: trial.based_on, changes: trial.changes }
+  settlement = Settlement { keep: trial.keep, repairs: trial.repairs }
+  database.read(request, state => {
+    against = state.latest()
+    reviewed = review.review(state, proposal, against, settlement) else fail edits.reshaped()
+    Preview {
+      against,
+      conflicts: reviewed.conflicts,
+      flaws: reviewed.flaws(),
+      layout: reviewed.layout,
+      sequences: if reviewed.verdict is :sound(sound) { sound.sequences } else { none },
+    }
+  })
+}
