@@ -1,12 +1,15 @@
-// Signing up, logging in and logging out.
-import server/http { Anyone, NoLimit, Request, Response, SignedIn }
+// Signing up, logging in and out, and choosing the maintainers.
+import error
+import server/http { Anyone, NoLimit, Request, Response, SignedIn, Staff }
 import server/members
 import server/saved_state { Tx }
 import server/verbs { Verbs }
-import ./state { database }
+import ./state { database, maintainer_role }
 
 pub fn add_routes(edit router: http.Router<Text>) {
   router.write("POST /logout", log_out)
+  router.write("PUT /maintainers/:name", appoint)
+  router.write("DELETE /maintainers/:name", dismiss)
 
   // These hash a password, so they get a longer time limit.
   router.with(members.slow, group => {
@@ -32,4 +35,21 @@ fn log_in(_: Anyone<NoLimit>, request: Request) -> Response {
 
 fn log_out(caller: SignedIn<Text>, request: Request) -> Response {
   members.log_out(request, caller, database)
+}
+
+fn appoint(caller: Staff<Text>, request: Request, name: Str) -> Response {
+  set_role(caller, request, name, maintainer_role)
+}
+
+fn dismiss(caller: Staff<Text>, request: Request, name: Str) -> Response {
+  set_role(caller, request, name, 0)
+}
+
+// `as_staff` only covers members whose role is lower than the caller's.
+fn set_role(caller: Staff<Text>, request: Request, name: Str, role: Int) -> Response {
+  database.write(request, caller, (_, tx) => {
+    member = error.found(tx.members.by_name(name))
+    members.set_role(edit tx, member.id, role, members.as_staff(caller), database)
+    http.empty(204)
+  })
 }

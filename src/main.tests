@@ -353,3 +353,20 @@ test "a preview shows the merge with the current version, and saves nothing" wit
     expect current_version() == 2 and anonymous().get("/edits").int_at("edits.size") == 1
   })
 }
+
+test "a maintainer can appoint another, and only the owner can dismiss one" with scenarios {
+  with_layout(olga => {
+    (ann, bo) = (sign_up("ann"), sign_up("bo"))
+    (first, second) = (submit_trap(ann), submit_trap(ann))
+    expect ann.put("/maintainers/ann", "").status() == 403
+    expect olga.put("/maintainers/nobody", "").status() == 404
+    expect olga.put("/maintainers/ann", "").status() == 204
+    expect ann.put("/maintainers/bo", "").status() == 204
+    expect bo.post("{first}/reject", `{}`).status() == 200
+
+    for name in ["bo", "olga"] { expect ann.delete("/maintainers/{name}").status() == 403 }
+    expect ann.put("/maintainers/olga", "").status() == 403
+    expect olga.delete("/maintainers/bo").status() == 204
+    expect bo.post("{second}/reject", `{}`).status() == 403
+  })
+}

@@ -9,6 +9,9 @@ import ./verdict { Sound }
 
 pub const maintainer_role = 1
 
+// The owner is a maintainer who can dismiss the others.
+pub const owner_role = 2
+
 // A layout that was accepted. `author` is a member's name.
 pub data Version { layout: Layout, sequences: List<Sequence>, author: Text, accepted_at: Moment }
 
