@@ -2,6 +2,7 @@
 import error
 import json { Json }
 import server/http { Anyone, Created, Reply, Request, Response, SignedIn }
+import server/rate
 import server/saved_state { Tx }
 import server/verbs { Verbs }
 import ./accounts
@@ -76,11 +77,15 @@ pub fn reshaped() -> error.Error {
   )
 }
 
+// Each review takes CPU time, and each edit is kept for good, so a member can only ask for so many.
+pub const review_rate = rate.Rate { name: "reviews", n: 300, per: 1h }
+
 data NewEdit is Json { title: Title, based_on: Int, changes: Changes }
 
 // A review can take a second, so it's done before the write, where it holds up nobody. If another
 // version is accepted meanwhile, the edit is reviewed again.
 fn submit(caller: SignedIn<Text>, request: Request, new: NewEdit) -> Response {
+  rate.enforce(review_rate, caller.id)
   proposal = Proposal { based_on: new.based_on, changes: new.changes }
   loop {
     (against, reviewed) = database.read(request, state => {

@@ -1,7 +1,7 @@
 // These tests run the real server on a simulated network, disk and clock.
 import json
 import tasks
-import server/scenarios { Reply, TestClient, anonymous, as_user, kill, start }
+import server/scenarios { Reply, TestClient, anonymous, as_user, kill, start, wait }
 import ./changes { Change }
 import ./layout { Layout }
 import ./samples { layout_of, reorder, set_key, swap_keys }
@@ -368,5 +368,32 @@ test "a maintainer can appoint another, and only the owner can dismiss one" with
     expect ann.put("/maintainers/olga", "").status() == 403
     expect olga.delete("/maintainers/bo").status() == 204
     expect bo.post("{second}/reject", `{}`).status() == 403
+  })
+}
+
+test "a member can have 20 held edits, and still send one that's accepted" with scenarios {
+  with_layout(_ => {
+    ann = sign_up("ann")
+    paths = List.filled_by(20, _ => submit_trap(ann))
+    refusal = submit(ann, 1, [set_key("nav.4", "x")])
+    expect refusal.status() == 409 and refusal.contains("20 held edits")
+    expect submit(ann, 1, [set_key("base.2", "x")]).text_at("status") == "accepted"
+    _ = submit_trap(sign_up("bo"))
+
+    _ = ann.post("{paths[0]}/withdraw", `{}`)
+    _ = submit_trap(ann)
+  })
+}
+
+test "a member can ask for 300 reviews an hour" with scenarios {
+  with_layout(_ => {
+    (ann, body) = (sign_up("ann"), `{"based_on":1,"changes":[]}`)
+    for _ in 0..300 { expect ann.post("/preview", body).status() == 200 }
+    expect ann.post("/preview", body).status() == 429
+    expect submit(ann, 1, [set_key("base.2", "x")]).status() == 429
+    expect sign_up("bo").post("/preview", body).status() == 200
+
+    wait(2h)
+    expect submit(ann, 1, [set_key("base.2", "x")]).status() == 201
   })
 }

@@ -1,6 +1,7 @@
 // The route that shows what would come of an edit, and saves nothing.
 import json { Json }
 import server/http { Request, SignedIn }
+import server/rate
 import server/verbs { Verbs }
 import ./analysis { Sequence }
 import ./edit_record { Changes, Proposal, Settlement }
@@ -27,7 +28,8 @@ data Preview {
 
 Preview is Json { writes_null = true }
 
-fn preview(_: SignedIn<Text>, request: Request, trial: Trial) -> Preview {
+fn preview(caller: SignedIn<Text>, request: Request, trial: Trial) -> Preview {
+  rate.enforce(edits.review_rate, caller.id)
   proposal = Proposal { based_on: trial.based_on, changes: trial.changes }
   settlement = Settlement { keep: trial.keep, repairs: trial.repairs }
   database.read(request, state => {

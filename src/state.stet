@@ -15,10 +15,13 @@ pub const owner_role = 2
 // A layout that was accepted. `author` is a member's name.
 pub data Version { layout: Layout, sequences: List<Sequence>, author: Text, accepted_at: Moment }
 
-pub data EditIndexes { status: store.Index<Text> }
+pub data EditIndexes { status: store.Index<Text>, held_by_author: store.Index<Text> }
 
 pub EditIndexes is store.Indexes<Text, EditRecord> {
-  fn add_keys(edit self, _id: Text, record: EditRecord) { @status.add(record.status.name) }
+  fn add_keys(edit self, _id: Text, record: EditRecord) {
+    @status.add(record.status.name)
+    if record.status is :held { @held_by_author.add(record.author_id) }
+  }
 }
 
 // Versions are numbered from 1, and the last is the current layout.
@@ -93,5 +96,12 @@ pub State is saved_state.Stored {
     })
 
     tx.guard_rule("a held edit is decided by a maintainer, or withdrawn by its author", is_allowed)
+
+    // A request may break this rule, so it has a message for the client, who gets 409.
+    tx.guard_rule(
+      "a member has at most 20 held edits",
+      edits.count_by(it => it.held_by_author, tx.user_id) <= 20,
+      message: "You have 20 held edits. Withdraw one, or wait for a maintainer.",
+    )
   }
 }
