@@ -1,6 +1,8 @@
 // These tests run the real server on a simulated network, disk and clock.
 import json
 import tasks
+import server/access_test { Customer }
+import server/request_search
 import server/scenarios { Reply, TestClient, anonymous, as_user, kill, start, wait }
 import ./changes { Change }
 import ./layout { Layout }
@@ -396,4 +398,52 @@ test "a member can ask for 300 reviews an hour" with scenarios {
     wait(2h)
     expect submit(ann, 1, [set_key("base.2", "x")]).status() == 201
   })
+}
+
+// Sends each route a request that works, for the next two tests to copy and vary.
+fn set_up_member(name: Str) -> Customer {
+  (member, spare, olga) = (sign_up(name), log_in(name), log_in("olga"))
+  list: List<Change> = [
+    set_key("base.2", "x"),
+    swap_keys("num.0", "num.1"),
+    reorder("base nav num"),
+  ]
+  trial = json.object().put("based_on", 1).put("changes", list).put("repairs", list).finish()
+  _ = member.post("/preview", trial)
+  _ = submit(member, 1, list)
+  _ = member.post("{submit_trap(member)}/withdraw", `{}`)
+  _ = olga.post("{submit_trap(member)}/reject", `{}`)
+
+  repairs: List<Change> = [set_key("nav.2", "toggle:nav")]
+  body = json.object().put("against", current_version()).put("repairs", repairs).finish()
+  _ = olga.post("{submit_trap(member)}/accept", body)
+  _ = put_layout(olga, current_version(), first_layout())
+  _ = submit_trap(member)
+  _ = olga.put("/maintainers/{name}", "")
+  _ = olga.delete("/maintainers/{name}")
+
+  Customer {
+    people: [member],
+    staff: [olga],
+    staff_only: ["PUT /layout", "/edits/:id/accept", "/edits/:id/reject", "/maintainers/*"],
+    leavers: [(spare, spare.new_request("POST", "/logout", ""))],
+  }
+}
+
+fn with_first_version(scene: fn()) { with_layout(_ => scene()) }
+
+test "members can't use a maintainer's routes, or withdraw each other's edits" with scenarios {
+  set_time_limit(5m)
+  access_test.run(with_first_version, set_up_member, [
+    :shared("GET /layout"),
+    :shared("GET /versions/:number"),
+    :shared("GET /edits"),
+    :shared("GET /edits/:id"),
+    :shared_reply("POST /preview"),  // It shows the layout, which is everyone's.
+  ])
+}
+
+test "no sequence of requests breaks a rule or gets a 500" (seed: request_search.Seed)
+    with scenarios {
+  request_search.run(with_first_version, seed, set_up_member)
 }
