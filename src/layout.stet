@@ -82,6 +82,8 @@ pub fn Layout.order(self) -> List<LayerName> { @layers.map(layer => layer.name) 
 
 // Returns where the layer that one of this layout's switch keys names is now.
 pub fn Layout.target_position(self, name: Str) -> LayerPosition {
+  claim result < @layers.size and @layers[result].name == name
+
   position_of(@layers, name) else panic("a switch key targets one of its layout's layers")
 }
 

@@ -27,6 +27,16 @@ pub fn Stance.is_on(self, layer: LayerPosition) -> Bool {
 // Returns what pressing a key would do, which the highest layer that's on decides, unless the key
 // is transparent there. Returns none if the key can't be pressed.
 pub fn Stance.meaning(self, layout: Layout, key: Key) -> read Meaning? {
+  claim (result is none) == (key >= layout.key_count() or @is_holding(key))
+  claim if result is some(meaning) {
+    any position in 0..layout.layers.size {
+      layout.layers[position].keys[key] == meaning
+        and @is_on(position)
+        and (position == 0 or meaning is not :transparent)
+        and @is_clear_above(layout, key, position)
+    }
+  }
+
   if key >= layout.key_count() or @is_holding(key) { return none }
   for position in reverse 1..layout.layers.size {
     meaning = layout.layers[position].keys[key]
@@ -36,15 +46,46 @@ pub fn Stance.meaning(self, layout: Layout, key: Key) -> read Meaning? {
   layout.layers[0].keys[key]
 }
 
+spec fn Stance.is_clear_above(self, layout: Layout, key: Key, position: Int) -> Bool {
+  every higher, layer in layout.layers {
+    if higher > position and @is_on(higher) { layer.keys.get(key) == :transparent }
+  }
+}
+
 // Returns the character that tapping a key would type.
 pub fn Stance.character(self, layout: Layout, key: Key) -> Char? {
+  claim if @is_holding(key) { result is none }
+
   if try @meaning(layout, key) is :character(character) { character } else { none }
 }
 
 // Returns the stance after a step, or none if the step isn't possible. Only a hold key can be held,
 // and only the others can be tapped.
 pub fn Stance.after(self, layout: Layout, step: Step) -> Stance? {
+  claim never panics
+
+  // A key that's held can only be released.
+  claim if @is_holding(step.key) and step.action is not :release { result is none }
+
+  // A switch key acts on the layer that it names, wherever that is in the order, and on no other.
+  claim if result is some(next) and step.action is :hold {
+    @meaning(layout, step.key) is some(:hold(name))
+      and next.is_holding(step.key)
+      and every position, layer in layout.layers {
+        next.is_on(position) == (@is_on(position) or layer.name == name)
+      }
+  }
+
+  claim if result is some(next)
+      and step.action is :tap
+      and @meaning(layout, step.key) is some(:toggle(name)) {
+    next.held == @held and every position, layer in layout.layers {
+      (next.toggled[position] != @toggled[position]) == (layer.name == name)
+    }
+  }
+
   key = step.key
+  if key >= layout.key_count() { return none }
   if step.action is :release { return @releasing(key) }
   match (step.action, try @meaning(layout, key)) {
     (:hold, :hold(name)) => @holding(HeldKey { key, layer: layout.target_position(name) })
