@@ -2,7 +2,7 @@
 import json { Json }
 import ./graph { Graph, Limits, explore }
 import ./layout { Key, Layout }
-import ./typing { Step }
+import ./typing { Step, Walk, at_rest, play, types }
 
 // How to type a character, starting at rest. The last step is the tap that types it.
 pub data Sequence { character: Char, steps: List<Step> }
@@ -12,17 +12,44 @@ pub Sequence is Json
 // which there's no way back to rest.
 pub data Findings { sequences: List<Sequence>, unreachable: List<Char>, trap: List<Step>? }
 
+pub spec fn is_shortest(layout: Layout, sequence: Sequence) -> Bool {
+  types(layout, sequence.steps, sequence.character) and every other: Walk {
+    if types(layout, other.steps, sequence.character) { sequence.steps.size <= other.steps.size }
+  }
+}
+
+pub spec fn is_unreachable(layout: Layout, character: Char) -> Bool {
+  every walk: Walk { not types(layout, walk.steps, character) }
+}
+
+pub spec fn are_right(layout: Layout, sequences: [Sequence], unreachable: [Char]) -> Bool {
+  (every sequence in sequences { is_shortest(layout, sequence) })
+    and (every character in unreachable {
+      layout.required.char_list().has(character) and is_unreachable(layout, character)
+    })
+    and every character in layout.required.char_list() {
+      unreachable.has(character) or any sequence in sequences { sequence.character == character }
+    }
+}
+
 // Returns none if the layout is over a limit.
 pub fn analyze(layout: Layout, limits: Limits) -> Findings? {
+  claim if result is some(found) { are_right(layout, found.sequences, found.unreachable) }
+
   graph = try explore(layout, limits)
-  nearest = nearest_taps(layout, graph)
+  nearest = nearest_taps(graph)
   var sequences = List<Sequence>(), unreachable = List<Char>()
-  for character in layout.required.char_list() {
-    if nearest.get(character) is some(tap) {
-      steps = graph.path_to(tap.node) + [Step { action: :tap, key: tap.key }]
-      sequences.push(Sequence { character, steps })
-    } else {
-      unreachable.push(character)
+  required = layout.required.char_list()
+  for at, character in required {
+    invariant every sequence in sequences { is_shortest(layout, sequence) }
+    invariant every lost in unreachable { required.has(lost) and is_unreachable(layout, lost) }
+    invariant every done in required[..at] {
+      unreachable.has(done) or any sequence in sequences { sequence.character == done }
+    }
+
+    match sequence_for(graph, nearest, character) {
+      some(sequence) => sequences.push(sequence)
+      none => unreachable.push(character)
     }
   }
 
@@ -33,15 +60,63 @@ fn shortest_trap(graph: Graph) -> List<Step>? { graph.path_to(try graph.ways_bac
 
 data Tap { node: Size, key: Key }
 
-// Finds the first node at which each character can be typed.
-fn nearest_taps(layout: Layout, graph: Graph) -> Map<Char, Tap> {
+// `nearest` has, for each character that can be typed before `end`, the first node that types it.
+spec fn are_nearest(graph: Graph, nearest: Map<Char, Tap>, end: Int) -> Bool {
+  (every character, tap in nearest {
+    tap.node <= end
+      and graph.nodes.get(tap.node) is some(node)
+      and node.stance.character(graph.layout, tap.key) == character
+  })
+    and every at in 0..graph.nodes.size {
+      every key: Key {
+        if at < end { is_covered(graph, nearest, at, key) }
+      }
+    }
+}
+
+spec fn is_covered(graph: Graph, nearest: Map<Char, Tap>, at: Int, key: Key) -> Bool {
+  if graph.nodes.get(at) is some(node)
+      and node.stance.character(graph.layout, key) is some(character) {
+    nearest.get(character) is some(tap) and tap.node <= at
+  }
+}
+
+fn nearest_taps(graph: Graph) -> Map<Char, Tap> {
+  claim are_nearest(graph, result, graph.nodes.size)
+
   var nearest = Map<Char, Tap>()
   for position, node in graph.nodes {
-    for key in 0..layout.key_count() {
-      character = node.stance.character(layout, key) else continue
+    invariant are_nearest(graph, nearest, position)
+
+    for key in 0..graph.layout.key_count() {
+      invariant are_nearest(graph, nearest, position)
+      invariant every done: Key {
+        if done < key { is_covered(graph, nearest, position, done) }
+      }
+
+      character = node.stance.character(graph.layout, key) else continue
       if not nearest.has(character) { nearest[character] = Tap { node: position, key } }
     }
   }
 
   nearest
+}
+
+fn sequence_for(graph: Graph, nearest: Map<Char, Tap>, character: Char) -> Sequence? {
+  proved require graph.is_complete() and are_nearest(graph, nearest, graph.nodes.size)
+  claim match result {
+    some(sequence) => sequence.character == character and is_shortest(graph.layout, sequence)
+    none => is_unreachable(graph.layout, character)
+  }
+
+  prove every walk: Walk {
+    if types(graph.layout, walk.steps, character) {
+      nearest.get(character) is some(found) and graph.nodes[found.node].distance < walk.steps.size
+    }
+  } by {
+    graph.has_every_stance(walk.steps[..walk.steps.size - 1])
+  }
+
+  tap = try nearest.get(character)
+  Sequence { character, steps: graph.path_to(tap.node) + [Step { action: :tap, key: tap.key }] }
 }

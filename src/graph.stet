@@ -1,6 +1,6 @@
 // Finds every stance that a typist can get into on a layout, and the steps between them.
 import ./layout { Layout }
-import ./typing { Action, Stance, Step, at_rest }
+import ./typing { Stance, Step, at_rest, play }
 
 // The stances can double with each switch key, and so can the steps that it takes to reach one.
 // These limits keep a contrived layout from using up the server.
@@ -13,40 +13,124 @@ data Move { from: Size, step: Step }
 // other stance that leads to it, and the first is the one that found it.
 pub data Node { stance: Stance, distance: Size, moves_in: List<Move> }
 
-// The first node is the stance at rest, and the others follow in order of their distance.
-pub type Graph { pub readonly nodes: List<Node> }
+pub type Graph {
+  pub readonly layout: Layout,
+  pub readonly nodes: List<Node>,
+  pub readonly positions: Map<Stance, Size>,
+}
+  // The first node is the stance at rest, and the others follow in order of their distance.
+  claim @nodes.size > 0 and @nodes[0].stance == at_rest() and @nodes[0].distance == 0
+  claim every j in 0..@nodes.size {
+    every i in 0..j { @nodes[i].distance <= @nodes[j].distance }
+  }
+  claim every stance, at in @positions { at < @nodes.size and @nodes[at].stance == stance }
+  claim every at, node in @nodes { @positions.get(node.stance) == at }
+  claim every node in @nodes {
+    every move in node.moves_in {
+      move.from < @nodes.size and @nodes[move.from].stance.after(@layout, move.step) == node.stance
+    }
+  }
+  claim every at in 1..@nodes.size {
+    @nodes[at].moves_in.size > 0
+      and @nodes[at].moves_in[0].from < at
+      and @nodes[at].distance == @nodes[@nodes[at].moves_in[0].from].distance + 1
+  }
+
+// The graph has wherever this step leads from that node.
+pub spec fn Graph.has_followed(self, from: Int, step: Step) -> Bool {
+  node = @nodes.get(from) else return false
+  next = node.stance.after(@layout, step) else return true
+  next == node.stance
+    or (@positions.get(next) is some(to)
+      and @nodes.get(to) is some(reached)
+      and reached.distance <= node.distance + 1
+      and any move in reached.moves_in { move.from == from })
+}
+
+pub spec fn Graph.is_complete(self) -> Bool {
+  every from in 0..@nodes.size {
+    every step: Step { @has_followed(from, step) }
+  }
+}
 
 // Searches breadth first. Returns none if the layout is over a limit.
 pub fn explore(layout: Layout, limits: Limits) -> Graph? {
-  var nodes: List<Node> = [Node { stance: at_rest(), distance: 0, moves_in: [] }]
-  var positions = Map<Stance, Size>(), from = 0
+  claim if result is some(graph) { graph.layout == layout and graph.is_complete() }
+
+  var positions = Map<Stance, Size>()
   positions[at_rest()] = 0
+  first = Node { stance: at_rest(), distance: 0, moves_in: [] }
+  var graph = Graph { layout, nodes: [first], positions }, from = 0
   steps = every_step(layout)
-  while from < nodes.size {
-    (stance, distance) = (nodes[from].stance, nodes[from].distance)
-    for step in steps {
-      next = stance.after(layout, step) else continue
-      if next == stance { continue }
-      if positions.get(next) is some(to) {
-        // Many keys may toggle the same layer, and keeping them all would only take memory.
-        if nodes[to].moves_in.last()?.from != from { nodes[to].moves_in.push(Move { from, step }) }
-      } else {
-        if nodes.size >= limits.stances or distance >= limits.steps { return none }
-        positions[next] = nodes.size
-        nodes.push(Node { stance: next, distance: distance + 1, moves_in: [Move { from, step }] })
-      }
+  while from < graph.nodes.size {
+    invariant identical(graph.layout, layout) and 0 <= from <= graph.nodes.size
+    invariant if from < graph.nodes.size { graph.is_frontier(from) }
+    invariant every earlier in 0..from {
+      every step: Step { graph.has_followed(earlier, step) }
     }
 
+    for at, step in steps {
+      invariant identical(graph.layout, layout) and graph.is_frontier(from)
+      invariant every earlier in 0..from {
+        every other: Step { graph.has_followed(earlier, other) }
+      }
+
+      invariant every i in 0..at { graph.has_followed(from, steps[i]) }
+
+      graph.follow(from, step)
+    }
+
+    if graph.nodes.size > limits.stances { return none }
+    if graph.nodes[from].distance > limits.steps { return none }
     from += 1
   }
 
-  Graph { nodes }
+  graph
+}
+
+// No node is more than a step further than this one.
+spec fn Graph.is_frontier(self, from: Int) -> Bool {
+  0 <= from < @nodes.size and every node in @nodes { node.distance <= @nodes[from].distance + 1 }
+}
+
+// Records where a step leads from a node.
+fn Graph.follow(edit self, from: Size, step: Step) {
+  proved require @is_frontier(from)
+  claim identical(@layout, old @layout) and @is_frontier(from) and @has_followed(from, step)
+  claim every at in 0..(old @nodes).size {
+    every other: Step {
+      if (old self).has_followed(at, other) { @has_followed(at, other) }
+    }
+  }
+
+  next = @nodes[from].stance.after(@layout, step) else return
+  if next == @nodes[from].stance { return }
+  if @positions.get(next) is some(to) {
+    // Many keys may toggle the same layer, and keeping them all would only take memory.
+    if @nodes[to].moves_in.last()?.from != from { @nodes[to].moves_in.push(Move { from, step }) }
+  } else {
+    distance = @nodes[from].distance + 1
+    @positions[next] = @nodes.size
+    @nodes.push(Node { stance: next, distance, moves_in: [Move { from, step }] })
+  }
 }
 
 fn every_step(layout: Layout) -> List<Step> {
+  claim every step: Step {
+    if step.key < layout.key_count() { result.has(step) }
+  }
+
   var steps = List<Step>()
   for key in 0..layout.key_count() {
-    for action in Action.all { steps.push(Step { action, key }) }
+    invariant every step: Step {
+      if step.key < key { steps.has(step) }
+    }
+
+    steps.extend([
+      Step { action: :tap, key },
+      Step { action: :hold, key },
+      Step { action: :release, key },
+    ])
   }
 
   steps
@@ -54,9 +138,33 @@ fn every_step(layout: Layout) -> List<Step> {
 
 // Returns a shortest sequence from rest to the node at this position.
 pub fn Graph.path_to(self, position: Size) -> List<Step> {
+  require position < @nodes.size
+  claim play(@layout, at_rest(), result) == @nodes[position].stance
+  claim result.size == @nodes[position].distance
+  claim terminates
+  decreases position
+
   if position == 0 { return [] }
   move = @nodes[position].moves_in[0]
+
+  // allow(deep-input): it goes as deep as the distance, which `Limits.steps` bounds.
   @path_to(move.from) + [move.step]
+}
+
+// Every sequence ends at a node, and is no shorter than that node's distance.
+pub proof fn Graph.has_every_stance(self, steps: [Step]) {
+  require @is_complete()
+  claim if play(@layout, at_rest(), steps) is some(stance) {
+    @positions.get(stance) is some(at) and @nodes[at].distance <= steps.size
+  }
+
+  if steps.last() is some(last) {
+    @has_every_stance(steps[..steps.size - 1])
+    if play(@layout, at_rest(), steps[..steps.size - 1]) is some(before)
+        and @positions.get(before) is some(from) {
+      prove @has_followed(from, last)
+    }
+  }
 }
 
 // Returns whether there's a way back to rest from each node, by following the moves backward.

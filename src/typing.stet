@@ -111,3 +111,23 @@ fn Stance.toggling(self, layer: LayerPosition) -> Stance {
   next.toggled[layer] = not @toggled[layer]
   next
 }
+
+// The words in which claims speak of key sequences.
+
+// The stance that these steps lead to, or none if one of them isn't possible.
+pub spec fn play(layout: Layout, start: Stance, steps: [Step]) -> Stance? {
+  last = steps.last() else return start
+  before = play(layout, start, steps[..steps.size - 1]) else return none
+  before.after(layout, last)
+}
+
+// The steps can be taken from rest, and the last is a tap that types this character.
+pub spec fn types(layout: Layout, steps: [Step], character: Char) -> Bool {
+  steps.last() is some(last)
+    and last.action is :tap
+    and play(layout, at_rest(), steps[..steps.size - 1]) is some(stance)
+    and stance.character(layout, last.key) == character
+}
+
+// A sequence of any length.
+pub spec data Walk { steps: List<Step> }
