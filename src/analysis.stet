@@ -2,7 +2,7 @@
 import json { Json }
 import ./graph { Graph, Limits, explore }
 import ./layout { Key, Layout }
-import ./typing { Step, Walk, at_rest, play, types }
+import ./typing { Step, Walk, at_rest, play, traps, types }
 
 // How to type a character, starting at rest. The last step is the tap that types it.
 pub data Sequence { character: Char, steps: List<Step> }
@@ -32,9 +32,20 @@ pub spec fn are_right(layout: Layout, sequences: [Sequence], unreachable: [Char]
     }
 }
 
+// It's none only if the layout has no trap.
+pub spec fn is_shortest_trap(layout: Layout, trap: List<Step>?) -> Bool {
+  match trap {
+    some(steps) => traps(layout, steps) and every other: Walk {
+      if traps(layout, other.steps) { steps.size <= other.steps.size }
+    }
+    none => every walk: Walk { not traps(layout, walk.steps) }
+  }
+}
+
 // Returns none if the layout is over a limit.
 pub fn analyze(layout: Layout, limits: Limits) -> Findings? {
   claim if result is some(found) { are_right(layout, found.sequences, found.unreachable) }
+  claim if result is some(found) { is_shortest_trap(layout, found.trap) }
 
   graph = try explore(layout, limits)
   nearest = nearest_taps(graph)
@@ -56,7 +67,21 @@ pub fn analyze(layout: Layout, limits: Limits) -> Findings? {
   Findings { sequences, unreachable, trap: shortest_trap(graph) }
 }
 
-fn shortest_trap(graph: Graph) -> List<Step>? { graph.path_to(try graph.ways_back().find(false)) }
+fn shortest_trap(graph: Graph) -> List<Step>? {
+  proved require graph.is_complete()
+  claim is_shortest_trap(graph.layout, result)
+
+  first = graph.ways_back().find(false)
+  prove every walk: Walk {
+    if traps(graph.layout, walk.steps) {
+      first is some(at) and graph.nodes[at].distance <= walk.steps.size
+    }
+  } by {
+    graph.has_every_stance(walk.steps)
+  }
+
+  graph.path_to(try first)
+}
 
 data Tap { node: Size, key: Key }
 

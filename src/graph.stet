@@ -1,6 +1,8 @@
 // Finds every stance that a typist can get into on a layout, and the steps between them.
+part proofs/graph
+
 import ./layout { Layout }
-import ./typing { Stance, Step, at_rest, play }
+import ./typing { Stance, Step, Walk, at_rest, can_return, play }
 
 // The stances can double with each switch key, and so can the steps that it takes to reach one.
 // These limits keep a contrived layout from using up the server.
@@ -151,34 +153,58 @@ pub fn Graph.path_to(self, position: Size) -> List<Step> {
   @path_to(move.from) + [move.step]
 }
 
-// Every sequence ends at a node, and is no shorter than that node's distance.
-pub proof fn Graph.has_every_stance(self, steps: [Step]) {
-  require @is_complete()
-  claim if play(@layout, at_rest(), steps) is some(stance) {
-    @positions.get(stance) is some(at) and @nodes[at].distance <= steps.size
-  }
-
-  if steps.last() is some(last) {
-    @has_every_stance(steps[..steps.size - 1])
-    if play(@layout, at_rest(), steps[..steps.size - 1]) is some(before)
-        and @positions.get(before) is some(from) {
-      prove @has_followed(from, last)
-    }
-  }
-}
-
 // Returns whether there's a way back to rest from each node, by following the moves backward.
 pub fn Graph.ways_back(self) -> List<Bool> {
-  var returns = List.filled(@nodes.size, false), pending: List<Size> = [0]
-  returns[0] = true
+  proved require @is_complete()
+  claim result.size == @nodes.size
+  claim every at, node in @nodes { result[at] == can_return(@layout, node.stance) }
+
+  var marked = List.filled(@nodes.size, false), pending: List<Size> = [0]
+  marked[0] = true
+  proof returns_by(@layout, at_rest(), [])
   while pending.pop() is some(position) {
-    for move in @nodes[position].moves_in {
-      if not returns[move.from] {
-        returns[move.from] = true
+    invariant marked.size == @nodes.size and marked[0]
+    invariant every at in pending { at < marked.size and marked[at] }
+    invariant every at, node in @nodes {
+      if marked[at] { can_return(@layout, node.stance) }
+    }
+
+    invariant every at, node in @nodes {
+      if marked[at] and not pending.has(at) {
+        every move in node.moves_in { marked[move.from] }
+      }
+    }
+
+    for done, move in @nodes[position].moves_in {
+      invariant marked.size == @nodes.size and marked[0] and marked[position]
+      invariant every at in pending { at < marked.size and marked[at] }
+      invariant every at, node in @nodes {
+        if marked[at] { can_return(@layout, node.stance) }
+      }
+
+      invariant every at, node in @nodes {
+        if marked[at] and at != position and not pending.has(at) {
+          every other in node.moves_in { marked[other.from] }
+        }
+      }
+
+      invariant every i in 0..done { marked[@nodes[position].moves_in[i].from] }
+
+      proof returns_through(@layout, @nodes[move.from].stance, move.step, @nodes[position].stance)
+      if not marked[move.from] {
+        marked[move.from] = true
         pending.push(move.from)
       }
     }
   }
 
-  returns
+  prove every at, node in @nodes {
+    every walk: Walk {
+      if play(@layout, node.stance, walk.steps) == at_rest() { marked[at] }
+    }
+  } by {
+    @stays_unmarked(marked, at, walk.steps)
+  }
+
+  marked
 }

@@ -131,3 +131,12 @@ pub spec fn types(layout: Layout, steps: [Step], character: Char) -> Bool {
 
 // A sequence of any length.
 pub spec data Walk { steps: List<Step> }
+
+pub spec fn can_return(layout: Layout, stance: Stance) -> Bool {
+  any walk: Walk { play(layout, stance, walk.steps) == at_rest() }
+}
+
+// The steps can be taken from rest, and no others lead back.
+pub spec fn traps(layout: Layout, steps: [Step]) -> Bool {
+  play(layout, at_rest(), steps) is some(stance) and not can_return(layout, stance)
+}
