@@ -5,7 +5,7 @@ import server/store
 import ./analysis { Sequence }
 import ./edit_record { EditRecord, Status }
 import ./layout { Layout }
-import ./verdict { Sound }
+import ./verdict { Sound, is_sound }
 
 pub const maintainer_role = 1
 
@@ -52,6 +52,13 @@ pub fn State.check_is_current(self, number: Int) {
 
 // Makes this the current layout, and returns its number. It's the only way to add a version.
 pub fn State.publish(edit self, sound: Sound, author: Str, now: Moment) -> Int {
+  claim if succeeds {
+    result == @latest()
+      and @versions.row(result) is some(added)
+      and added.layout == sound.layout
+      and is_sound(added.layout, added.sequences)
+  }
+
   if @versions.get(@latest())?.layout == sound.layout {
     fail error.conflict("that would leave the layout as it is", code: "no_effect")
   }

@@ -63,6 +63,7 @@ pub fn Stance.character(self, layout: Layout, key: Key) -> Char? {
 // and only the others can be tapped.
 pub fn Stance.after(self, layout: Layout, step: Step) -> Stance? {
   claim never panics
+  claim terminates
 
   // A key that's held can only be released.
   claim if @is_holding(step.key) and step.action is not :release { result is none }
