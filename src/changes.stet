@@ -22,10 +22,21 @@ pub table Reason | message: error.Sentence {
 // The change at `position` doesn't fit the layout.
 pub data Misfit { position: Size, reason: Reason }
 
+// Each key means the same on the layer of each name, so each switch key has the same target.
+spec fn have_same_keys(a: [Layer], b: [Layer]) -> Bool {
+  every place: Place { meaning_at(a, place) == meaning_at(b, place) }
+}
+
 // Makes the changes one after another.
 pub fn apply(layout: Layout, changes: [Change]) -> Layout {
+  claim if succeeds and changes.all(change => change is :reorder(_)) {
+    have_same_keys(result.layers, layout.layers)
+  }
+
   var layers = copy layout.layers
   for position, change in changes {
+    invariant if changes.all(it => it is :reorder(_)) { have_same_keys(layers, layout.layers) }
+
     make(edit layers, change) catch reason { fail Misfit { position, reason } }
   }
 
@@ -33,6 +44,8 @@ pub fn apply(layout: Layout, changes: [Change]) -> Layout {
 }
 
 fn make(edit layers: List<Layer>, change: Change) {
+  claim if change is :reorder(_) { have_same_keys(layers, old layers) }
+
   match change {
     :set(SetKey { at, meaning }) => {
       if not has_valid_target(layers, meaning) { fail Reason.bad_target }
@@ -55,10 +68,21 @@ fn put(edit layers: List<Layer>, place: Place, meaning: Meaning) {
 }
 
 fn reordered(layers: [Layer], order: [LayerName]) -> List<Layer>? {
+  claim if result is some(moved) { have_same_keys(moved, layers) }
+  claim if result is some(moved) { moved.map(layer => layer.name) == order }
+
   if order.size != layers.size or order[0] != layers[0].name { return none }
   if not layers.all(layer => order.has(layer.name)) { return none }
 
   var moved = List<Layer>()
-  for name in order { moved.push(layers[try position_of(layers, name)]) }
+  for at, name in order {
+    invariant moved.size == at
+    invariant every i in 0..at {
+      position_of(layers, order[i]) is some(from) and moved[i] == layers[from]
+    }
+
+    moved.push(layers[try position_of(layers, name)])
+  }
+
   moved
 }

@@ -109,5 +109,11 @@ pub fn position_of(layers: [Layer], name: Str) -> Size? {
 
 // Returns none if there's no such layer or key.
 pub fn meaning_at(layers: [Layer], place: Place) -> Meaning? {
+  claim every layer in layers {
+    if has_unique_names(layers) and layer.name == place.layer {
+      result == layer.keys.get(place.key)
+    }
+  }
+
   layers[try position_of(layers, place.layer)].keys.get(place.key)
 }

@@ -1,7 +1,7 @@
 // A three-way merge. `original` is the version that an edit was made on, `proposed` is that version
 // with the edit, and `current` is what has been accepted since.
 import json { Json }
-import ./layout { Layer, LayerName, Layout, Meaning, Place, meaning_at }
+import ./layout { Key, Layer, LayerName, Layout, Meaning, Place, meaning_at }
 
 pub type Side = current | proposed
 pub Side is Json
@@ -18,6 +18,16 @@ pub data Merged { layout: Layout, conflicts: List<Conflict> }
 // Layers are matched by name, so an edit to a layer follows it if it has moved. The side to `keep`
 // wins each conflict. Returns none unless the layouts have the same keys and layers.
 pub fn merge(original: Layout, current: Layout, proposed: Layout, keep: Side) -> Merged? {
+  claim (result is not none)
+    == (has_same_shape(original, current) and has_same_shape(original, proposed))
+  claim if result is some(merged) { merged.layout.required == current.required }
+
+  // With no conflict, the result has what each side changed, and nothing else that's new.
+  claim if result is some(merged) and merged.conflicts.is_empty() {
+    keeps_both(original.order(), current.order(), proposed.order(), merged.layout.order())
+      and every layer in merged.layout.layers { keeps_keys(original, current, proposed, layer) }
+  }
+
   if not (has_same_shape(original, current) and has_same_shape(original, proposed)) { return none }
 
   var layers = List<Layer>(), conflicts = List<Conflict>()
@@ -31,9 +41,33 @@ pub fn merge(original: Layout, current: Layout, proposed: Layout, keep: Side) ->
     conflicts.push(:order(OrderConflict { current: orders.current, proposed: orders.proposed }))
   }
 
-  for name in orders.merged(keep) {
+  order = orders.merged(keep)
+  for done, name in order {
+    invariant layers.map(layer => layer.name) == order[..done]
+    invariant if conflicts.is_empty() {
+      not orders.is_conflict()
+        and every layer in layers { keeps_keys(original, current, proposed, layer) }
+    }
+
     var keys = List<Meaning>()
     for key in 0..original.key_count() {
+      invariant keys.size == key
+      invariant if conflicts.is_empty() {
+        not orders.is_conflict()
+          and (every layer in layers { keeps_keys(original, current, proposed, layer) })
+          and every earlier: Key {
+            if earlier < key {
+              keeps_key(
+                original,
+                current,
+                proposed,
+                Place { layer: name, key: earlier },
+                keys[earlier],
+              )
+            }
+          }
+      }
+
       at = Place { layer: name, key }
       three = Three {
         original: known_meaning(original, at),
@@ -52,6 +86,35 @@ pub fn merge(original: Layout, current: Layout, proposed: Layout, keep: Side) ->
   }
 
   Merged { layout: Layout { layers, required: current.required }, conflicts }
+}
+
+spec fn keeps_both<T: Exact + Equal>(original: T, current: T, proposed: T, merged: T) -> Bool {
+  (current == original or merged == current)
+    and (proposed == original or merged == proposed)
+    and (merged == current or merged == proposed)
+}
+
+spec fn keeps_key(
+  original: Layout,
+  current: Layout,
+  proposed: Layout,
+  at: Place,
+  merged: Meaning,
+) -> Bool {
+  keeps_both(
+    meaning_at(original.layers, at),
+    meaning_at(current.layers, at),
+    meaning_at(proposed.layers, at),
+    some(merged),
+  )
+}
+
+spec fn keeps_keys(original: Layout, current: Layout, proposed: Layout, merged: Layer) -> Bool {
+  merged.keys.size == current.key_count() and every key: Key {
+    if key < merged.keys.size {
+      keeps_key(original, current, proposed, Place { layer: merged.name, key }, merged.keys[key])
+    }
+  }
 }
 
 fn has_same_shape(a: Layout, b: Layout) -> Bool {
