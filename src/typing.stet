@@ -15,8 +15,12 @@ data HeldKey { key: Key, layer: LayerPosition }
 pub type Stance { toggled: [Bool; max_layers], held: List<HeldKey> }
 pub Stance is Equal
 
-// Nothing is held or toggled, so only the base layer is on.
-pub fn at_rest() -> Stance { Stance { toggled: [false; max_layers], held: [] } }
+pub fn at_rest() -> Stance {
+  claim every key: Key { not result.is_holding(key) }
+  claim every layer: LayerPosition { result.is_on(layer) == (layer == 0) }
+
+  Stance { toggled: [false; max_layers], held: [] }
+}
 
 pub fn Stance.is_holding(self, key: Key) -> Bool { @held.any(held => held.key == key) }
 
@@ -54,7 +58,9 @@ spec fn Stance.is_clear_above(self, layout: Layout, key: Key, position: Int) -> 
 
 // Returns the character that tapping a key would type.
 pub fn Stance.character(self, layout: Layout, key: Key) -> Char? {
-  claim if @is_holding(key) { result is none }
+  claim every typed: Char {
+    (result == typed) == (@meaning(layout, key) is some(:character(shown)) and shown == typed)
+  }
 
   if try @meaning(layout, key) is :character(character) { character } else { none }
 }
@@ -67,6 +73,18 @@ pub fn Stance.after(self, layout: Layout, step: Step) -> Stance? {
 
   // A key that's held can only be released.
   claim if @is_holding(step.key) and step.action is not :release { result is none }
+
+  claim if @is_holding(step.key) and step.action is :release and step.key < layout.key_count() {
+    result is some(next) and next.toggled == @toggled and every held: HeldKey {
+      next.held.has(held) == (@held.has(held) and held.key != step.key)
+    }
+  }
+
+  // Any other key can be pressed, and one that isn't a switch changes nothing.
+  claim if @meaning(layout, step.key) is some(meaning) {
+    (result is not none) == (step.action == if meaning is :hold(_) { Action.hold } else { :tap })
+      and if meaning.target() is none { result is none or result == self }
+  }
 
   // A switch key acts on the layer that it names, wherever that is in the order, and on no other.
   claim if result is some(next) and step.action is :hold {
