@@ -52,6 +52,7 @@ pub fn analyze(layout: Layout, limits: Limits) -> Findings? {
   var sequences = List<Sequence>(), unreachable = List<Char>()
   required = layout.required.char_list()
   for at, character in required {
+    // Each character so far has a shortest sequence, or else has none at all.
     invariant every sequence in sequences { is_shortest(layout, sequence) }
     invariant every lost in unreachable { required.has(lost) and is_unreachable(layout, lost) }
     invariant every done in required[..at] {

@@ -35,8 +35,6 @@ pub fn apply(layout: Layout, changes: [Change]) -> Layout {
 
   var layers = copy layout.layers
   for position, change in changes {
-    invariant if changes.all(it => it is :reorder(_)) { have_same_keys(layers, layout.layers) }
-
     make(edit layers, change) catch reason { fail Misfit { position, reason } }
   }
 

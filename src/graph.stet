@@ -124,10 +124,6 @@ fn every_step(layout: Layout) -> List<Step> {
 
   var steps = List<Step>()
   for key in 0..layout.key_count() {
-    invariant every step: Step {
-      if step.key < key { steps.has(step) }
-    }
-
     steps.extend([
       Step { action: :tap, key },
       Step { action: :hold, key },
@@ -176,7 +172,6 @@ pub fn Graph.ways_back(self) -> List<Bool> {
     }
 
     for done, move in @nodes[position].moves_in {
-      invariant marked.size == @nodes.size and marked[0] and marked[position]
       invariant every at in pending { at < marked.size and marked[at] }
       invariant every at, node in @nodes {
         if marked[at] { can_return(@layout, node.stance) }

@@ -8,13 +8,7 @@ pub proof fn Graph.has_every_stance(self, steps: [Step]) {
     @positions.get(stance) is some(at) and @nodes[at].distance <= steps.size
   }
 
-  if steps.last() is some(last) {
-    @has_every_stance(steps[..steps.size - 1])
-    if play(@layout, at_rest(), steps[..steps.size - 1]) is some(before)
-        and @positions.get(before) is some(from) {
-      prove @has_followed(from, last)
-    }
-  }
+  if steps.last() is some(last) { @has_every_stance(steps[..steps.size - 1]) }
 }
 
 // If whatever leads to a marked node is marked too, no sequence leads to one from any other.
@@ -33,18 +27,12 @@ proof fn Graph.stays_unmarked(self, marked: [Bool], start: Int, steps: [Step]) {
   if steps.last() is some(last) {
     earlier = steps[..steps.size - 1]
     @stays_unmarked(marked, start, earlier)
-    if play(@layout, @nodes[start].stance, earlier) is some(before)
-        and @positions.get(before) is some(from) {
-      prove @has_followed(from, last)
-    }
   }
 }
 
 proof fn returns_by(layout: Layout, stance: Stance, steps: [Step]) {
   require play(layout, stance, steps) == at_rest()
   claim can_return(layout, stance)
-
-  prove play(layout, stance, Walk { steps }.steps) == at_rest()
 }
 
 proof fn returns_through(layout: Layout, stance: Stance, step: Step, next: Stance) {
@@ -55,6 +43,8 @@ proof fn returns_through(layout: Layout, stance: Stance, step: Step, next: Stanc
     if play(layout, next, walk.steps) == at_rest() { can_return(layout, stance) }
   } by {
     plays_on(layout, stance, step, next, walk.steps)
+
+    // The way back is this step, and then the way back from where it leads.
     returns_by(layout, stance, [step] + walk.steps)
   }
 }
@@ -65,6 +55,5 @@ proof fn plays_on(layout: Layout, stance: Stance, step: Step, next: Stance, step
 
   if not steps.is_empty() {
     plays_on(layout, stance, step, next, steps[..steps.size - 1])
-    prove ([step] + steps)[..steps.size] == [step] + steps[..steps.size - 1]
   }
 }
