@@ -21,3 +21,22 @@ test "a layout that's too complex to explore isn't sound" {
   layout = layout_of("", ["base" + " hold:num".repeat(16), "num" + " _".repeat(16)])
   expect flaws_of(layout) == Flaws { too_complex: true }
 }
+
+// Like the Chinese rings puzzle: a layer can only be toggled while the one before it is the only
+// earlier one that's on, so each layer doubles the steps that it takes to reach the last.
+fn rings(count: Int) -> Layout {
+  rows = List.filled_by(count + 1, layer => {
+    keys = List.filled_by(count, key => {
+      if key == layer { "toggle:ring-{key + 1}" } else if key > layer { "#" } else { "_" }
+    })
+
+    "ring-{layer} {keys.join(" ")}"
+  })
+
+  layout_of("", ([rows[0]] + rows[1..].reversed()).map(row => row[..]))
+}
+
+test "a layout whose stances take too many steps to reach isn't sound" {
+  expect flaws_of(rings(6)) is none  // Its furthest stance takes 63 steps.
+  expect flaws_of(rings(7)) == Flaws { too_complex: true }
+}

@@ -1,20 +1,119 @@
-// Checks the built server, with real sockets and files.
+// Sends the largest layout and the largest edits through the built server, and then kills it.
 import exec
+import json { Json }
 import settings
 import web
+
+const key_count = 128
+const layer_count = 16
+const password = "a long password"
+
+data Login is Json { name: Text, password: Text }
+data Layer is Json { name: Text, keys: List<Text> }
+data Layout is Json { layers: List<Layer>, required: Text }
+data Place is Json { layer: Text, key: Int }
+data SetKey { kind: Text = "set", at: Place, meaning: Text }
+SetKey is Json { kind as "type" }
 
 // Starts the server, and waits until it says that it's ready.
 fn start() -> exec.Child {
   program = settings.program("PROGRAM") else panic("PROGRAM isn't set")
-  options = exec.Start { output: :pipe, error: :inherit, overrides: exec.any_environment() }
+  options = exec.Start {
+    output: :pipe,
+    error: :inherit,
+    overrides: exec.any_environment(),
+    settings: [
+      exec.EnvVar { name: "OWNER_NAME", value: "olga" },
+      exec.EnvVar { name: "OWNER_PASSWORD", value: password },
+    ],
+  }
+
   :started(server) = exec.start(program, options) else panic("the server didn't start")
   if Exec.stream(server, :output)?.next() is none { panic("the server didn't start") }
   server
 }
 
+fn layer_name(layer: Int) -> Text { "layer-{layer}".pad_end(32, '_') }
+
+fn character(number: Int) -> Text {
+  "{Char.of(u32(0x4e00 + number)) else panic("not a character")}"
+}
+
+// Keys 0 to 14 each hold a layer, in any of 32,768 combinations. The other keys have characters,
+// which `shift` rotates within each layer.
+fn meaning(layer: Int, key: Int, shift: Int) -> Text {
+  if key >= 15 { return character(layer * 113 + (key - 15 + shift) % 113) }
+  if layer == 0 { "hold:{layer_name(key + 1)}" } else { "transparent" }
+}
+
+fn largest_layout(shift: Int) -> Layout {
+  layers = List.filled_by(layer_count, layer => Layer {
+    name: layer_name(layer),
+    keys: List.filled_by(key_count, key => meaning(layer, key, shift)),
+  })
+
+  Layout { layers, required: List.filled_by(1_000, number => character(number)).join("") }
+}
+
+fn set_every_key(shift: Int) -> List<SetKey> {
+  List.filled_by(layer_count * key_count, cell => {
+    (layer, key) = (cell / key_count, cell % key_count)
+    SetKey { at: Place { layer: layer_name(layer), key }, meaning: meaning(layer, key, shift) }
+  })
+}
+
+fn call(api: web.Client, method: Str, path: Url, body: Str) -> json.Doc {
+  started = Clock.monotonic()
+  response = api.request(path, web.Request { method, body: :bytes("application/json", body) })
+  Log.line("a call took {Clock.monotonic() - started}")
+  json.parse(response.body)
+}
+
+fn submit(api: web.Client, shift: Int) -> json.Doc {
+  body = json.object().put("title", "Shift").put("based_on", 1).put("changes", set_every_key(shift))
+  call(api, "POST", "/edits", body.finish())
+}
+
 fn main() {
   url = settings.url("URL") else panic("URL isn't set")
+  var api = web.Client { site: web.site(url), timeout: 60s }, server = start()
+  login = call(api, "POST", "/login", json.encode(Login { name: "olga", password }))
+  api.auth = web.bearer_from_secret(copy login.at("token").text(), url)
+
+  first = json.object().put("based_on", 0).put("layout", largest_layout(0)).finish()
+  if call(api, "PUT", "/layout", first).at("sequences").items().count() != 1_000 {
+    panic("a character has no sequence")
+  }
+
+  if submit(api, 1).at("status").text() != "accepted" { panic("a sound edit wasn't accepted") }
+  held = submit(api, 2)
+  if held.at("hold").at("conflicts").items().count() != 113 * layer_count {
+    panic("a conflict was missed")
+  }
+
+  trial = json.object()
+    .put("based_on", 1)
+    .put("changes", set_every_key(2))
+    .put("repairs", set_every_key(3))
+  if call(api, "POST", "/preview", trial.finish()).at("layout").decode<Layout>()
+      != largest_layout(3) {
+    panic("the preview is wrong")
+  }
+
+  acceptance =
+    json.object().put("against", 2).put("keep", "proposed").put("repairs", set_every_key(3))
+  _ = call(api, "POST", "/edits/{held.at("id").text()}/accept", acceptance.finish())
+
+  // The accepted layout is really on the disk.
+  _ = exec.stop(server, :kill, 0s)
   server = start()
-  _ = web.Client { site: web.site(url) }.request("/healthz", web.Request {})
+  if json.parse(api.get("/layout").body).at("layout").decode<Layout>() != largest_layout(3) {
+    panic("the layout is lost")
+  }
+
+  if json.parse(api.get("/edits").body).at("edits").items().count() != 2 {
+    panic("an edit is lost")
+  }
+
   if exec.stop(server, :term, 10s) is not :exited(0) { panic("the server didn't stop cleanly") }
 }
