@@ -20,3 +20,38 @@ SPEC.md is a short brief. These are the answers that were chosen, for the owner 
 4. Reordering layers never changes which layer a switch key targets.
 5. Nobody's accepted change is silently undone by an edit that was made without seeing it.
 6. Only a maintainer decides on a held edit, and a decision is final.
+
+## Other rules
+Typing
+- A sequence starts with only the base layer on. Each hold, tap and release counts as one step, and
+  the releases after the last tap aren't part of it.
+- Being back at the base layer means that nothing is held or toggled.
+- A trap's sequence ends at the step after which there's no way back, which may be a release.
+- A held key keeps its layer on until it's released, even if the layer that the key was on goes off.
+- A layer stays on while it's toggled or any key holds it. So a second key for a layer lets the
+  typist release the first, and then press it there.
+- Nothing can switch to the base layer. A transparent key on the base layer does nothing.
+- A character is one Unicode code point. There's no built-in shift, so capitals need keys of their
+  own.
+
+Merging
+- An edit is compared by its result. It conflicts where it and the current version have both changed
+  a key, or the order of the layers, to different things. The same change twice is made once.
+- An edit can't be merged if the number of keys, the layers' names or the base layer differ from the
+  version that it was made on. It gets 409 `reshaped`, and has to be sent again.
+- Anything that would publish the same layout again gets 409 `no_effect`.
+- A held edit keeps the reasons that it was held for, and is never accepted by itself later. A
+  preview shows how it would merge now.
+- If an edit has conflicts, its flaws are those of the layout in which it wins them all.
+- `keep` settles all of an edit's conflicts the same way, and `repairs` are made after that.
+- A maintainer who names a version that's no longer current gets 409 `stale`.
+- A maintainer may decide on their own edit. An accepted edit's version is credited to its author.
+
+Limits
+- A layout has at most 128 keys, 16 layers and 1,000 required characters. A layer's name is 1 to 32
+  lower-case letters, digits, - or _.
+- A layout is `too_complex`, and can't be accepted, if it can reach over 50,000 combinations of held
+  keys and toggled layers, or one that takes over 64 steps to reach.
+- An edit has at most 2,048 changes and a title of 200 characters. A note has at most 2,000.
+- A member has at most 20 held edits, and can send 300 edits and previews an hour.
+- Versions, edits and accounts are kept for good, and members' names are public.

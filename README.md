@@ -1,3 +1,99 @@
 # Community Keyboard Layout
 
-An HTTP service for a layered keyboard layout that a community edits together.
+An HTTP service for a layered keyboard layout that a community edits together. It merges each edit
+with what has been accepted since, and explores every combination of layers that the result can
+reach. A layout is *sound* if it can type every required character and can always return to its base
+layer. An edit that merges cleanly into a sound layout is accepted at once. Any other is held for a
+maintainer, with its conflicts, the characters that it loses, or a sequence that shows its trap.
+
+## Running it
+
+    stet build
+    OWNER_NAME=olga OWNER_PASSWORD='a long password' tmp/main
+
+It listens on 127.0.0.1:8080 and keeps its data in data/. Set HOST, PORT or DATA to change those.
+The owner is the first maintainer, and is created on the first start.
+
+## An example
+
+The owner puts the first layout. The reply has a shortest sequence for each required character, such
+as `[{"action":"hold","key":0},{"action":"tap","key":2}]` for `1`.
+
+    token() { sed 's/.*"token":"\([^"]*\)".*/Authorization: Bearer \1/'; }
+    olga=$(curl -s 127.0.0.1:8080/login --json '{"name":"olga","password":"a long password"}' | token)
+    curl -X PUT 127.0.0.1:8080/layout -H "$olga" --json '{"based_on": 0, "layout": {
+      "required": "ab1",
+      "layers": [{"name": "base", "keys": ["hold:num", "a", "b"]},
+                 {"name": "num", "keys": ["transparent", "transparent", "1"]}]}}'
+
+A member sends two edits to version 1, each of which is sound by itself. The first is accepted. The
+second is held with `"unreachable":["1"]`, since `1` would now be under the key that reaches it.
+
+    ann=$(curl -s 127.0.0.1:8080/join --json '{"name":"ann","password":"another password"}' | token)
+    curl 127.0.0.1:8080/edits -H "$ann" --json '{"title": "Center the layer key", "based_on": 1,
+      "changes": [{"type": "swap", "first": {"layer": "base", "key": 0},
+                                   "second": {"layer": "base", "key": 1}}]}'
+    curl 127.0.0.1:8080/edits -H "$ann" --json '{"title": "Center the digit", "based_on": 1,
+      "changes": [{"type": "swap", "first": {"layer": "num", "key": 1},
+                                   "second": {"layer": "num", "key": 2}}]}'
+
+The owner repairs the held edit and accepts it.
+
+    id=$(curl -s '127.0.0.1:8080/edits?status=held' | cut -d '"' -f 6)
+    curl 127.0.0.1:8080/edits/$id/accept -H "$olga" --json '{"against": 2,
+      "repairs": [{"type": "set", "at": {"layer": "num", "key": 0}, "meaning": "1"}]}'
+
+## Layouts and changes
+
+Layers are listed from the bottom up, and the first is the base layer. Keys are numbered from 0. The
+highest layer that's on decides what a key means, which is one of these:
+
+| Meaning | What the key does |
+|-|-|
+| Any one character | Types it |
+| `transparent` | What it does on the next layer down that's on |
+| `blocked` | Nothing |
+| `hold:NAME` | Keeps that layer on until the key is released |
+| `toggle:NAME` | Turns that layer on, or off again |
+
+A change is a `set` or a `swap`, as above, or `{"type": "reorder", "layers": [every name]}`.
+
+## Routes
+
+Bodies are JSON, and fields in brackets are optional. A refusal is `{"error", "message"}`, and a 422
+for an unsound layout also has `flaws`: `unreachable`, `trap` and `too_complex`.
+
+| Route | Who | What it takes or gives |
+|-|-|-|
+| `POST /join`, `POST /login` | anyone | `name`, `password`. Gives a bearer token, which `POST /logout` ends |
+| `GET /layout`, `GET /versions/:number` | anyone | A version, with its `layout` and `sequences` |
+| `GET /edits`, `GET /edits/:id` | anyone | Edits, oldest first. Query: [`status`], [`limit`], [`from`, a page's `next`] |
+| `POST /edits` | members | `title`, `based_on`, `changes`. Gives 201, with the `status` accepted or held |
+| `POST /preview` | members | `based_on`, `changes`, [`keep`], [`repairs`]. Gives the merged layout, its conflicts, and its flaws or sequences. Saves nothing |
+| `POST /edits/:id/withdraw` | its author | [`note`] |
+| `POST /edits/:id/reject` | maintainers | [`note`] |
+| `POST /edits/:id/accept` | maintainers | `against` (the current version), [`repairs`], [`note`], and if there are conflicts, which side to `keep`: `current` or `proposed` |
+| `PUT /layout` | maintainers | `based_on` (the current version, or 0), `layout`. This is how to change the required characters, or add or remove keys and layers |
+| `PUT /maintainers/:name` | maintainers | Appoints a member |
+| `DELETE /maintainers/:name` | the owner | Dismisses a maintainer |
+
+## What's proved, and what isn't
+
+Proved, for every layout that's within the limits in NOTES.md:
+- A layout that's published can type every required character, and there's a way back to its base
+  layer after any key sequence.
+- Each sequence that's found types its character, and no shorter one does. A character is called
+  unreachable only if no sequence types it.
+- A trap's sequence leaves no way back, and no shorter one does that.
+- A key that's held can't be pressed again until it's released.
+- Reordering layers leaves every key of every layer as it was, and a switch key acts on the layer
+  that it names, wherever that is.
+- A merge that reports no conflict keeps what each side changed, both in keys and in the order.
+
+Checked on every write: a version never changes, an edit is in its sender's name, only a maintainer
+accepts or rejects a held edit and only its author withdraws it, and a decision is final.
+
+Only tested: that a layout is called too complex only past a limit; what a set or a swap does; which
+conflicts are reported, and how they're settled; that the routes merge the right versions and send
+what was found; and what happens when requests race, or the server or its disk fails. The search is
+also compared with a separate, plain model of a keyboard on random layouts.
