@@ -74,6 +74,8 @@ pub fn Stance.after(self, layout: Layout, step: Step) -> Stance? {
   // A key that's held can only be released.
   claim if @is_holding(step.key) and step.action is not :release { result is none }
 
+  // Only a key that's held can be released, and that frees no other.
+  claim if not @is_holding(step.key) and step.action is :release { result is none }
   claim if @is_holding(step.key) and step.action is :release and step.key < layout.key_count() {
     result is some(next) and next.toggled == @toggled and every held: HeldKey {
       next.held.has(held) == (@held.has(held) and held.key != step.key)
@@ -98,8 +100,16 @@ pub fn Stance.after(self, layout: Layout, step: Step) -> Stance? {
   claim if result is some(next)
       and step.action is :tap
       and @meaning(layout, step.key) is some(:toggle(name)) {
-    next.held == @held and every position, layer in layout.layers {
-      (next.toggled[position] != @toggled[position]) == (layer.name == name)
+    next.held == @held and every position: LayerPosition {
+      (next.toggled[position] != @toggled[position]) == is_named(layout, position, name)
+    }
+  }
+
+  // A hold adds its own key. The others stay down on their layers, and no toggle changes.
+  claim if result is some(next) and @meaning(layout, step.key) is some(:hold(name)) {
+    next.toggled == @toggled and every held: HeldKey {
+      next.held.has(held)
+        == (@held.has(held) or (held.key == step.key and is_named(layout, held.layer, name)))
     }
   }
 
@@ -112,6 +122,10 @@ pub fn Stance.after(self, layout: Layout, step: Step) -> Stance? {
     (_, :toggle(name)) => @toggling(layout.target_position(name))
     else => self
   }
+}
+
+spec fn is_named(layout: Layout, position: Int, name: Str) -> Bool {
+  layout.layers.get(position) is some(layer) and layer.name == name
 }
 
 fn Stance.holding(self, new: HeldKey) -> Stance {
@@ -158,4 +172,21 @@ pub spec fn can_return(layout: Layout, stance: Stance) -> Bool {
 // The steps can be taken from rest, and no others lead back.
 pub spec fn traps(layout: Layout, steps: [Step]) -> Bool {
   play(layout, at_rest(), steps) is some(stance) and not can_return(layout, stance)
+}
+
+// No sequence that can be played presses a key again between holding it and releasing it.
+pub proof fn held_key_is_not_pressed(layout: Layout, start: Stance, steps: [Step], held_at: Size) {
+  require held_at < steps.size and steps[held_at].action is :hold
+  require every later in held_at + 1..steps.size {
+    if steps[later].key == steps[held_at].key { steps[later].action is not :release }
+  }
+
+  claim if play(layout, start, steps) is some(stance) {
+    stance.is_holding(steps[held_at].key)
+      and every later in held_at + 1..steps.size { steps[later].key != steps[held_at].key }
+  }
+
+  if held_at < steps.size - 1 {
+    held_key_is_not_pressed(layout, start, steps[..steps.size - 1], held_at)
+  }
 }

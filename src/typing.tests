@@ -57,3 +57,14 @@ test "the order in which keys were held doesn't matter" {
   (first, second) = (HeldKey { key: 1, layer: 2 }, HeldKey { key: 4, layer: 1 })
   expect at_rest().holding(first).holding(second) == at_rest().holding(second).holding(first)
 }
+
+test "holding a second key leaves the first held, and the toggles as they were" {
+  rows = [
+    "base a hold:num hold:nav toggle:top b",
+    "num 1 _ _ _ _",
+    "nav < x _ _ _",
+    "top _ _ _ _ !",
+  ]
+  expect typed(rows, "3 +1 +2 4 -2 0 4") == "!1!"
+  expect typed(rows, "+1 +2 1") is none
+}
