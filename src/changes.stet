@@ -22,19 +22,40 @@ pub table Reason | message: error.Sentence {
 // The change at `position` doesn't fit the layout.
 pub data Misfit { position: Size, reason: Reason }
 
-// Each key means the same on the layer of each name, so each switch key has the same target.
-spec fn have_same_keys(a: [Layer], b: [Layer]) -> Bool {
-  every place: Place { meaning_at(a, place) == meaning_at(b, place) }
-}
-
 // Makes the changes one after another.
 pub fn apply(layout: Layout, changes: [Change]) -> Layout {
+  claim succeeds == every change in changes { fits(layout.layers, change) }
+  claim if succeeds { is_applied(layout, changes, result) }
   claim if succeeds and changes.all(change => change is :reorder(_)) {
     have_same_keys(result.layers, layout.layers)
   }
 
+  // However the layers are reordered, a key that no set or swap names is as it was.
+  claim if succeeds {
+    every place: Place {
+      if every change in changes { not touches(change, place) } {
+        meaning_at(result.layers, place) == meaning_at(layout.layers, place)
+      }
+    }
+  }
+
   var layers = copy layout.layers
   for position, change in changes {
+    invariant every done in changes[..position] { fits(layout.layers, done) }
+    invariant is_order_of(layout.layers, names(layers))
+    invariant every place: Place { has_key(layers, place) == has_key(layout.layers, place) }
+    invariant names(layers) == order_after(layout.layers, changes[..position])
+    invariant every place: Place {
+      meaning_at(layers, place) == meaning_after(layout.layers, changes[..position], place)
+    }
+
+    invariant every place: Place {
+      if every done in changes[..position] { not touches(done, place) } {
+        meaning_at(layers, place) == meaning_at(layout.layers, place)
+      }
+    }
+
+    prove fits(layers, change) == fits(layout.layers, change)
     make(edit layers, change) catch reason { fail Misfit { position, reason } }
   }
 
@@ -42,7 +63,15 @@ pub fn apply(layout: Layout, changes: [Change]) -> Layout {
 }
 
 fn make(edit layers: List<Layer>, change: Change) {
+  proved require layers.size > 0
+  claim succeeds == fits(old layers, change)
   claim if change is :reorder(_) { have_same_keys(layers, old layers) }
+  claim if succeeds { names(layers) == order_after(old layers, [change]) }
+  claim if succeeds {
+    every place: Place {
+      meaning_at(layers, place) == meaning_after(old layers, [change], place)
+    }
+  }
 
   match change {
     :set(SetKey { at, meaning }) => {
@@ -60,12 +89,22 @@ fn make(edit layers: List<Layer>, change: Change) {
 }
 
 fn put(edit layers: List<Layer>, place: Place, meaning: Meaning) {
+  claim succeeds == (meaning_at(old layers, place) is not none)
+  claim names(layers) == names(old layers)
+  claim if succeeds {
+    every other: Place {
+      meaning_at(layers, other)
+        == if other == place { some(meaning) } else { meaning_at(old layers, other) }
+    }
+  }
+
   position = position_of(layers, place.layer) else fail Reason.no_such_key
   if place.key >= layers[position].keys.size { fail Reason.no_such_key }
   layers[position].keys[place.key] = meaning
 }
 
 fn reordered(layers: [Layer], order: [LayerName]) -> List<Layer>? {
+  claim (result is not none) == is_order_of(layers, order)
   claim if result is some(moved) { have_same_keys(moved, layers) }
   claim if result is some(moved) { moved.map(layer => layer.name) == order }
 
@@ -83,4 +122,75 @@ fn reordered(layers: [Layer], order: [LayerName]) -> List<Layer>? {
   }
 
   moved
+}
+
+// The words in which claims speak of changes.
+
+// Each key means the same on the layer of each name, so each switch key has the same target.
+spec fn have_same_keys(a: [Layer], b: [Layer]) -> Bool {
+  every place: Place { meaning_at(a, place) == meaning_at(b, place) }
+}
+
+// What a key means once the changes are made. It's known by its layer's name, and no reorder has
+// any part in it.
+spec fn meaning_after(layers: [Layer], changes: [Change], place: Place) -> Meaning? {
+  last = changes.last() else return meaning_at(layers, place)
+  earlier = changes[..changes.size - 1]
+  match last {
+    :set(set) if place == set.at => set.meaning
+    :swap(swap) if place == swap.first => meaning_after(layers, earlier, swap.second)
+    :swap(swap) if place == swap.second => meaning_after(layers, earlier, swap.first)
+    else => meaning_after(layers, earlier, place)
+  }
+}
+
+// The last reorder decides the order.
+spec fn order_after(layers: [Layer], changes: [Change]) -> [LayerName] {
+  last = changes.last() else return names(layers)
+  if last is :reorder(order) {
+    order.layers
+  } else {
+    order_after(layers, changes[..changes.size - 1])
+  }
+}
+
+spec fn names(layers: [Layer]) -> [LayerName] { layers.map(layer => layer.name) }
+
+pub spec fn is_applied(layout: Layout, changes: [Change], changed: Layout) -> Bool {
+  changed.required == layout.required
+    and names(changed.layers) == order_after(layout.layers, changes)
+    and every place: Place {
+      meaning_at(changed.layers, place) == meaning_after(layout.layers, changes, place)
+    }
+}
+
+// The change names only keys and layers that are there, doesn't switch to the base layer or move
+// it, and if it's a reorder, names each layer once.
+pub spec fn fits(layers: [Layer], change: Change) -> Bool {
+  base = layers.first() else return false
+  match change {
+    :set(set) => has_key(layers, set.at) and match set.meaning {
+      :hold(name) | :toggle(name) => name != base.name and names(layers).has(name)
+      else => true
+    }
+    :swap(swap) => has_key(layers, swap.first) and has_key(layers, swap.second)
+    :reorder(order) => is_order_of(layers, order.layers)
+  }
+}
+
+spec fn has_key(layers: [Layer], place: Place) -> Bool { meaning_at(layers, place) is not none }
+
+spec fn is_order_of(layers: [Layer], order: [LayerName]) -> Bool {
+  order.size == layers.size > 0
+    and order[0] == layers[0].name
+    and (every layer in layers { order.has(layer.name) })
+    and every name in order { names(layers).has(name) }
+}
+
+spec fn touches(change: Change, place: Place) -> Bool {
+  match change {
+    :set(set) => place == set.at
+    :swap(swap) => place == swap.first or place == swap.second
+    :reorder(_) => false
+  }
 }

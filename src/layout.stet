@@ -115,5 +115,7 @@ pub fn meaning_at(layers: [Layer], place: Place) -> Meaning? {
     }
   }
 
+  claim if every layer in layers { layer.name != place.layer } { result is none }
+
   layers[try position_of(layers, place.layer)].keys.get(place.key)
 }
