@@ -1,5 +1,7 @@
 // A three-way merge. `original` is the version that an edit was made on, `proposed` is that version
 // with the edit, and `current` is what has been accepted since.
+part proofs/merge
+
 import json { Json }
 import ./layout { Key, Layer, LayerName, Layout, Meaning, Place, meaning_at }
 
@@ -21,6 +23,8 @@ pub fn merge(original: Layout, current: Layout, proposed: Layout, keep: Side) ->
   claim (result is not none)
     == (has_same_shape(original, current) and has_same_shape(original, proposed))
   claim if result is some(merged) { merged.layout.required == current.required }
+  claim if result is some(merged) { are_conflicts(original, current, proposed, merged.conflicts) }
+  claim if result is some(merged) { is_merge(original, current, proposed, keep, merged.layout) }
 
   // With no conflict, the result has what each side changed, and nothing else that's new.
   claim if result is some(merged) and merged.conflicts.is_empty() {
@@ -44,28 +48,27 @@ pub fn merge(original: Layout, current: Layout, proposed: Layout, keep: Side) ->
   order = orders.merged(keep)
   for done, name in order {
     invariant layers.map(layer => layer.name) == order[..done]
-    invariant if conflicts.is_empty() {
-      not orders.is_conflict()
-        and every layer in layers { keeps_keys(original, current, proposed, layer) }
+    invariant every layer in layers {
+      settles_keys(original, current, proposed, keep, layer.name, layer.keys)
+        and layer.keys.size == original.key_count()
+    }
+
+    invariant conflicts.all_distinct(conflict => conflict)
+    invariant every conflict: Conflict {
+      conflicts.has(conflict)
+        == (is_real(original, current, proposed, conflict) and is_passed(conflict, order[..done]))
     }
 
     var keys = List<Meaning>()
     for key in 0..original.key_count() {
       invariant keys.size == key
-      invariant if conflicts.is_empty() {
-        not orders.is_conflict()
-          and (every layer in layers { keeps_keys(original, current, proposed, layer) })
-          and every earlier: Key {
-            if earlier < key {
-              keeps_key(
-                original,
-                current,
-                proposed,
-                Place { layer: name, key: earlier },
-                keys[earlier],
-              )
-            }
-          }
+      invariant settles_keys(original, current, proposed, keep, name, keys)
+      invariant conflicts.all_distinct(conflict => conflict)
+      invariant every conflict: Conflict {
+        conflicts.has(conflict)
+          == (is_real(original, current, proposed, conflict)
+            and (is_passed(conflict, order[..done])
+              or (conflict is :key(found) and found.at.layer == name and found.at.key < key)))
       }
 
       at = Place { layer: name, key }
@@ -85,7 +88,107 @@ pub fn merge(original: Layout, current: Layout, proposed: Layout, keep: Side) ->
     layers.push(Layer { name, keys })
   }
 
-  Merged { layout: Layout { layers, required: current.required }, conflicts }
+  layout = Layout { layers, required: current.required }
+  proof layers_settle(original, current, proposed, keep, layout)
+  proof clean_keeps_both(original, current, proposed, keep, layout, conflicts)
+  Merged { layout, conflicts }
+}
+
+fn has_same_shape(a: Layout, b: Layout) -> Bool {
+  a.key_count() == b.key_count()
+    and a.layers[0].name == b.layers[0].name
+    and a.layers.all(layer => b.order().has(layer.name))
+    and b.layers.all(layer => a.order().has(layer.name))
+}
+
+fn known_meaning(layout: Layout, place: Place) -> Meaning {
+  meaning_at(layout.layers, place) else panic("the layouts have the same shape")
+}
+
+// One thing, as each of the layouts has it.
+data Three<T: Equal + Copy> { original: T, current: T, proposed: T }
+
+fn Three.is_conflict(self) -> Bool {
+  @current != @original and @proposed != @original and @current != @proposed
+}
+
+fn Three.merged(self, keep: Side) -> T {
+  if @proposed == @original or (@is_conflict() and keep is :current) { @current } else { @proposed }
+}
+
+// The words in which claims speak of a merge.
+
+// These are all the real conflicts, each once, and no others.
+pub spec fn are_conflicts(
+  original: Layout,
+  current: Layout,
+  proposed: Layout,
+  conflicts: [Conflict],
+) -> Bool {
+  conflicts.all_distinct(conflict => conflict) and every conflict: Conflict {
+    conflicts.has(conflict) == is_real(original, current, proposed, conflict)
+  }
+}
+
+// The sides clash there, and the conflict says truly what each has.
+spec fn is_real(original: Layout, current: Layout, proposed: Layout, conflict: Conflict) -> Bool {
+  match conflict {
+    :key(key) => meaning_at(current.layers, key.at) == key.current
+      and meaning_at(proposed.layers, key.at) == key.proposed
+      and clash(meaning_at(original.layers, key.at), some(key.current), some(key.proposed))
+    :order(order) => current.order() == order.current
+      and proposed.order() == order.proposed
+      and clash(original.order(), order.current, order.proposed)
+  }
+}
+
+spec fn clash<T: Exact + Equal>(original: T, current: T, proposed: T) -> Bool {
+  current != original and proposed != original and current != proposed
+}
+
+pub spec fn is_merge(
+  original: Layout,
+  current: Layout,
+  proposed: Layout,
+  keep: Side,
+  merged: Layout,
+) -> Bool {
+  settles(original.order(), current.order(), proposed.order(), keep, merged.order())
+    and every at: Place {
+      settles_key(original, current, proposed, keep, at, meaning_at(merged.layers, at))
+    }
+}
+
+// `keep` decides where the sides clash, and only there.
+spec fn settles<T: Exact + Equal>(
+  original: T,
+  current: T,
+  proposed: T,
+  keep: Side,
+  merged: T,
+) -> Bool {
+  if not clash(original, current, proposed) {
+    return keeps_both(original, current, proposed, merged)
+  }
+
+  merged == if keep is :current { current } else { proposed }
+}
+
+spec fn settles_key(
+  original: Layout,
+  current: Layout,
+  proposed: Layout,
+  keep: Side,
+  at: Place,
+  merged: Meaning?,
+) -> Bool {
+  settles(
+    meaning_at(original.layers, at),
+    meaning_at(current.layers, at),
+    meaning_at(proposed.layers, at),
+    keep,
+    merged,
+  )
 }
 
 spec fn keeps_both<T: Exact + Equal>(original: T, current: T, proposed: T, merged: T) -> Bool {
@@ -115,26 +218,4 @@ spec fn keeps_keys(original: Layout, current: Layout, proposed: Layout, merged: 
       keeps_key(original, current, proposed, Place { layer: merged.name, key }, merged.keys[key])
     }
   }
-}
-
-fn has_same_shape(a: Layout, b: Layout) -> Bool {
-  a.key_count() == b.key_count()
-    and a.layers[0].name == b.layers[0].name
-    and a.layers.all(layer => b.order().has(layer.name))
-    and b.layers.all(layer => a.order().has(layer.name))
-}
-
-fn known_meaning(layout: Layout, place: Place) -> Meaning {
-  meaning_at(layout.layers, place) else panic("the layouts have the same shape")
-}
-
-// One thing, as each of the layouts has it.
-data Three<T: Equal + Copy> { original: T, current: T, proposed: T }
-
-fn Three.is_conflict(self) -> Bool {
-  @current != @original and @proposed != @original and @current != @proposed
-}
-
-fn Three.merged(self, keep: Side) -> T {
-  if @proposed == @original or (@is_conflict() and keep is :current) { @current } else { @proposed }
 }

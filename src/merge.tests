@@ -55,6 +55,15 @@ test "two different orders conflict" {
   expect merge_of([accepted], [edited], :current).layout == with_changes([accepted])
 }
 
+test "the side to keep decides every conflict, and nothing else" {
+  (ours, theirs) = (set_key("z.0", "r"), set_key("z.1", "s"))
+  accepted: List<Change> = [reorder("base y x z"), set_key("x.0", "p"), set_key("y.1", "p"), ours]
+  edited: List<Change> = [reorder("base x z y"), set_key("x.0", "q"), set_key("y.1", "q"), theirs]
+  expect merge_of(accepted, edited, each(Side.all)).conflicts is [:order(_), :key(_), :key(_)]
+  expect merge_of(accepted, edited, :current).layout == with_changes(accepted + [theirs])
+  expect merge_of(accepted, edited, :proposed).layout == with_changes(edited + [ours])
+}
+
 test "the required characters are those of the current layout" {
   current = Layout { ..original(), required: "ab" }
   expect merge(original(), current, original(), :proposed)?.layout == current

@@ -1,0 +1,112 @@
+// The lemmas and the loops' terms that merge.stet's claims rest on.
+part of merge
+
+spec fn settles_keys(
+  original: Layout,
+  current: Layout,
+  proposed: Layout,
+  keep: Side,
+  layer: LayerName,
+  keys: [Meaning],
+) -> Bool {
+  every key: Key {
+    if key < keys.size {
+      settles_key(original, current, proposed, keep, Place { layer, key }, keys[key])
+    }
+  }
+}
+
+spec fn is_passed(conflict: Conflict, layers: [LayerName]) -> Bool {
+  if conflict is :key(key) { layers.has(key.at.layer) }
+}
+
+// If each of its layers is settled, so is every place, including those that no layout has.
+proof fn layers_settle(
+  original: Layout,
+  current: Layout,
+  proposed: Layout,
+  keep: Side,
+  merged: Layout,
+) {
+  require has_same_shape(original, current) and has_same_shape(original, proposed)
+  require merged.order() == current.order() or merged.order() == proposed.order()
+  require every layer in merged.layers {
+    settles_keys(original, current, proposed, keep, layer.name, layer.keys)
+      and layer.keys.size == original.key_count()
+  }
+
+  claim every at: Place {
+    settles_key(original, current, proposed, keep, at, meaning_at(merged.layers, at))
+  }
+
+  prove every at: Place {
+    settles_key(original, current, proposed, keep, at, meaning_at(merged.layers, at))
+  } by {
+    has_place(original, at)
+    has_place(current, at)
+    has_place(proposed, at)
+    has_place(merged, at)
+    prove original.order().has(at.layer) == current.order().has(at.layer)
+    prove original.order().has(at.layer) == proposed.order().has(at.layer)
+    if merged.layers.first_where(layer => layer.name == at.layer) is some(layer)
+        and at.key < layer.keys.size {
+      prove meaning_at(merged.layers, at) == layer.keys[at.key]
+      prove settles_key(
+        original,
+        current,
+        proposed,
+        keep,
+        Place { layer: layer.name, key: at.key },
+        layer.keys[at.key],
+      )
+    }
+  }
+}
+
+proof fn has_place(layout: Layout, at: Place) {
+  claim (meaning_at(layout.layers, at) is not none)
+    == (layout.order().has(at.layer) and at.key < layout.key_count())
+}
+
+// With no conflict, nothing clashes.
+proof fn clean_keeps_both(
+  original: Layout,
+  current: Layout,
+  proposed: Layout,
+  keep: Side,
+  merged: Layout,
+  conflicts: [Conflict],
+) {
+  require has_same_shape(original, current) and has_same_shape(original, proposed)
+  require are_conflicts(original, current, proposed, conflicts)
+  require every layer in merged.layers {
+    settles_keys(original, current, proposed, keep, layer.name, layer.keys)
+      and layer.keys.size == original.key_count()
+  }
+
+  claim if conflicts.is_empty() {
+    every layer in merged.layers { keeps_keys(original, current, proposed, layer) }
+  }
+
+  prove every at: Place {
+    if conflicts.is_empty() {
+      not clash(
+        meaning_at(original.layers, at),
+        meaning_at(current.layers, at),
+        meaning_at(proposed.layers, at),
+      )
+    }
+  } by {
+    has_place(original, at)
+    has_place(current, at)
+    has_place(proposed, at)
+    if meaning_at(current.layers, at) is some(ours)
+        and meaning_at(proposed.layers, at) is some(theirs) {
+      prove not is_real(original, current, proposed, :key(KeyConflict {
+        at,
+        current: ours,
+        proposed: theirs,
+      }))
+    }
+  }
+}
