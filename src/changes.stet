@@ -156,7 +156,7 @@ spec fn order_after(layers: [Layer], changes: [Change]) -> [LayerName] {
 
 spec fn names(layers: [Layer]) -> [LayerName] { layers.map(layer => layer.name) }
 
-pub spec fn is_applied(layout: Layout, changes: [Change], changed: Layout) -> Bool {
+spec fn is_applied(layout: Layout, changes: [Change], changed: Layout) -> Bool {
   changed.required == layout.required
     and names(changed.layers) == order_after(layout.layers, changes)
     and every place: Place {
@@ -166,7 +166,7 @@ pub spec fn is_applied(layout: Layout, changes: [Change], changed: Layout) -> Bo
 
 // The change names only keys and layers that are there, doesn't switch to the base layer or move
 // it, and if it's a reorder, names each layer once.
-pub spec fn fits(layers: [Layer], change: Change) -> Bool {
+spec fn fits(layers: [Layer], change: Change) -> Bool {
   base = layers.first() else return false
   match change {
     :set(set) => has_key(layers, set.at) and match set.meaning {
@@ -187,7 +187,7 @@ spec fn is_order_of(layers: [Layer], order: [LayerName]) -> Bool {
     and every name in order { names(layers).has(name) }
 }
 
-spec fn touches(change: Change, place: Place) -> Bool {
+pub spec fn touches(change: Change, place: Place) -> Bool {
   match change {
     :set(set) => place == set.at
     :swap(swap) => place == swap.first or place == swap.second

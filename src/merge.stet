@@ -32,6 +32,10 @@ pub fn merge(original: Layout, current: Layout, proposed: Layout, keep: Side) ->
       and every layer in merged.layout.layers { keeps_keys(original, current, proposed, layer) }
   }
 
+  claim if result is some(merged) and merged.conflicts.is_empty() {
+    undoes_nothing(original, current, merged.layout)
+  }
+
   if not (has_same_shape(original, current) and has_same_shape(original, proposed)) { return none }
 
   var layers = List<Layer>(), conflicts = List<Conflict>()
@@ -189,6 +193,16 @@ spec fn settles_key(
     keep,
     merged,
   )
+}
+
+// The layout still has all that changed from `older` to `newer`.
+pub spec fn undoes_nothing(older: Layout, newer: Layout, layout: Layout) -> Bool {
+  layout.required == newer.required
+    and (newer.order() == older.order() or layout.order() == newer.order())
+    and every place: Place {
+      meaning_at(newer.layers, place) == meaning_at(older.layers, place)
+        or meaning_at(layout.layers, place) == meaning_at(newer.layers, place)
+    }
 }
 
 spec fn keeps_both<T: Exact + Equal>(original: T, current: T, proposed: T, merged: T) -> Bool {

@@ -1,18 +1,19 @@
 // Works out what would come of an edit: merges it into a version, and judges the result.
 import error
-import ./changes { Change }
+import ./changes { Change, touches }
 import ./edit_record { Proposal, Settlement }
-import ./layout { Layout }
-import ./merge { Conflict }
+import ./layout { Layout, Place, meaning_at }
+import ./merge { Conflict, undoes_nothing }
 import ./state { State, Version }
-import ./verdict { Flaws, Sound, Verdict }
+import ./verdict { Flaws, Sound, Verdict, is_verdict_on }
 
-// `layout` is the result of the merge and any repairs, and is what the verdict is about.
+// `layout` is the result of the merge and any repairs.
 pub type Review {
   pub readonly layout: Layout,
   pub readonly conflicts: List<Conflict>,
   pub readonly verdict: Verdict,
 }
+  claim is_verdict_on(@layout, @verdict)
 
 // Merges a proposal into the version `against`. Returns none if that has other keys or layers than
 // the proposal was made for. Versions never change, so neither does the answer.
@@ -22,6 +23,45 @@ pub fn review(
   against: Int,
   settlement: Settlement = Settlement {},
 ) -> Review? {
+  // The edit is made on its own version, and the repairs on the merge. Nothing else is refused.
+  claim if state.versions.row(proposal.based_on) is some(older)
+      and state.versions.row(against) is some(newer)
+      and changes.apply(older.layout, proposal.changes) returns edited {
+    match merge.merge(older.layout, newer.layout, edited, settlement.keep else :proposed) {
+      none => succeeds and result is none
+      some(both) => if changes.apply(both.layout, settlement.repairs) returns layout {
+        succeeds
+          and result is some(reviewed)
+          and reviewed.layout == layout
+          and reviewed.conflicts == both.conflicts
+      } else {
+        fails
+      }
+    }
+  } else {
+    fails
+  }
+
+  // A key that neither the edit nor a repair names is as it is now, however old the edit is.
+  claim if succeeds and result is some(reviewed) and state.versions.row(against) is some(newer) {
+    every place: Place {
+      if (every change in proposal.changes { not touches(change, place) })
+          and every repair in settlement.repairs { not touches(repair, place) } {
+        meaning_at(reviewed.layout.layers, place) == meaning_at(newer.layout.layers, place)
+      }
+    }
+  }
+
+  // What was accepted since the edit was made is undone only by a conflict or a repair.
+  claim if succeeds
+      and result is some(reviewed)
+      and reviewed.conflicts.is_empty()
+      and settlement.repairs.is_empty()
+      and state.versions.row(proposal.based_on) is some(older)
+      and state.versions.row(against) is some(newer) {
+    undoes_nothing(older.layout, newer.layout, reviewed.layout)
+  }
+
   original = named_version(state, proposal.based_on, "based_on").layout
   current = named_version(state, against, "against").layout
   proposed = changed(original, proposal.changes, "changes")
@@ -32,6 +72,9 @@ pub fn review(
 
 // Returns the layout if it can be accepted without a maintainer.
 pub fn Review.uncontested(self) -> Sound? {
+  claim (result is not none) == (@conflicts.is_empty() and @verdict is :sound(_))
+  claim if result is some(sound) { sound.layout == @layout }
+
   if @conflicts.is_empty() and @verdict is :sound(sound) { sound } else { none }
 }
 

@@ -45,3 +45,10 @@ test "a conflict needs a maintainer, even if the result is sound" {
   merged = review_of(state, [set_key("base.0", "c")], against: 2)
   expect merged.verdict is :sound(_) and merged.uncontested() is none
 }
+
+test "an edit is made on its own version, and the repairs on the merge" {
+  state = history("", ["base a b c"], [set_key("base.2", "x")])
+  proposal = Proposal { based_on: 1, changes: [swap_keys("base.0", "base.1")] }
+  settlement = Settlement { repairs: [swap_keys("base.1", "base.2")] }
+  expect review(state, proposal, 2, settlement)?.layout == layout_of("", ["base b x a"])
+}

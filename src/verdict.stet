@@ -42,11 +42,15 @@ spec fn are_flaws_of(layout: Layout, flaws: Flaws) -> Bool {
     }
 }
 
-pub fn judge(layout: Layout) -> Verdict {
-  claim match result {
+pub spec fn is_verdict_on(layout: Layout, verdict: Verdict) -> Bool {
+  match verdict {
     :sound(sound) => sound.layout == layout
     :flawed(flaws) => flaws.too_complex or are_flaws_of(layout, flaws)
   }
+}
+
+pub fn judge(layout: Layout) -> Verdict {
+  claim is_verdict_on(layout, result)
 
   found = analysis.analyze(layout, Limits {}) else return :flawed(Flaws { too_complex: true })
   if found.unreachable.is_empty() and found.trap is none {

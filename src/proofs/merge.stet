@@ -84,11 +84,7 @@ proof fn clean_keeps_both(
       and layer.keys.size == original.key_count()
   }
 
-  claim if conflicts.is_empty() {
-    every layer in merged.layers { keeps_keys(original, current, proposed, layer) }
-  }
-
-  prove every at: Place {
+  claim every at: Place {
     if conflicts.is_empty() {
       not clash(
         meaning_at(original.layers, at),
@@ -108,5 +104,9 @@ proof fn clean_keeps_both(
         proposed: theirs,
       }))
     }
+  }
+
+  claim if conflicts.is_empty() {
+    every layer in merged.layers { keeps_keys(original, current, proposed, layer) }
   }
 }
