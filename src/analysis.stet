@@ -46,6 +46,9 @@ pub spec fn is_shortest_trap(layout: Layout, trap: List<Step>?) -> Bool {
 pub fn analyze(layout: Layout, limits: Limits) -> Findings? {
   claim if result is some(found) { are_right(layout, found.sequences, found.unreachable) }
   claim if result is some(found) { is_shortest_trap(layout, found.trap) }
+  claim if result is some(found) and found.unreachable.is_empty() {
+    found.sequences.map(sequence => sequence.character) == layout.required.char_list()
+  }
 
   graph = try explore(layout, limits)
   nearest = nearest_taps(graph)
@@ -57,6 +60,10 @@ pub fn analyze(layout: Layout, limits: Limits) -> Findings? {
     invariant every lost in unreachable { required.has(lost) and is_unreachable(layout, lost) }
     invariant every done in required[..at] {
       unreachable.has(done) or any sequence in sequences { sequence.character == done }
+    }
+
+    invariant if unreachable.is_empty() {
+      sequences.map(sequence => sequence.character) == required[..at]
     }
 
     match sequence_for(graph, nearest, character) {

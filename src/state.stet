@@ -78,6 +78,15 @@ pub fn may_decide(tx: Tx, held: EditRecord, status: Status) -> Bool {
   }
 }
 
+// What's true of all the saved rows. It's proved of a new State, and of each change to one.
+spec fn State.is_valid(self) -> Bool {
+  every number: Int {
+    if @versions.row(number) is some(version) { is_sound(version.layout, version.sequences) }
+  }
+}
+
+pub proof fn new_state_is_valid() { claim State {}.is_valid() }
+
 pub State is saved_state.Stored {
   keeps_members = true
 
@@ -110,5 +119,10 @@ pub State is saved_state.Stored {
       edits.count_by(it => it.held_by_author, tx.user_id) <= 20,
       message: "You have 20 held edits. Withdraw one, or wait for a maintainer.",
     )
+
+    // No run could test this. The `if` leaves out the tests that break a rule on purpose.
+    if not tx.skips_proof {
+      proved require if before.is_valid() { after.is_valid() }
+    }
   }
 }

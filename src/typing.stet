@@ -1,6 +1,6 @@
 // What happens as someone types on a layout.
 import json { Json }
-import ./layout { Key, LayerPosition, Layout, Meaning, max_layers }
+import ./layout { Key, LayerPosition, Layout, Meaning, max_keys, max_layers }
 
 pub type Action = tap | hold | release
 pub data Step { action: Action, key: Key }
@@ -13,6 +13,11 @@ data HeldKey { key: Key, layer: LayerPosition }
 // All that the keyboard remembers. `held` is in the order of its keys, so that holding the same
 // keys in another order gives an equal Stance.
 pub type Stance { toggled: [Bool; max_layers], held: List<HeldKey> }
+  claim every j in 0..@held.size {
+    every i in 0..j { @held[i].key < @held[j].key }
+  }
+  claim @held.size <= max_keys
+
 pub Stance is Equal
 
 pub fn at_rest() -> Stance {
@@ -129,8 +134,11 @@ spec fn is_named(layout: Layout, position: Int, name: Str) -> Bool {
 }
 
 fn Stance.holding(self, new: HeldKey) -> Stance {
+  proved require not @is_holding(new.key)
+
   var next = copy self
   next.held.insert(@held.count(held => held.key < new.key), new)
+  proof pigeonhole_in_range(next.held, held => held.key, 0, max_keys)
   next
 }
 

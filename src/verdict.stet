@@ -9,8 +9,10 @@ pub spec fn is_sound(layout: Layout, sequences: [Sequence]) -> Bool {
   types_all_required(layout, sequences) and always_returns(layout)
 }
 
+// There is one shortest sequence for each required character, in their order, and no other.
 spec fn types_all_required(layout: Layout, sequences: [Sequence]) -> Bool {
   (every sequence in sequences { is_shortest(layout, sequence) })
+    and sequences.map(sequence => sequence.character) == layout.required.char_list()
     and every character in layout.required.char_list() {
       any sequence in sequences { sequence.character == character }
     }
