@@ -9,7 +9,7 @@ import ./edit_record { Changes, Decision, EditRecord, Note, Settlement, Status }
 import ./edits
 import ./merge { Side }
 import ./review
-import ./state { database, may_decide, State }
+import ./state { database, maintainer_role, State }
 import ./versions
 
 pub fn add_routes(edit router: http.Router<Text>) {
@@ -68,6 +68,15 @@ fn held_edit(state: State, tx: Tx, id: Str, status: Status) -> EditRecord {
   if not may_decide(tx, record, status) { fail error.forbidden(code: "not_allowed") }
   if record.status is not :held { fail error.conflict("the edit isn't held", code: "not_held") }
   record
+}
+
+// Returns whether the member whom a change is for may give a held edit this status.
+fn may_decide(tx: Tx, held: EditRecord, status: Status) -> Bool {
+  match status {
+    :accepted | :rejected => tx.role >= maintainer_role
+    :withdrawn => tx.user_id == held.author_id
+    :held => false
+  }
 }
 
 fn save(edit state: State, id: Str, record: EditRecord) -> Response {

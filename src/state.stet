@@ -3,7 +3,7 @@ import error
 import server/saved_state { Tx }
 import server/store
 import ./analysis { Sequence }
-import ./edit_record { EditRecord, Status }
+import ./edit_record { EditRecord }
 import ./layout { Layout }
 import ./verdict { Sound, is_sound }
 
@@ -69,15 +69,6 @@ pub fn State.publish(edit self, sound: Sound, author: Str, now: Moment) -> Int {
   number
 }
 
-// Returns whether the member whom a change is for may give a held edit this status.
-pub fn may_decide(tx: Tx, held: EditRecord, status: Status) -> Bool {
-  match status {
-    :accepted | :rejected => tx.role >= maintainer_role
-    :withdrawn => tx.user_id == held.author_id
-    :held => false
-  }
-}
-
 // What's true of all the saved rows. It's proved of a new State, and of each change to one.
 spec fn State.is_valid(self) -> Bool {
   every number: Int {
@@ -90,6 +81,8 @@ pub proof fn new_state_is_valid() { claim State {}.is_valid() }
 pub State is saved_state.Stored {
   keeps_members = true
 
+  // Each rule is checked at every write. Those with a `proved require` are also proved for every
+  // route, including any that's added later.
   fn rules(before: State, after: State, edit tx: Tx) {
     State { versions, edits } = after
 
@@ -97,21 +90,57 @@ pub State is saved_state.Stored {
       old_version is none and number == before.latest() + 1
     })
 
-    tx.guard_rule("versions are added one at a time, and never changed", only_grows)
+    kept_only_grows =
+      tx.keeps_rule("versions are added one at a time, and never changed", only_grows)
+    proved require kept_only_grows
 
     is_signed = edits.all_new_values(before.edits, row => row.author_id, id => id == tx.user_id)
-    tx.guard_rule("an edit is in the name of the member who sent it", is_signed)
+    kept_is_signed = tx.keeps_rule("an edit is in the name of the member who sent it", is_signed)
+    proved require kept_is_signed
 
     is_final = edits.all_old_rows(before.edits, row => row.status is :held)
-    tx.guard_rule("only a held edit can change", is_final)
+    kept_is_final = tx.keeps_rule("only a held edit can change", is_final)
+    proved require kept_is_final
 
-    is_allowed = edits.all_changes(before.edits, (_, old_row, new_row) => match (old_row, new_row) {
-      (none, _) => true
-      (some(held), some(decided)) => may_decide(tx, held, decided.status)
-      (some(_), none) => false
+    is_allowed = edits.all_changes(
+      before.edits,
+      (_, old_row, new_row) => match (old_row, new_row?.status) {
+        (none, _) => true
+        (some(_), some(:accepted | :rejected)) => tx.role >= maintainer_role
+        (some(held), some(:withdrawn)) => tx.user_id == held.author_id
+        (some(_), some(:held) | none) => false
+      },
+    )
+
+    kept_is_allowed = tx.keeps_rule(
+      "a held edit is decided by a maintainer, or withdrawn by its author",
+      is_allowed,
+    )
+    proved require kept_is_allowed
+
+    starts_undecided = edits.all_changes(before.edits, (_, old_row, new_row) => {
+      sent = new_row else return true
+      old_row is not none or (sent.status is :held | :accepted and sent.decision is none)
     })
 
-    tx.guard_rule("a held edit is decided by a maintainer, or withdrawn by its author", is_allowed)
+    kept_starts_undecided =
+      tx.keeps_rule("a new edit is held or accepted, with no decision", starts_undecided)
+    proved require kept_starts_undecided
+
+    stays_as_sent = edits.all_changes(before.edits, (_, old_row, new_row) => {
+      (some(held), some(decided)) = (old_row, new_row) else return true
+      decided.decision is not none
+        and held == EditRecord {
+          ..decided,
+          status: held.status,
+          version: held.version,
+          decision: held.decision,
+        }
+    })
+
+    kept_stays_as_sent =
+      tx.keeps_rule("a decision is recorded, and leaves the edit as it was sent", stays_as_sent)
+    proved require kept_stays_as_sent
 
     // A request may break this rule, so it has a message for the client, who gets 409.
     tx.guard_rule(

@@ -1,5 +1,5 @@
 // These tests break each rule in `State.rules` on purpose, which the routes never do.
-import ./edit_record { Proposal }
+import ./edit_record { Decision, Proposal, Status }
 import ./samples { layout_of }
 
 fn sample_version(row: Str) -> Version {
@@ -50,7 +50,9 @@ test "an edit is in the name of the member who sent it" {
 }
 
 fn decided_edit(status: Status) -> EditRecord {
-  EditRecord { ..held_edit("ann"), status, version: if status is :accepted { 2 } else { none } }
+  version = if status is :accepted { some(2) } else { none }
+  decision = Decision { by: "mia", at: Moment.epoch(), note: "" }
+  EditRecord { ..held_edit("ann"), status, version, decision }
 }
 
 test "only a held edit can change" {
@@ -64,4 +66,25 @@ test "a held edit is decided by a maintainer, or withdrawn by its author" {
   expect is_allowed(user, state => state.edits.put("held", decided_edit(status)))
     == (user == decider)
   expect not is_allowed(user, state => state.edits.remove("held"))
+}
+
+test "a new edit is held or accepted, with no decision" {
+  bad = each(
+    EditRecord { ..held_edit("ann"), status: each(Status.rejected, :withdrawn) },
+    EditRecord { ..decided_edit(:rejected), status: :held },
+  )
+
+  expect not is_allowed("ann", state => state.edits.put("new", bad))
+}
+
+test "a decision is recorded, and leaves the edit as it was sent" {
+  rejected = decided_edit(:rejected)
+  bad = each(
+    EditRecord { ..rejected, decision: none },
+    EditRecord { ..rejected, title: "Another" },
+    EditRecord { ..rejected, author: "bo" },
+    EditRecord { ..rejected, proposal: Proposal { based_on: 2, changes: [] } },
+  )
+
+  expect not is_allowed("mia", state => state.edits.put("held", bad))
 }
