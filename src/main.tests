@@ -373,6 +373,21 @@ test "a maintainer can appoint another, and only the owner can dismiss one" with
   })
 }
 
+test "a maintainer who is dismissed meanwhile publishes a layout or gets 403" with scenarios {
+  with_layout(olga => {
+    ann = sign_up("ann")
+    _ = olga.put("/maintainers/ann", "")
+    statuses = simulate(only: [], () => {
+      tasks.map_index(2, i => match i {
+        0 => put_layout(ann, 1, layout_of("x", ["base x"])).status()
+        else => olga.delete("/maintainers/ann").status()
+      })
+    })
+
+    expect statuses == [if current_version() == 2 { 200 } else { 403 }, 204]
+  })
+}
+
 test "a member can have 20 held edits, and still send one that's accepted" with scenarios {
   with_layout(_ => {
     ann = sign_up("ann")

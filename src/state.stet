@@ -142,6 +142,25 @@ pub State is saved_state.Stored {
       tx.keeps_rule("a decision is recorded, and leaves the edit as it was sent", stays_as_sent)
     proved require kept_stays_as_sent
 
+    // So nothing is published along with a hold, a rejection or a withdrawal.
+    published = if after.latest() > before.latest() { some(after.latest()) } else { none }
+    has_its_version = edits.all_changes(before.edits, (_, _, new_row) => {
+      record = new_row else return true
+      record.version == published
+        and (published is none or versions.get(after.latest())?.author == record.author)
+    })
+
+    kept_has_its_version =
+      tx.keeps_rule("an edit is accepted just when its author's version is added", has_its_version)
+    proved require kept_has_its_version
+
+    accepted = edits.total_change(before.edits, row => if row.status is :accepted { 1 } else { 0 })
+    has_a_source =
+      published is none or accepted == 1 or (accepted == 0 and tx.role >= maintainer_role)
+    kept_has_a_source =
+      tx.keeps_rule("a version is from one edit, or else from a maintainer", has_a_source)
+    proved require kept_has_a_source
+
     // A request may break this rule, so it has a message for the client, who gets 409.
     tx.guard_rule(
       "a member has at most 20 held edits",

@@ -1,80 +1,101 @@
 // These tests break each rule in `State.rules` on purpose, which the routes never do.
-import ./edit_record { Decision, Proposal, Status }
-import ./samples { layout_of }
+import ./edit_record { Decision, Hold, Proposal, Status }
+import ./samples { layout_of, set_key }
+import ./verdict { Flaws }
 
-fn sample_version(row: Str) -> Version {
+fn version_of(keys: Str, author: Str = "ann") -> Version {
   Version {
-    layout: layout_of("", [row]),
+    layout: layout_of("", ["base {keys}"]),
     sequences: [],
-    author: "mia",
+    author,
     accepted_at: Moment.epoch(),
   }
 }
 
-// Returns whether the rules allow this change to a State with one version and two of Ann's edits.
-// Mia is the only maintainer.
-fn is_allowed(user: Str, change: fn(edit State)) -> Bool {
+// It sets the first key of version 1 to x.
+fn held_edit(author_id: Str = "ann") -> EditRecord {
+  EditRecord {
+    author_id,
+    author: author_id,
+    title: "An edit",
+    proposal: Proposal { based_on: 1, changes: [set_key("base.0", "x")] },
+    submitted_at: Moment.epoch(),
+    status: :held,
+    hold: Hold { against: 2, conflicts: [], flaws: Flaws { too_complex: true } },
+  }
+}
+
+fn decided_edit(status: Status) -> EditRecord {
+  version = if status is :accepted { some(3) } else { none }
+  decision = Decision { by: "mia", at: Moment.epoch(), note: "" }
+  EditRecord { ..held_edit(), status, version, decision }
+}
+
+fn accepted_at_once() -> EditRecord {
+  EditRecord { ..held_edit(), status: :accepted, version: 3, hold: none }
+}
+
+// Returns the first rule that a change breaks, or "". It starts from two versions and two of Ann's
+// edits. Mia is the only maintainer.
+fn broken_rule(user: Str, change: fn(edit State)) -> Text {
   var before = State {}
-  before.versions.put(1, sample_version("base a"))
-  before.edits.put("held", held_edit("ann"))
+  before.versions.put(1, version_of("a b c"))
+  before.versions.put(2, version_of("a y c"))
+  before.edits.put("held", held_edit())
   before.edits.put("rejected", decided_edit(:rejected))
 
   role = if user == "mia" { maintainer_role } else { 0 }
   var after = copy before, tx = saved_state.fake_tx(user, Moment.epoch(), role)
   change(edit after)
   saved_state.run_rules(before, after, edit tx)
-  tx.broken_rule is none
+  copy tx.broken_rule?.text() else ""
+}
+
+// Saves an edit, along with the version that it should make if it's accepted.
+fn State.save(edit self, id: Str, record: EditRecord) {
+  @edits.put(id, record)
+  if record.status is :accepted { @versions.put(3, version_of("x y c")) }
 }
 
 test "versions are added one at a time, and never changed" {
-  expect is_allowed("mia", state => state.versions.put(2, sample_version("base b")))
-  expect not is_allowed("mia", state => state.versions.put(3, sample_version("base b")))
-  expect not is_allowed("mia", state => state.versions.put(1, sample_version("base b")))
-  expect not is_allowed("mia", state => state.versions.remove(1))
-}
+  expect broken_rule("mia", state => state.versions.put(3, version_of("z"))) == ""
 
-fn held_edit(author_id: Str) -> EditRecord {
-  EditRecord {
-    author_id,
-    author: author_id,
-    title: "An edit",
-    proposal: Proposal { based_on: 1, changes: [] },
-    submitted_at: Moment.epoch(),
-    status: :held,
-  }
+  rule = "versions are added one at a time, and never changed"
+  expect broken_rule("mia", state => state.versions.put(each(1, 2, 4), version_of("z"))) == rule
+  expect broken_rule("mia", state => state.versions.remove(1)) == rule
 }
 
 test "an edit is in the name of the member who sent it" {
-  expect is_allowed("mia", state => state.edits.put("new", held_edit("mia")))
-  expect not is_allowed("mia", state => state.edits.put("new", held_edit("bo")))
-}
-
-fn decided_edit(status: Status) -> EditRecord {
-  version = if status is :accepted { some(2) } else { none }
-  decision = Decision { by: "mia", at: Moment.epoch(), note: "" }
-  EditRecord { ..held_edit("ann"), status, version, decision }
+  expect broken_rule("mia", state => state.save("new", held_edit("mia"))) == ""
+  expect broken_rule("mia", state => state.save("new", held_edit("bo")))
+    == "an edit is in the name of the member who sent it"
 }
 
 test "only a held edit can change" {
-  expect not is_allowed("mia", state => state.edits.put("rejected", decided_edit(:accepted)))
-  expect not is_allowed("ann", state => state.edits.put("rejected", decided_edit(:withdrawn)))
+  (user, status) = each(("mia", Status.accepted), ("ann", Status.withdrawn))
+  expect broken_rule(user, state => state.save("rejected", decided_edit(status)))
+    == "only a held edit can change"
 }
 
 test "a held edit is decided by a maintainer, or withdrawn by its author" {
+  rule = "a held edit is decided by a maintainer, or withdrawn by its author"
   (user, status) = (each("mia", "ann", "bo"), each(Status.accepted, :rejected, :withdrawn))
   decider = if status is :withdrawn { "ann" } else { "mia" }
-  expect is_allowed(user, state => state.edits.put("held", decided_edit(status)))
-    == (user == decider)
-  expect not is_allowed(user, state => state.edits.remove("held"))
+  expect broken_rule(user, state => state.save("held", decided_edit(status)))
+    == if user == decider { "" } else { rule }
+  expect broken_rule(user, state => state.edits.remove("held")) == rule
 }
 
 test "a new edit is held or accepted, with no decision" {
   bad = each(
-    EditRecord { ..held_edit("ann"), status: each(Status.rejected, :withdrawn) },
-    EditRecord { ..decided_edit(:rejected), status: :held },
+    EditRecord { ..held_edit(), status: :rejected },
+    EditRecord { ..held_edit(), status: :withdrawn },
+    decided_edit(:held),
+    decided_edit(:accepted),
   )
 
-  expect not is_allowed("ann", state => state.edits.put("new", bad))
+  expect broken_rule("ann", state => state.save("new", bad))
+    == "a new edit is held or accepted, with no decision"
 }
 
 test "a decision is recorded, and leaves the edit as it was sent" {
@@ -83,8 +104,46 @@ test "a decision is recorded, and leaves the edit as it was sent" {
     EditRecord { ..rejected, decision: none },
     EditRecord { ..rejected, title: "Another" },
     EditRecord { ..rejected, author: "bo" },
+    EditRecord { ..rejected, hold: none },
     EditRecord { ..rejected, proposal: Proposal { based_on: 2, changes: [] } },
   )
 
-  expect not is_allowed("mia", state => state.edits.put("held", bad))
+  expect broken_rule("mia", state => state.save("held", bad))
+    == "a decision is recorded, and leaves the edit as it was sent"
+}
+
+const has_its_version = "an edit is accepted just when its author's version is added"
+
+test "an accepted edit's version can't be missing, an older one, or someone else's" {
+  accepted = accepted_at_once()
+  expect broken_rule("ann", state => state.save("new", accepted)) == ""
+
+  expect broken_rule("ann", state => state.edits.put("new", accepted)) == has_its_version
+  expect broken_rule("ann", state => state.save("new", EditRecord { ..accepted, version: 2 }))
+    == has_its_version
+  expect has_its_version == broken_rule("ann", state => {
+    state.edits.put("new", accepted)
+    state.versions.put(3, version_of("x y c", author: "bo"))
+  })
+}
+
+test "a hold, a rejection or a withdrawal publishes nothing" {
+  (user, id, record) = each(
+    ("ann", "new", held_edit()),
+    ("mia", "held", decided_edit(:rejected)),
+    ("ann", "held", decided_edit(:withdrawn)),
+  )
+
+  expect has_its_version == broken_rule(user, state => {
+    state.edits.put(id, record)
+    state.versions.put(3, version_of("x y c"))
+  })
+}
+
+test "a version is from one edit, or else from a maintainer" {
+  rule = "a version is from one edit, or else from a maintainer"
+  expect broken_rule("ann", state => state.versions.put(3, version_of("z"))) == rule
+  expect rule == broken_rule("ann", state => {
+    for id in ["first", "second"] { state.save(id, accepted_at_once()) }
+  })
 }
