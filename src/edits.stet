@@ -119,6 +119,21 @@ fn admit(
   proposal: Proposal,
   reviewed: Review,
 ) -> EditRecord {
+  // It's held only for a reason, and its hold has what the review found.
+  claim if succeeds {
+    if reviewed.conflicts.is_empty() and reviewed.verdict is :sound(_) {
+      result.status is :accepted and state.versions.row(state.latest())?.layout == reviewed.layout
+    } else {
+      result.status is :held
+        and result.hold is some(given)
+        and given.conflicts == reviewed.conflicts
+        and match reviewed.verdict {
+          :sound(_) => given.flaws is none
+          :flawed(flaws) => given.flaws == flaws
+        }
+    }
+  }
+
   record = EditRecord {
     author_id: tx.user_id,
     author: accounts.caller_name(tx),

@@ -3,8 +3,10 @@ import error
 import server/saved_state { Tx }
 import server/store
 import ./analysis { Sequence }
-import ./edit_record { EditRecord }
+import ./changes
+import ./edit_record { EditRecord, Proposal, Settlement }
 import ./layout { Layout }
+import ./merge { Merged, Side }
 import ./verdict { Sound, is_sound }
 
 pub const maintainer_role = 1
@@ -67,6 +69,30 @@ pub fn State.publish(edit self, sound: Sound, author: Str, now: Moment) -> Int {
   version = Version { layout: sound.layout, sequences: sound.sequences, author, accepted_at: now }
   @versions.insert(number, version)
   number
+}
+
+// Returns none if the proposal doesn't fit its version, or can't be merged into the current one.
+fn State.merged(self, proposal: Proposal, keep: Side) -> Merged? {
+  original = (try @versions.get(proposal.based_on)).layout
+  current = (try @versions.get(@latest())).layout
+  proposed = changes.apply(original, proposal.changes) catch _ { return none }
+  merge.merge(original, current, proposed, keep)
+}
+
+// The layout is the edit's merge and its repairs, and a maintainer settled any conflict.
+fn State.is_merge_of(self, record: EditRecord, layout: Layout) -> Bool {
+  settlement = record.decision?.settlement else Settlement {}
+  merged = @merged(record.proposal, settlement.keep else :proposed) else return false
+  repaired = changes.apply(merged.layout, settlement.repairs) catch _ { return false }
+  repaired == layout and (merged.conflicts.is_empty() or settlement.keep is not none)
+}
+
+// The hold has the merge's conflicts, and if there are none, a flaw.
+fn State.is_rightly_held(self, record: EditRecord) -> Bool {
+  hold = record.hold else return false
+  hold.against == @latest()
+    and @merged(record.proposal, :proposed)?.conflicts == hold.conflicts
+    and (not hold.conflicts.is_empty() or hold.flaws is not none)
 }
 
 // What's true of all the saved rows. It's proved of a new State, and of each change to one.
@@ -160,6 +186,20 @@ pub State is saved_state.Stored {
     kept_has_a_source =
       tx.keeps_rule("a version is from one edit, or else from a maintainer", has_a_source)
     proved require kept_has_a_source
+
+    // The routes merge before they write, and a proof can't tie that read to this State. So the
+    // merge is made again here, which costs little beside exploring its result.
+    is_merged = edits.all_changes(before.edits, (_, _, new_row) => {
+      record = new_row else return true
+      match record.status {
+        :accepted =>
+          versions.get(after.latest()) is some(added) and before.is_merge_of(record, added.layout)
+        :held => before.is_rightly_held(record)
+        :rejected | :withdrawn => true
+      }
+    })
+
+    tx.guard_rule("an edit is accepted or held by its merge with the current version", is_merged)
 
     // A request may break this rule, so it has a message for the client, who gets 409.
     tx.guard_rule(

@@ -1,6 +1,7 @@
 // These tests break each rule in `State.rules` on purpose, which the routes never do.
-import ./edit_record { Decision, Hold, Proposal, Status }
-import ./samples { layout_of, set_key }
+import ./edit_record { Decision, Hold, Status }
+import ./merge { KeyConflict }
+import ./samples { layout_of, place_of, set_key }
 import ./verdict { Flaws }
 
 fn version_of(keys: Str, author: Str = "ann") -> Version {
@@ -25,6 +26,21 @@ fn held_edit(author_id: Str = "ann") -> EditRecord {
   }
 }
 
+// It also sets the key that version 2 changed.
+fn clashing_edit() -> EditRecord {
+  conflict = KeyConflict {
+    at: place_of("base.1"),
+    current: :character('y'),
+    proposed: :character('z'),
+  }
+
+  EditRecord {
+    ..held_edit(),
+    proposal: Proposal { based_on: 1, changes: [set_key("base.0", "x"), set_key("base.1", "z")] },
+    hold: Hold { against: 2, conflicts: [:key(conflict)], flaws: none },
+  }
+}
+
 fn decided_edit(status: Status) -> EditRecord {
   version = if status is :accepted { some(3) } else { none }
   decision = Decision { by: "mia", at: Moment.epoch(), note: "" }
@@ -35,13 +51,14 @@ fn accepted_at_once() -> EditRecord {
   EditRecord { ..held_edit(), status: :accepted, version: 3, hold: none }
 }
 
-// Returns the first rule that a change breaks, or "". It starts from two versions and two of Ann's
-// edits. Mia is the only maintainer.
+// Returns the first rule that a change breaks, or "". It starts from two versions and three of
+// Ann's edits. Mia is the only maintainer.
 fn broken_rule(user: Str, change: fn(edit State)) -> Text {
   var before = State {}
   before.versions.put(1, version_of("a b c"))
   before.versions.put(2, version_of("a y c"))
   before.edits.put("held", held_edit())
+  before.edits.put("clashing", clashing_edit())
   before.edits.put("rejected", decided_edit(:rejected))
 
   role = if user == "mia" { maintainer_role } else { 0 }
@@ -55,6 +72,14 @@ fn broken_rule(user: Str, change: fn(edit State)) -> Text {
 fn State.save(edit self, id: Str, record: EditRecord) {
   @edits.put(id, record)
   if record.status is :accepted { @versions.put(3, version_of("x y c")) }
+}
+
+// The same as `broken_rule`, for a change that saves an edit and a version with these keys.
+fn publishing(user: Str, id: Str, record: EditRecord, keys: Str) -> Text {
+  broken_rule(user, state => {
+    state.edits.put(id, record)
+    state.versions.put(3, version_of(keys))
+  })
 }
 
 test "versions are added one at a time, and never changed" {
@@ -134,10 +159,7 @@ test "a hold, a rejection or a withdrawal publishes nothing" {
     ("ann", "held", decided_edit(:withdrawn)),
   )
 
-  expect has_its_version == broken_rule(user, state => {
-    state.edits.put(id, record)
-    state.versions.put(3, version_of("x y c"))
-  })
+  expect publishing(user, id, record, "x y c") == has_its_version
 }
 
 test "a version is from one edit, or else from a maintainer" {
@@ -146,4 +168,60 @@ test "a version is from one edit, or else from a maintainer" {
   expect rule == broken_rule("ann", state => {
     for id in ["first", "second"] { state.save(id, accepted_at_once()) }
   })
+}
+
+const is_merged = "an edit is accepted or held by its merge with the current version"
+
+test "an accepted edit's version has the edit, what was accepted since, and nothing else" {
+  expect publishing("ann", "new", accepted_at_once(), "x y c") == ""
+  expect publishing("ann", "new", accepted_at_once(), each("a y c", "x b c", "x y z")) == is_merged
+}
+
+test "an edit that doesn't merge can't be accepted" {
+  proposal = each(
+    Proposal { based_on: 3, changes: [set_key("base.0", "x")] },
+    Proposal { based_on: 1, changes: [set_key("base.0", "x"), set_key("base.3", "x")] },
+  )
+
+  expect publishing("ann", "new", EditRecord { ..accepted_at_once(), proposal }, "x y c")
+    == is_merged
+}
+
+fn settled(record: EditRecord, settlement: Settlement) -> EditRecord {
+  decision = Decision { by: "mia", at: Moment.epoch(), note: "", settlement }
+  EditRecord { ..record, status: :accepted, version: 3, decision }
+}
+
+test "a version has the repairs that were recorded" {
+  repaired = settled(held_edit(), Settlement { repairs: [set_key("base.2", "z")] })
+  expect publishing("mia", "held", repaired, "x y z") == ""
+  expect publishing("mia", "held", repaired, "x y c") == is_merged
+}
+
+test "a conflict is settled only by a maintainer, and as they chose" {
+  for_current = settled(clashing_edit(), Settlement { keep: :current })
+  expect publishing("mia", "clashing", for_current, "x y c") == ""
+  expect publishing("mia", "clashing", for_current, "x z c") == is_merged
+
+  keys = each("x y c", "x z c")
+  expect publishing("mia", "clashing", settled(clashing_edit(), Settlement {}), keys) == is_merged
+  at_once = EditRecord { ..clashing_edit(), status: :accepted, version: 3, hold: none }
+  expect publishing("ann", "new", at_once, keys) == is_merged
+}
+
+test "an edit is held only with its reasons, against the current version" {
+  expect broken_rule("ann", state => state.save("new", clashing_edit())) == ""
+
+  bad = each(
+    EditRecord { ..held_edit(), hold: none },
+    EditRecord { ..held_edit(), hold: Hold { against: 2, conflicts: [], flaws: none } },
+    EditRecord {
+      ..held_edit(),
+      hold: Hold { against: 1, conflicts: [], flaws: Flaws { too_complex: true } },
+    },
+    EditRecord { ..held_edit(), hold: clashing_edit().hold },
+    EditRecord { ..clashing_edit(), hold: held_edit().hold },
+  )
+
+  expect broken_rule("ann", state => state.save("new", bad)) == is_merged
 }
