@@ -1,6 +1,6 @@
 // Works out how to type each required character on a layout, and whether it has a trap.
 import json { Json }
-import ./graph { Graph, Limits, explore }
+import ./graph { Graph, Limits, explore, is_over }
 import ./layout { Key, Layout }
 import ./typing { Step, Walk, at_rest, play, traps, types }
 
@@ -44,6 +44,7 @@ pub spec fn is_shortest_trap(layout: Layout, trap: List<Step>?) -> Bool {
 
 // Returns none if the layout is over a limit.
 pub fn analyze(layout: Layout, limits: Limits) -> Findings? {
+  claim if result is none { is_over(layout, limits) }
   claim if result is some(found) { are_right(layout, found.sequences, found.unreachable) }
   claim if result is some(found) { is_shortest_trap(layout, found.trap) }
   claim if result is some(found) and found.unreachable.is_empty() {

@@ -55,9 +55,34 @@ pub spec fn Graph.is_complete(self) -> Bool {
   }
 }
 
+pub spec data Stances { items: List<Stance> }
+
+// More stances can be reached than the limit allows, or one of them takes too many steps.
+pub spec fn is_over(layout: Layout, limits: Limits) -> Bool {
+  (any stances: Stances {
+    stances.items.size > limits.stances
+      and stances.items.all_distinct(stance => stance)
+      and every stance in stances.items { can_reach(layout, stance) }
+  })
+    or any stance: Stance {
+      can_reach(layout, stance) and is_beyond(layout, stance, limits.steps)
+    }
+}
+
+spec fn can_reach(layout: Layout, stance: Stance) -> Bool {
+  any walk: Walk { play(layout, at_rest(), walk.steps) == stance }
+}
+
+spec fn is_beyond(layout: Layout, stance: Stance, steps: Int) -> Bool {
+  every walk: Walk {
+    if play(layout, at_rest(), walk.steps) == stance { walk.steps.size > steps }
+  }
+}
+
 // Searches breadth first. Returns none if the layout is over a limit.
 pub fn explore(layout: Layout, limits: Limits) -> Graph? {
   claim if result is some(graph) { graph.layout == layout and graph.is_complete() }
+  claim if result is none { is_over(layout, limits) }
 
   var positions = Map<Stance, Size>()
   positions[at_rest()] = 0
@@ -82,6 +107,7 @@ pub fn explore(layout: Layout, limits: Limits) -> Graph? {
       graph.follow(from, step)
     }
 
+    proof graph.is_over_if_seen(from, limits)
     if graph.nodes.size > limits.stances { return none }
     if graph.nodes[from].distance > limits.steps { return none }
     from += 1

@@ -1,7 +1,7 @@
 // Decides whether a layout may be accepted.
 import json { Json }
 import ./analysis { Sequence, is_shortest, is_shortest_trap, is_unreachable }
-import ./graph { Limits }
+import ./graph { Limits, is_over }
 import ./layout { Layout }
 import ./typing { Step, Walk, at_rest, can_return, play }
 
@@ -47,7 +47,9 @@ spec fn are_flaws_of(layout: Layout, flaws: Flaws) -> Bool {
 pub spec fn is_verdict_on(layout: Layout, verdict: Verdict) -> Bool {
   match verdict {
     :sound(sound) => sound.layout == layout
-    :flawed(flaws) => flaws.too_complex or are_flaws_of(layout, flaws)
+    // The limits are those in NOTES.md, and not whatever the code passes.
+    :flawed(flaws) if flaws.too_complex => is_over(layout, Limits { stances: 50_000, steps: 64 })
+    :flawed(flaws) => are_flaws_of(layout, flaws)
   }
 }
 

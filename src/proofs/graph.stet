@@ -57,3 +57,74 @@ proof fn plays_on(layout: Layout, stance: Stance, step: Step, next: Stance, step
     plays_on(layout, stance, step, next, steps[..steps.size - 1])
   }
 }
+
+// A search that has come as far as `from`, and is past a limit there, shows that the layout is.
+proof fn Graph.is_over_if_seen(self, from: Size, limits: Limits) {
+  require from < @nodes.size and @has_followed_up_to(from)
+  claim if @nodes.size > limits.stances or @nodes[from].distance > limits.steps {
+    is_over(@layout, limits)
+  }
+
+  prove every at, node in @nodes { can_reach(@layout, node.stance) } by { @reaches(at) }
+
+  if @nodes.size > limits.stances {
+    has_too_many(@layout, limits, Stances { items: @nodes.map(node => node.stance) })
+  } else if @nodes[from].distance > limits.steps {
+    prove every walk: Walk {
+      if play(@layout, at_rest(), walk.steps) == @nodes[from].stance {
+        walk.steps.size > limits.steps
+      }
+    } by {
+      @has_near_stances(from, walk.steps)
+    }
+
+    prove is_beyond(@layout, @nodes[from].stance, limits.steps)
+  }
+}
+
+spec fn Graph.has_followed_up_to(self, end: Int) -> Bool {
+  every from in 0..end {
+    every step: Step { @has_followed(from, step) }
+  }
+}
+
+proof fn has_too_many(layout: Layout, limits: Limits, stances: Stances) {
+  require stances.items.size > limits.stances and stances.items.all_distinct(stance => stance)
+  require every stance in stances.items { can_reach(layout, stance) }
+  claim is_over(layout, limits)
+}
+
+proof fn Graph.reaches(self, at: Size) {
+  require at < @nodes.size
+  claim can_reach(@layout, @nodes[at].stance)
+  decreases at
+
+  if at == 0 {
+    reaches_by(@layout, [], at_rest())
+  } else {
+    move = @nodes[at].moves_in[0]
+    @reaches(move.from)
+    prove every walk: Walk {
+      if play(@layout, at_rest(), walk.steps) == @nodes[move.from].stance {
+        can_reach(@layout, @nodes[at].stance)
+      }
+    } by {
+      reaches_by(@layout, walk.steps + [move.step], @nodes[at].stance)
+    }
+  }
+}
+
+proof fn reaches_by(layout: Layout, steps: [Step], stance: Stance) {
+  require play(layout, at_rest(), steps) == stance
+  claim can_reach(layout, stance)
+}
+
+// Like `has_every_stance`, for a search that has only come as far as `from`.
+proof fn Graph.has_near_stances(self, from: Size, steps: [Step]) {
+  require from < @nodes.size and @has_followed_up_to(from)
+  claim if steps.size <= @nodes[from].distance and play(@layout, at_rest(), steps) is some(stance) {
+    @positions.get(stance) is some(at) and @nodes[at].distance <= steps.size
+  }
+
+  if not steps.is_empty() { @has_near_stances(from, steps[..steps.size - 1]) }
+}
