@@ -48,6 +48,9 @@ pub Meaning is FromText {
   }
 }
 
+// A key is saved and sent as its text, so a layout that's read back is the one that was judged.
+pub proof fn meaning_reads_back(meaning: Meaning) { claim Meaning.read(meaning.text()) == meaning }
+
 // Returns the layer that a switch key targets, or none for any other key.
 pub fn Meaning.target(self) -> Str? {
   match self {

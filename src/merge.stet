@@ -99,6 +99,10 @@ pub fn merge(original: Layout, current: Layout, proposed: Layout, keep: Side) ->
 }
 
 fn has_same_shape(a: Layout, b: Layout) -> Bool {
+  // The code and the claims both call this, so only this claim would notice a mistake in it.
+  claim result == (a.layers[0].name == b.layers[0].name and have_same_places(a, b))
+
+  proof places_are_shape(a, b)
   a.key_count() == b.key_count()
     and a.layers[0].name == b.layers[0].name
     and a.layers.all(layer => b.order().has(layer.name))
@@ -121,6 +125,12 @@ fn Three.merged(self, keep: Side) -> T {
 }
 
 // The words in which claims speak of a merge.
+
+spec fn have_same_places(a: Layout, b: Layout) -> Bool {
+  every at: Place {
+    (meaning_at(a.layers, at) is none) == (meaning_at(b.layers, at) is none)
+  }
+}
 
 // These are all the real conflicts, each once, and no others.
 pub spec fn are_conflicts(

@@ -110,3 +110,35 @@ proof fn clean_keeps_both(
     every layer in merged.layers { keeps_keys(original, current, proposed, layer) }
   }
 }
+
+proof fn places_are_shape(a: Layout, b: Layout) {
+  claim have_same_places(a, b)
+    == (a.key_count() == b.key_count()
+      and (every layer in a.layers { b.order().has(layer.name) })
+      and every layer in b.layers { a.order().has(layer.name) })
+
+  if have_same_places(a, b) {
+    prove every layer in a.layers {
+      b.order().has(layer.name) and a.key_count() <= b.key_count()
+    } by {
+      has_place(a, Place { layer: layer.name, key: a.key_count() - 1 })
+      has_place(b, Place { layer: layer.name, key: a.key_count() - 1 })
+    }
+
+    prove every layer in b.layers {
+      a.order().has(layer.name) and b.key_count() <= a.key_count()
+    } by {
+      has_place(a, Place { layer: layer.name, key: b.key_count() - 1 })
+      has_place(b, Place { layer: layer.name, key: b.key_count() - 1 })
+    }
+  } else {
+    prove every at: Place {
+      (meaning_at(a.layers, at) is not none) == (a.order().has(at.layer) and at.key < a.key_count())
+        and (meaning_at(b.layers, at) is not none)
+          == (b.order().has(at.layer) and at.key < b.key_count())
+    } by {
+      has_place(a, at)
+      has_place(b, at)
+    }
+  }
+}
