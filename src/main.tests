@@ -1,12 +1,19 @@
 // These tests run the real server on a simulated network, disk and clock.
+import format
 import json
+import random
 import tasks
 import server/access_test { Customer }
 import server/request_search
 import server/scenarios { Reply, TestClient, anonymous, as_user, kill, start, wait }
+import ./analysis { Sequence }
 import ./changes { Change }
+import ./history { Edit, History, Outcome, Published }
 import ./layout { Layout }
-import ./samples { layout_of, reorder, set_key, swap_keys }
+import ./merge { Conflict, Side }
+import ./model
+import ./samples { layout_of, reorder, set_key, small_changes, swap_keys }
+import ./verdict { Flaws }
 
 fn with_server(scene: fn()) {
   scenarios.run(main, settings: ["OWNER_NAME=olga", "OWNER_PASSWORD=olga password"], scene)
@@ -461,4 +468,163 @@ test "members can't use a maintainer's routes, or withdraw each other's edits" w
 test "no sequence of requests breaks a rule or gets a 500" (seed: request_search.Seed)
     with scenarios {
   request_search.run(with_first_version, seed, set_up_member)
+}
+
+// The rest runs the server beside the plain model in history.tests.
+
+fn expect_conflicts(shown: Str, outcome: Outcome) {
+  conflicts = json.decode<List<Conflict>>(shown)
+  expect conflicts.size == outcome.conflicts.size and outcome.conflicts.all(it => conflicts.has(it))
+}
+
+fn expect_flaws(shown: Str, outcome: Outcome) {
+  expect (shown == "null") == outcome.is_sound()
+  if outcome.is_sound() { return }
+  flaws = json.decode<Flaws>(shown)
+  expect flaws.unreachable == outcome.unreachable and flaws.trap?.size == outcome.trap_size
+  if flaws.trap is some(steps) {
+    expect model.play(outcome.layout, steps) is some(last)
+      and model.is_trapped(outcome.layout, last.keyboard)
+  }
+}
+
+fn expect_sequences(shown: Str, layout: Layout) {
+  sequences = json.decode<List<Sequence>>(shown)
+  expect sequences.map(it => it.character) == layout.required.char_list()
+  for sequence in sequences {
+    expect model.play(layout, sequence.steps)?.typed == sequence.character
+    expect sequence.steps.size == model.fewest_to_type(layout, sequence.character)
+  }
+}
+
+fn send_to_both(edit plain: History, client: TestClient, sent: Edit) {
+  (reply, outcome) = (submit(client, sent.based_on, sent.changes), plain.outcome(sent))
+  var saved = copy sent
+  if outcome.conflicts.is_empty() and outcome.is_sound() {
+    saved = plain.accept(sent, outcome.layout) else {
+      expect reply.text_at("error") == "no_effect"
+      return
+    }
+  } else {
+    expect reply.int_at("hold.against") == plain.versions.size
+    expect_conflicts(reply.json_at("hold.conflicts"), outcome)
+    expect_flaws(reply.json_at("hold.flaws"), outcome)
+  }
+
+  expect reply.text_at("status") == saved.status
+  plain.edits.push(Edit { ..saved, id: reply.text_at("id") })
+}
+
+data Choice is json.Json { keep: Side?, repairs: List<Change> }
+data Trial is json.Json { based_on: Int, changes: List<Change>, choice: format.Flat<Choice> }
+data Acceptance is json.Json { against: Int, choice: format.Flat<Choice> }
+
+// A maintainer previews an edit, and then tries to accept it.
+fn accept_in_both(edit plain: History, olga: TestClient, at: Size, choice: Choice) {
+  sent = plain.edits[at]
+  (against, outcome) = (plain.versions.size, plain.outcome(sent, choice.keep, choice.repairs))
+  shown = olga.post("/preview", json.encode(Trial {
+    based_on: sent.based_on,
+    changes: sent.changes,
+    choice: format.Flat(choice),
+  }))
+
+  expect shown.int_at("against") == against
+    and shown.json_at("layout") == json.encode(outcome.layout)
+  expect_conflicts(shown.json_at("conflicts"), outcome)
+  expect_flaws(shown.json_at("flaws"), outcome)
+  if outcome.is_sound() { expect_sequences(shown.json_at("sequences"), outcome.layout) }
+
+  reply = olga.post("/edits/{sent.id}/accept", json.encode(Acceptance {
+    against,
+    choice: format.Flat(choice),
+  }))
+
+  if sent.status != "held" {
+    expect reply.text_at("error") == "not_held"
+  } else if choice.keep is none and not outcome.conflicts.is_empty() {
+    expect reply.text_at("error") == "conflicts"
+  } else if not outcome.is_sound() {
+    expect_flaws(reply.json_at("flaws"), outcome)
+  } else if plain.accept(sent, outcome.layout) is some(accepted) {
+    expect reply.int_at("version") == accepted.version
+    plain.edits[at] = accepted
+  } else {
+    expect reply.text_at("error") == "no_effect"
+  }
+}
+
+fn close_in_both(edit plain: History, client: TestClient, at: Size, verb: Str, status: Str) {
+  reply = client.post("/edits/{plain.edits[at].id}/{verb}", `{}`)
+  expect reply.status() == if plain.edits[at].status == "held" { 200 } else { 409 }
+  if reply.status() == 200 { plain.edits[at].status = status }
+}
+
+fn expect_history(plain: History) {
+  expect current_version() == plain.versions.size
+  for at, version in plain.versions {
+    shown = anonymous().get("/versions/{at + 1}")
+    expect shown.json_at("layout") == json.encode(version.layout)
+      and shown.text_at("author") == version.author
+    expect_sequences(shown.json_at("sequences"), version.layout)
+  }
+
+  expect anonymous().get("/edits").int_at("edits.size") == plain.edits.size
+  for sent in plain.edits {
+    shown = anonymous().get("/edits/{sent.id}")
+    expect shown.text_at("status") == sent.status
+      and shown.json_at("version") == json.encode(sent.version)
+    expect shown.int_at("based_on") == sent.based_on
+      and shown.json_at("changes") == json.encode(sent.changes)
+  }
+}
+
+test "the server agrees with a plain model of edits and decisions" (seed: u64) with scenarios {
+  set_time_limit(120s)
+  with_server(() => {
+    (olga, ann) = (log_in("olga"), sign_up("ann"))
+    first = layout_of("ab", ["base a hold:x toggle:y", "x b _ _", "y _ c _", "z b _ a"])
+    _ = put_layout(olga, 0, first)
+
+    var rng = random.new(seed)
+    var plain = History { versions: [Published { layout: first, author: "olga" }] }
+    for _ in 0..40 {
+      has_room = plain.edits.count(it => it.status == "held") < 20
+      if plain.edits.is_empty() or (has_room and rng.below(2) == 0) {
+        based_on = 1 + rng.below(plain.versions.size)
+        sent = Edit {
+          id: "",
+          author: "ann",
+          based_on,
+          changes: small_changes(edit rng),
+          status: "held",
+        }
+
+        send_to_both(edit plain, ann, sent)
+        continue
+      }
+
+      // It's usually the latest edit that's held.
+      held = plain.edits.find_last_where(it => it.status == "held")
+      at = if held is some(latest) and rng.below(4) > 0 {
+        latest
+      } else {
+        rng.below(plain.edits.size)
+      }
+
+      match rng.below(8) {
+        0 => close_in_both(edit plain, olga, at, "reject", "rejected")
+        1 => close_in_both(edit plain, ann, at, "withdraw", "withdrawn")
+        else => {
+          keep = Side.all.get(rng.below(3))
+          repairs = if rng.below(2) == 0 { small_changes(edit rng) } else { [] }
+          accept_in_both(edit plain, olga, at, Choice { keep, repairs })
+        }
+      }
+    }
+
+    kill()
+    start([])
+    expect_history(plain)
+  })
 }

@@ -61,3 +61,15 @@ pub fn swap_keys(first: Str, second: Str) -> Change {
 pub fn reorder(names: Str) -> Change {
   :reorder(Reorder { layers: names.words().list().map<LayerName>(name => name) })
 }
+
+// One or two changes to a layout of three keys, whose layers are base, x, y and z.
+pub fn small_changes(edit rng: random.Rng) -> List<Change> {
+  words = "_ _ a b c hold:x hold:y toggle:x toggle:z".words().list()
+  places = "base.0 base.1 base.2 x.0 x.1 y.0 y.2 z.1".words().list()
+  orders = ["base x y z", "base y x z", "base z y x"]
+  List.filled_by(1 + rng.below(2), _ => match rng.below(4) {
+    0 => reorder(orders[rng.below(orders.size)])
+    1 => swap_keys(places[rng.below(places.size)], places[rng.below(places.size)])
+    else => set_key(places[rng.below(places.size)], words[rng.below(words.size)])
+  })
+}

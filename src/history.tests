@@ -1,0 +1,102 @@
+// A plain model of the versions and edits, written from README.md and NOTES.md. It calls none of
+// the code that it checks.
+import ./changes { Change }
+import ./layout { Layer, LayerName, Layout, Meaning, Place }
+import ./merge { Conflict, KeyConflict, OrderConflict, Side }
+import ./model
+
+data Board { order: List<LayerName>, keys: Map<Place, Meaning> }
+
+fn board_of(layout: Layout) -> Board {
+  var board = Board { order: [], keys: Map() }
+  for layer in layout.layers {
+    board.order.push(layer.name)
+    for key, meaning in layer.keys { board.keys[Place { layer: layer.name, key }] = meaning }
+  }
+
+  board
+}
+
+fn Board.make(edit self, changes: [Change]) {
+  for change in changes {
+    match change {
+      :set(set) => @keys[set.at] = set.meaning
+      :swap(swap) =>
+        (@keys[swap.first], @keys[swap.second]) = (@keys[swap.second], @keys[swap.first])
+      :reorder(order) => @order = order.layers
+    }
+  }
+}
+
+fn Board.layout(self, required: Str) -> Layout {
+  layers = @order.map(name => Layer {
+    name,
+    keys: List.filled_by(@keys.size / @order.size, key => @keys[Place { layer: name, key }]),
+  })
+
+  Layout { layers, required }
+}
+
+// What comes of an edit. `trap_size` is the number of steps to the nearest trap.
+pub data Outcome {
+  layout: Layout,
+  conflicts: List<Conflict>,
+  unreachable: List<Char>,
+  trap_size: Int?,
+}
+
+pub fn Outcome.is_sound(self) -> Bool { @unreachable.is_empty() and @trap_size is none }
+
+pub data Edit {
+  id: Text,
+  author: Text,
+  based_on: Int,
+  changes: List<Change>,
+  status: Text,
+  version: Int? = none,
+}
+
+pub data Published { layout: Layout, author: Text }
+
+// Every version has the same keys and layers.
+pub data History { versions: List<Published>, edits: List<Edit> = [] }
+
+pub fn History.current(self) -> Layout { @versions[@versions.size - 1].layout }
+
+// Carries over to the current layout whatever the edit made different in its own.
+pub fn History.outcome(self, sent: Edit, keep: Side? = none, repairs: [Change] = []) -> Outcome {
+  (original, current) = (board_of(@versions[sent.based_on - 1].layout), board_of(@current()))
+  var proposed = copy original, merged = copy current, conflicts = List<Conflict>()
+  proposed.make(sent.changes)
+
+  if proposed.order != original.order {
+    clashes = current.order != original.order and current.order != proposed.order
+    if clashes {
+      conflicts.push(:order(OrderConflict { current: current.order, proposed: proposed.order }))
+    }
+
+    if not clashes or keep != :current { merged.order = proposed.order }
+  }
+
+  for at, meaning in proposed.keys {
+    if meaning == original.keys[at] { continue }
+    clashes = current.keys[at] != original.keys[at] and current.keys[at] != meaning
+    if clashes {
+      conflicts.push(:key(KeyConflict { at, current: current.keys[at], proposed: meaning }))
+    }
+
+    if not clashes or keep != :current { merged.keys[at] = meaning }
+  }
+
+  merged.make(repairs)
+  layout = merged.layout(@current().required)
+  unreachable = layout.required.char_list().filter(it => model.fewest_to_type(layout, it) is none)
+  Outcome { layout, conflicts, unreachable, trap_size: model.fewest_to_trap(layout) }
+}
+
+// Returns the edit with its new status, or none if it would change nothing.
+pub fn History.accept(edit self, sent: Edit, layout: Layout) -> Edit? {
+  if layout == @current() { return none }
+  @versions.push(Published { layout, author: sent.author })
+  Edit { ..sent, status: "accepted", version: @versions.size }
+}
