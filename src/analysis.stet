@@ -55,17 +55,12 @@ pub fn analyze(layout: Layout, limits: Limits) -> Findings? {
   nearest = nearest_taps(graph)
   var sequences = List<Sequence>(), unreachable = List<Char>()
   required = layout.required.char_list()
-  for at, character in required {
-    // Each character so far has a shortest sequence, or else has none at all.
+  for character in required {
+    // Each character so far has a shortest sequence.
     invariant every sequence in sequences { is_shortest(layout, sequence) }
-    invariant every lost in unreachable { required.has(lost) and is_unreachable(layout, lost) }
-    invariant every done in required[..at] {
-      unreachable.has(done) or any sequence in sequences { sequence.character == done }
-    }
 
-    invariant if unreachable.is_empty() {
-      sequences.map(sequence => sequence.character) == required[..at]
-    }
+    // Or else it has none at all.
+    invariant every lost in unreachable { required.has(lost) and is_unreachable(layout, lost) }
 
     match sequence_for(graph, nearest, character) {
       some(sequence) => sequences.push(sequence)

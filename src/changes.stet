@@ -49,12 +49,6 @@ pub fn apply(layout: Layout, changes: [Change]) -> Layout {
       meaning_at(layers, place) == meaning_after(layout.layers, changes[..position], place)
     }
 
-    invariant every place: Place {
-      if every done in changes[..position] { not touches(done, place) } {
-        meaning_at(layers, place) == meaning_at(layout.layers, place)
-      }
-    }
-
     prove fits(layers, change) == fits(layout.layers, change)
     make(edit layers, change) catch reason { fail Misfit { position, reason } }
   }

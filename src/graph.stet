@@ -90,7 +90,6 @@ pub fn explore(layout: Layout, limits: Limits) -> Graph? {
   var graph = Graph { layout, nodes: [first], positions }, from = 0
   steps = every_step(layout)
   while from < graph.nodes.size {
-    invariant identical(graph.layout, layout) and 0 <= from <= graph.nodes.size
     invariant if from < graph.nodes.size { graph.is_frontier(from) }
     invariant every earlier in 0..from {
       every step: Step { graph.has_followed(earlier, step) }

@@ -42,19 +42,8 @@ proof fn returns_through(layout: Layout, stance: Stance, step: Step, next: Stanc
   prove every walk: Walk {
     if play(layout, next, walk.steps) == at_rest() { can_return(layout, stance) }
   } by {
-    plays_on(layout, stance, step, next, walk.steps)
-
     // The way back is this step, and then the way back from where it leads.
     returns_by(layout, stance, [step] + walk.steps)
-  }
-}
-
-proof fn plays_on(layout: Layout, stance: Stance, step: Step, next: Stance, steps: [Step]) {
-  require stance.after(layout, step) == next
-  claim play(layout, stance, [step] + steps) == play(layout, next, steps)
-
-  if not steps.is_empty() {
-    plays_on(layout, stance, step, next, steps[..steps.size - 1])
   }
 }
 

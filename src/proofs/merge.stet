@@ -43,23 +43,6 @@ proof fn layers_settle(
     settles_key(original, current, proposed, keep, at, meaning_at(merged.layers, at))
   } by {
     has_place(original, at)
-    has_place(current, at)
-    has_place(proposed, at)
-    has_place(merged, at)
-    prove original.order().has(at.layer) == current.order().has(at.layer)
-    prove original.order().has(at.layer) == proposed.order().has(at.layer)
-    if merged.layers.first_where(layer => layer.name == at.layer) is some(layer)
-        and at.key < layer.keys.size {
-      prove meaning_at(merged.layers, at) == layer.keys[at.key]
-      prove settles_key(
-        original,
-        current,
-        proposed,
-        keep,
-        Place { layer: layer.name, key: at.key },
-        layer.keys[at.key],
-      )
-    }
   }
 }
 
@@ -93,9 +76,6 @@ proof fn clean_keeps_both(
       )
     }
   } by {
-    has_place(original, at)
-    has_place(current, at)
-    has_place(proposed, at)
     if meaning_at(current.layers, at) is some(ours)
         and meaning_at(proposed.layers, at) is some(theirs) {
       prove not is_real(original, current, proposed, :key(KeyConflict {
