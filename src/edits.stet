@@ -119,6 +119,9 @@ fn admit(
   proposal: Proposal,
   reviewed: Review,
 ) -> EditRecord {
+  // It's refused only if it would change nothing.
+  claim if fails { (old state).is_current_layout(reviewed.layout) }
+
   // It's held only for a reason, and its hold has what the review found.
   claim if succeeds {
     if reviewed.conflicts.is_empty() and reviewed.verdict is :sound(_) {

@@ -52,8 +52,13 @@ pub fn State.check_is_current(self, number: Int) {
   }
 }
 
+pub spec fn State.is_current_layout(self, layout: Layout) -> Bool {
+  @versions.row(@latest()) is some(current) and current.layout == layout
+}
+
 // Makes this the current layout, and returns its number. It's the only way to add a version.
 pub fn State.publish(edit self, sound: Sound, author: Str, now: Moment) -> Int {
+  claim fails == (old self).is_current_layout(sound.layout)
   claim if succeeds {
     result == @latest()
       and @versions.row(result) is some(added)
