@@ -3,6 +3,9 @@
 ## Open questions
 SPEC.md is a short brief. These are the answers that were chosen, for the owner to confirm.
 
+- **Is a change that was taken back protected by rule 5?** Not today. A merge compares an edit's own
+  version with the current one, and not those between. So if a key goes from `a` to `b` and back, an
+  edit from before both can set it to `b` again, with no conflict.
 - **Does every edit wait for a maintainer?** No. One that merges cleanly into a sound layout is
   accepted at once. The rest are held.
 - **Can a maintainer accept an edit that loses a character or has a trap?** No. They can settle its
@@ -20,6 +23,8 @@ SPEC.md is a short brief. These are the answers that were chosen, for the owner 
 4. Reordering layers never changes which layer a switch key targets.
 5. Nobody's accepted change is silently undone by an edit that was made without seeing it.
 6. Only a maintainer decides on a held edit, and a decision is final.
+7. An accepted edit has a version of its own, which is its merge with any repairs. An edit that's
+   held, rejected or withdrawn publishes nothing, and no edit is rewritten after it's sent.
 
 ## Other rules
 Typing

@@ -79,21 +79,61 @@ for an unsound layout also has `flaws`: `unreachable`, `trap` and `too_complex`.
 
 ## What's proved, and what isn't
 
-Proved, for every layout that's within the limits in NOTES.md:
-- A layout that's published can type every required character, and there's a way back to its base
-  layer after any key sequence.
+### Proved, for every layout and edit
+
+Typing
 - Each sequence that's found types its character, and no shorter one does. A character is called
   unreachable only if no sequence types it.
 - A trap's sequence leaves no way back, and no shorter one does that.
-- A key that's held can't be pressed again until it's released.
-- Reordering layers leaves every key of every layer as it was, and a switch key acts on the layer
-  that it names, wherever that is.
-- A merge that reports no conflict keeps what each side changed, both in keys and in the order.
+- A layout is called too complex only if it's past a limit in NOTES.md.
+- No sequence presses a key between holding it and releasing it. A hold or a release leaves the
+  other held keys and the toggles alone, and a switch key acts only on the layer that it names.
 
-Checked on every write: a version never changes, an edit is in its sender's name, only a maintainer
-accepts or rejects a held edit and only its author withdraws it, and a decision is final.
+Changes
+- A set gives a key its meaning, a swap exchanges two, and the last reorder gives the order. Every
+  other key, and the required characters, stay as they were. So no reorder changes a switch key's
+  target, whatever other changes come with it.
+- Changes are refused just when one names a key or a layer that isn't there, switches to the base
+  layer, or has a bad order.
 
-Only tested: that a layout is called too complex only past a limit; what a set or a swap does; which
-conflicts are reported, and how they're settled; that the routes merge the right versions and send
-what was found; and what happens when requests race, or the server or its disk fails. The search is
-also compared with a separate, plain model of a keyboard on random layouts.
+Merging
+- Layouts are merged just when they have the same keys, layers and base layer.
+- The conflicts are exactly where both sides changed a key, or the order, to different things, and
+  each is reported once. `keep` decides those alone, and all else that either side changed is kept.
+- A review makes the edit on the version that it names, merges that into the version that it's
+  against, and then makes the repairs. Its verdict is about the layout that comes of that.
+- Without a conflict or a repair, a review keeps all that's different between those two versions. It
+  doesn't look at the versions between them (see the first question in NOTES.md).
+- A new edit whose review is clean and sound is published, unless it would change nothing. Any other
+  that merges is held, with the review's conflicts and flaws. The limits on a member still apply.
+
+### Proved of the saved data, for every route
+
+- Every version has a shortest sequence for each required character, in their order, and a way back
+  to its base layer after any key sequence.
+- Versions are added one at a time, and never change. Each is from one edit, or from a maintainer.
+- An edit is accepted just when a new version in its author's name is added with it. A hold, a
+  rejection or a withdrawal publishes nothing.
+- A new edit has its sender's id, and no decision.
+- Only a maintainer accepts or rejects a held edit, and only its author withdraws it. The decision
+  is recorded, leaves the edit as it was sent, and is final.
+
+All but the first are also checked on every write. The proofs are about writes: they trust Stet's
+store and its sign-in, and nothing judges a stored version again when it's read.
+
+### Checked on every write, and not proved
+
+- An accepted edit's version is its merge with the version before, with the recorded repairs, and a
+  maintainer chose a side if there was a conflict.
+- A new hold has the conflicts of the edit's merge with the current version, or else some flaw.
+- A member has at most 20 held edits.
+
+### Only tested
+
+- That the routes use what was asked for, and send what was found or stored. The server is compared
+  with a separate, plain model on random edits, previews and decisions, and so is the search on
+  random layouts.
+- That a layout past a limit is refused, and that a maintainer's stale request is.
+- That a review ends in time, and doesn't panic. The proofs are about calls that return.
+- Accounts, appointing maintainers, and the limit on reviews.
+- What happens when requests race, or the server or its disk fails.

@@ -112,8 +112,8 @@ pub proof fn new_state_is_valid() { claim State {}.is_valid() }
 pub State is saved_state.Stored {
   keeps_members = true
 
-  // Each rule is checked at every write. Those with a `proved require` are also proved for every
-  // route, including any that's added later.
+  // Each named rule is checked at every write. Those with a `proved require` are also proved for
+  // every route, including any that's added later.
   fn rules(before: State, after: State, edit tx: Tx) {
     State { versions, edits } = after
 
