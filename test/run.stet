@@ -1,7 +1,9 @@
-// Sends the largest layout and the largest edits through the built server, and then kills it.
+// Sends the largest layout and the largest edits through the built server, and then kills it. It
+// also races a slow edit with quick ones, since a review takes no time in a scenario test.
 import exec
 import json { Json }
 import settings
+import tasks
 import web
 
 const key_count = 128
@@ -74,6 +76,36 @@ fn submit(api: web.Client, shift: Int) -> json.Doc {
   call(api, "POST", "/edits", body.finish())
 }
 
+fn set_base_keys(api: web.Client, based_on: Int, count: Int, to: Str) -> json.Doc {
+  list = List.filled_by(count, key => SetKey { at: Place { layer: "base", key }, meaning: to })
+  body = json.object().put("title", "Set").put("based_on", based_on).put("changes", list).finish()
+  request = web.Request { method: "POST", body: :bytes("application/json", body) }
+  json.parse(api.request("/edits", request).body)
+}
+
+// An edit that's slow to review doesn't have to wait until everyone else has stopped editing.
+fn race_slow_edit(owner: web.Client, url: Url) {
+  var member = web.Client { site: web.site(url), timeout: 60s }
+  joined = call(member, "POST", "/join", json.encode(Login { name: "ann", password }))
+  member.auth = web.bearer_from_secret(copy joined.at("token").text(), url)
+
+  keys = List.filled_by<Text>(key_count, _ => "transparent")
+  layout = Layout { layers: ["base", "num"].map(name => Layer { name, keys }), required: "" }
+  replaced = json.parse(owner.get("/layout").body).at("version").int()
+  body = json.object().put("based_on", replaced).put("layout", layout).finish()
+  first = call(owner, "PUT", "/layout", body).at("version").int()
+
+  quick_edits = 200
+  (against, _) = tasks.all(
+    () => set_base_keys(owner, first, 16, "hold:num").at("hold").at("against").int(),
+    () => {
+      for i in 0..quick_edits { _ = set_base_keys(member, first + i, 1, character(i)) }
+    },
+  )
+
+  if against >= first + quick_edits / 2 { panic("{against - first} edits overtook a slow one") }
+}
+
 fn main() {
   url = settings.url("URL") else panic("URL isn't set")
   var api = web.Client { site: web.site(url), timeout: 60s }, server = start()
@@ -114,6 +146,8 @@ fn main() {
   if json.parse(api.get("/edits").body).at("edits").items().count() != 2 {
     panic("an edit is lost")
   }
+
+  race_slow_edit(api, url)
 
   if exec.stop(server, :term, 10s) is not :exited(0) { panic("the server didn't stop cleanly") }
 }
