@@ -14,7 +14,16 @@ import ./decisions
 import ./edits
 import ./preview
 import ./state { database, maintainer_role, owner_role }
+import ./verdict
 import ./versions
+
+// A request explores one layout at most, so a member's limit on reviews is a limit on their work.
+claim before verdict.judge(_) inside edits.submit,
+    preview.preview,
+    decisions.accept,
+    versions.replace_layout {
+  not verdict.judge called
+}
 
 fn add_routes(edit router: http.Router<Text>) {
   accounts.add_routes(edit router)
