@@ -50,6 +50,8 @@ Merging
 - If an edit has conflicts, its flaws are those of the layout in which it wins them all.
 - `keep` settles all of an edit's conflicts the same way, and `repairs` are made after that.
 - A maintainer who names a version that's no longer current gets 409 `stale`.
+- Edits, acceptances and whole layouts are saved one at a time, and members take turns. One that
+  gets no turn within about 25 seconds gets 503 `busy`, saves nothing, and can be sent again.
 - A maintainer may decide on their own edit. An accepted edit's version is credited to its author.
 
 Limits

@@ -107,6 +107,11 @@ Merging
 - A new edit whose review is clean and sound is published, unless it would change nothing. Any other
   that merges is held, with the review's conflicts and flaws. The limits on a member still apply.
 
+Requests
+- A request explores one layout at most, however many others arrive with it.
+- A version is only added in a request's turn. That turns don't overlap, and are fair, is only
+  tested.
+
 ### Proved of the saved data, for every route
 
 - Every version has a shortest sequence for each required character, in their order, and a way back

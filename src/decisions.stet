@@ -10,6 +10,7 @@ import ./edits
 import ./merge { Side }
 import ./review
 import ./state { database, maintainer_role, State }
+import ./turns
 import ./versions
 
 pub fn add_routes(edit router: http.Router<Text>) {
@@ -27,7 +28,7 @@ fn accept(caller: Staff<Text>, request: Request, id: Str, given: Acceptance) -> 
     review.review(state, state.find_edit(id).proposal, given.against, settlement)
   })
 
-  database.write(request, caller, (state, tx) => {
+  turns.in_turn(caller.id, () => database.write(request, caller, (state, tx) => {
     held = held_edit(state, tx, id, :accepted)
     state.check_is_current(given.against)
     reviewed = outcome else fail edits.reshaped()
@@ -42,7 +43,7 @@ fn accept(caller: Staff<Text>, request: Request, id: Str, given: Acceptance) -> 
 
     decision = Decision { by: accounts.caller_name(tx), at: tx.now, note: given.note, settlement }
     save(edit state, id, EditRecord { ..held, status: :accepted, version, decision })
-  })
+  }))
 }
 
 data Remark is Json { note: Note = "" }

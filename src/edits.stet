@@ -10,6 +10,7 @@ import ./changes { Change }
 import ./edit_record { Changes, Decision, EditRecord, Hold, Proposal, Status, Title }
 import ./review { Review }
 import ./state { database, State }
+import ./turns
 
 pub fn add_routes(edit router: http.Router<Text>) {
   router.read("GET /edits", list_edits)
@@ -82,33 +83,25 @@ pub const review_rate = rate.Rate { name: "reviews", n: 300, per: 1h }
 
 data NewEdit is Json { title: Title, based_on: Int, changes: Changes }
 
-// A review can take a second, so it's done before the write, where it holds up nobody. If another
-// version is accepted meanwhile, the edit is reviewed again.
+// A review can take a second, so it's done before the write, where it doesn't hold up the store.
 fn submit(caller: SignedIn<Text>, request: Request, new: NewEdit) -> Response {
   rate.enforce(review_rate, caller.id)
   proposal = Proposal { based_on: new.based_on, changes: new.changes }
-  loop {
+  turns.in_turn(caller.id, () => {
     (against, reviewed) = database.read(request, state => {
       (state.latest(), review.review(state, proposal, state.latest()))
     })
 
-    response = database.write(request, caller, (state, tx) => {
-      if state.latest() != against {
-        tx.rollback()  // This lets the request write again.
-        fail error.conflict(code: "stale")
-      }
+    database.write(request, caller, (state, tx) => {
+      // A write that ran out of time on a slow disk may have been saved after its turn.
+      if state.latest() != against { fail turns.busy() }
 
       record = admit(edit state, tx, new.title, proposal, reviewed else fail reshaped())
       id = tx.new_id()
       state.edits.insert(id, record)
       Created(view(id, record)).respond()
-    }) catch e {
-      if e.client_code() == "stale" { continue }
-      fail e
-    }
-
-    return response
-  }
+    })
+  })
 }
 
 // Publishes or holds an edit that was reviewed against the current version.

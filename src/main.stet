@@ -14,6 +14,7 @@ import ./decisions
 import ./edits
 import ./preview
 import ./state { database, maintainer_role, owner_role }
+import ./turns
 import ./verdict
 import ./versions
 
@@ -24,6 +25,9 @@ claim before verdict.judge(_) inside edits.submit,
     versions.replace_layout {
   not verdict.judge called
 }
+
+// No route adds a version while an edit is being reviewed.
+claim before state.State.publish(_, _, _, _) inside turns.in_turn { true }
 
 fn add_routes(edit router: http.Router<Text>) {
   accounts.add_routes(edit router)

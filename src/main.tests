@@ -5,7 +5,7 @@ import random
 import tasks
 import server/access_test { Customer }
 import server/request_search
-import server/scenarios { Reply, TestClient, anonymous, as_user, kill, start, wait }
+import server/scenarios { Reply, TestClient, anonymous, as_user, kill, set_disk_fault, start, wait }
 import ./analysis { Sequence }
 import ./changes { Change }
 import ./history { Edit, History, Outcome, Published }
@@ -199,6 +199,45 @@ test "of two edits that arrive together and are unsound together, one is held" w
     })
 
     expect statuses.sorted() == ["accepted", "held"] and current_version() == 2
+  })
+}
+
+test "an edit that arrives with a maintainer's layout is merged into whichever is current"
+    with scenarios {
+  with_layout(olga => {
+    (ann, change) = (sign_up("ann"), set_key("base.2", "x"))
+    replacement = changes.apply(first_layout(), [set_key("nav.0", "y")])
+    statuses = simulate(only: [], () => {
+      tasks.map_index(2, i => match i {
+        0 => put_layout(olga, 1, replacement).status()
+        else => submit(ann, 1, [change]).status()
+      })
+    })
+
+    expect statuses is [200 | 409, 201]
+    expect current_layout()
+      == changes.apply(if statuses[0] == 200 { replacement } else { first_layout() }, [change])
+  })
+}
+
+test "a member's backlog doesn't hold up another, and what waits too long isn't saved"
+    with scenarios {
+  with_layout(_ => {
+    (ann, bo) = (sign_up("ann"), sign_up("bo"))
+    set_disk_fault(:slow(2s))
+    (backlog, other) = tasks.all(
+      () => tasks.map_index(20, _ => submit(ann, 1, [set_key("nav.4", "x")]).status()),
+      () => {
+        wait(100ms)
+        submit(bo, 1, [set_key("base.2", "x")])
+      },
+    )
+
+    set_disk_fault(:ok)
+    saved = anonymous().get("/edits")
+    expect saved.text_at("edits.1.id") == other.text_at("id")
+    expect Set.of(backlog) == Set.of([201, 503])
+    expect saved.int_at("edits.size") == backlog.count(status => status == 201) + 1
   })
 }
 

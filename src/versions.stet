@@ -6,6 +6,7 @@ import ./accounts
 import ./analysis { Sequence }
 import ./layout { Layout }
 import ./state { database, State }
+import ./turns
 import ./verdict { Flaws }
 
 pub fn add_routes(edit router: http.Router<Text>) {
@@ -56,9 +57,9 @@ fn replace_layout(caller: Staff<Text>, request: Request, new: Replacement) -> Re
     :flawed(flaws) => return refuse_unsound(flaws)
   }
 
-  database.write(request, caller, (state, tx) => {
+  turns.in_turn(caller.id, () => database.write(request, caller, (state, tx) => {
     state.check_is_current(new.based_on)
     number = state.publish(sound, accounts.caller_name(tx), tx.now)
     http.json_of(200, view(state, number))
-  })
+  }))
 }
