@@ -461,6 +461,20 @@ test "a member can ask for 300 reviews an hour" with scenarios {
   })
 }
 
+test "a member can't fill the server with large edits" with scenarios {
+  set_time_limit(120s)
+  with_layout(_ => {
+    // Each of these takes over 300 KB to keep.
+    (ann, padding) = (sign_up("ann"), List.filled(2_047, reorder("base num nav")))
+    statuses = List.filled_by(70, i => {
+      submit(ann, current_version(), padding + [set_key("base.2", "{i % 2}")]).status()
+    })
+
+    expect statuses.last() == 409
+    expect submit(sign_up("bo"), 1, [set_key("nav.0", "x")]).status() == 201
+  })
+}
+
 // Sends each route a request that works, for the next two tests to copy and vary.
 fn set_up_member(name: Str) -> Customer {
   (member, spare, olga) = (sign_up(name), log_in(name), log_in("olga"))
