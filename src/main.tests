@@ -1,4 +1,5 @@
 // These tests run the real server on a simulated network, disk and clock.
+import bytes
 import format
 import json
 import random
@@ -461,17 +462,67 @@ test "a member can ask for 300 reviews an hour" with scenarios {
   })
 }
 
-test "a member can't fill the server with large edits" with scenarios {
-  set_time_limit(120s)
-  with_layout(_ => {
-    // Each of these takes over 300 KB to keep.
-    (ann, padding) = (sign_up("ann"), List.filled(2_047, reorder("base num nav")))
-    statuses = List.filled_by(70, i => {
-      submit(ann, current_version(), padding + [set_key("base.2", "{i % 2}")]).status()
-    })
+// Each of its 8 upper layers has a key that holds it, and 120 required characters.
+fn large_layout() -> Layout {
+  characters = List.filled_by(960, i => "{Char.of(u32(0x4e00 + i)) else panic("a character")}")
+  base = "base " + List.filled_by(8, layer => "hold:l{layer}").join(" ") + " #".repeat(120)
+  upper = List.filled_by(8, layer => {
+    "l{layer} " + "# ".repeat(8) + characters[layer * 120..][..120].join(" ")
+  })
 
-    expect statuses.last() == 409
-    expect submit(sign_up("bo"), 1, [set_key("nav.0", "x")]).status() == 201
+  layout_of(characters.join(""), ([base] + upper).map(row => row[..]))
+}
+
+// Returns the memory that an edit's changes take, and the current version if the edit made it.
+fn kept_for(reply: Reply) -> Int {
+  sent = json.decode<List<Change>>(reply.json_at("changes"))
+  if reply.text_at("status") != "accepted" { return bytes.memory_size(sent) else panic("a size") }
+  sequences = json.decode<List<Sequence>>(anonymous().get("/layout").json_at("sequences"))
+  bytes.memory_size((sent, current_layout(), sequences)) else panic("a size")
+}
+
+type Bulk = accepted_changes | withdrawn_changes | versions
+
+test "whatever makes them large, a member's edits take up to 20 MB a day" with scenarios {
+  set_time_limit(5m)
+  bulk = each(Bulk.all)
+  with_layout(olga => {
+    ann = sign_up("ann")
+    if bulk is :versions { _ = put_layout(olga, 1, large_layout()) }
+    padding = List.filled(if bulk is :versions { 0 } else { 2_047 }, reorder("base num nav"))
+    place = match bulk {
+      :accepted_changes => "base.2"
+      :withdrawn_changes => "nav.4"
+      :versions => "base.9"
+    }
+
+    var kept = 0, version = current_version()
+    for i in 0..290 {
+      reply = submit(ann, version, padding + [set_key(place, "{i % 2}")])
+      if reply.status() != 201 {
+        expect reply.status() == 409 and reply.contains("20 MB")
+        break
+      }
+
+      kept += kept_for(reply)
+      expect kept <= 20_000_000
+      if bulk is :withdrawn_changes {
+        expect ann.post("/edits/{reply.text_at("id")}/withdraw", `{}`).status() == 200
+      } else {
+        version += 1
+      }
+    }
+
+    expect kept > 19_000_000
+
+    // A restart doesn't give the member more. Others have their own room, and so does the next day.
+    kill()
+    start([])
+    another = padding + [set_key(place, "x")]
+    expect submit(ann, version, another).status() == 409
+    expect submit(sign_up("bo"), version, padding + [set_key(place, "y")]).status() == 201
+    wait(24h)
+    expect submit(ann, version, another).status() == 201
   })
 }
 
