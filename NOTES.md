@@ -61,4 +61,7 @@ Limits
   keys and toggled layers, or one that takes over 64 steps to reach.
 - An edit has at most 2,048 changes and a title of 200 characters. A note has at most 2,000.
 - A member has at most 20 held edits, and can send 300 edits and previews an hour.
+- A member's new edit gets 409 if their edits and versions of that day, in UTC, would then take over
+  20 MB of memory. That's about 1,000 small edits to an ordinary layout. A hold can still be ended,
+  and a maintainer can still put a layout.
 - Versions, edits and accounts are kept for good, and members' names are public.

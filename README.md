@@ -131,7 +131,7 @@ store and its sign-in, and nothing judges a stored version again when it's read.
 - An accepted edit's version is its merge with the version before, with the recorded repairs, and a
   maintainer chose a side if there was a conflict.
 - A new hold has the conflicts of the edit's merge with the current version, or else some flaw.
-- A member has at most 20 held edits.
+- A member has at most 20 held edits, and a new edit fits in their 20 MB for the day.
 
 ### Only tested
 

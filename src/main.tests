@@ -526,6 +526,40 @@ test "whatever makes them large, a member's edits take up to 20 MB a day" with s
   })
 }
 
+test "a hold can be ended when its author has no room left" with scenarios {
+  set_time_limit(120s)
+  with_layout(olga => {
+    (ann, padding) = (sign_up("ann"), List.filled(2_047, reorder("base num nav")))
+    (first, second, third) = (submit_trap(ann), submit_trap(ann), submit_trap(ann))
+    while submit(ann, current_version(), padding + [swap_keys("base.0", "base.1")]).status()
+      == 201 {}
+
+    repairs = padding + [set_key("nav.2", "toggle:nav")]
+    body = json.object().put("against", current_version()).put("repairs", repairs).finish()
+    expect olga.post("{first}/accept", body).status() == 200
+    expect submit(ann, 1, [set_key("base.2", "x")]).contains("20 MB")
+    expect olga.post("{second}/reject", `{}`).status() == 200
+    expect ann.post("{third}/withdraw", `{}`).status() == 200
+  })
+}
+
+// Returns changes that give each key on the large layout's upper layers this meaning.
+fn set_upper_keys(meaning: Str) -> List<Change> {
+  List.filled_by(8 * 128, cell => set_key("l{cell / 128}.{cell % 128}", meaning))
+}
+
+test "a member has room to rewrite a large layout 20 times, and be held 20 times" with scenarios {
+  set_time_limit(120s)
+  with_layout(olga => {
+    ann = sign_up("ann")
+    _ = put_layout(olga, 1, Layout { ..large_layout(), required: "" })
+    for i in 0..20 {
+      expect submit(ann, 2 + i, set_upper_keys("{i % 2}")).text_at("status") == "accepted"
+      expect submit(ann, 2, set_upper_keys("x")).int_at("hold.conflicts.size") == 1_024
+    }
+  })
+}
+
 // Sends each route a request that works, for the next two tests to copy and vary.
 fn set_up_member(name: Str) -> Customer {
   (member, spare, olga) = (sign_up(name), log_in(name), log_in("olga"))

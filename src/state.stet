@@ -1,4 +1,5 @@
 // The stored data, and the rules that every change to it follows.
+import bytes
 import error
 import server/saved_state { Tx }
 import server/store
@@ -17,18 +18,38 @@ pub const owner_role = 2
 // A layout that was accepted. `author` is a member's name.
 pub data Version { layout: Layout, sequences: List<Sequence>, author: Text, accepted_at: Moment }
 
-pub data EditIndexes { status: store.Index<Text>, held_by_author: store.Index<Text> }
+// A member's name, and the start of a day in UTC.
+type MemberDay = (Text, Moment)
+
+fn member_day(name: Str, at: Moment) -> MemberDay { (name, at.round_down(24h)) }
+
+fn room_for<T: Owned>(row: T) -> Size { bytes.memory_size(row) else panic("a row can be measured") }
+
+pub data VersionIndexes { room: store.Index<MemberDay> }
+
+pub VersionIndexes is store.Indexes<Int, Version> {
+  fn add_keys(edit self, _number: Int, version: Version) {
+    @room.add_amount(member_day(version.author, version.accepted_at), room_for(version))
+  }
+}
+
+pub data EditIndexes {
+  status: store.Index<Text>,
+  held_by_author: store.Index<Text>,
+  room: store.Index<MemberDay>,
+}
 
 pub EditIndexes is store.Indexes<Text, EditRecord> {
   fn add_keys(edit self, _id: Text, record: EditRecord) {
     @status.add(record.status.name)
     if record.status is :held { @held_by_author.add(record.author_id) }
+    @room.add_amount(member_day(record.author, record.submitted_at), room_for(record))
   }
 }
 
 // Versions are numbered from 1, and the last is the current layout.
 pub type State {
-  pub readonly versions: store.Table<Int, Version> = store.Table(),
+  pub readonly versions: store.Table<Int, Version, store.InMemory, VersionIndexes> = store.Table(),
   pub edits: store.Table<Text, EditRecord, store.InMemory, EditIndexes> = store.Table(),
 }
 
@@ -98,6 +119,11 @@ fn State.is_rightly_held(self, record: EditRecord) -> Bool {
   hold.against == @latest()
     and @merged(record.proposal, :proposed)?.conflicts == hold.conflicts
     and (not hold.conflicts.is_empty() or hold.flaws is not none)
+}
+
+// Returns the bytes of memory that a member's edits and versions of one day take.
+fn State.room_taken(self, day: MemberDay) -> Int {
+  @edits.sum_by(it => it.room, day) + @versions.sum_by(it => it.room, day)
 }
 
 // What's true of all the saved rows. It's proved of a new State, and of each change to one.
@@ -206,11 +232,23 @@ pub State is saved_state.Stored {
 
     tx.guard_rule("an edit is accepted or held by its merge with the current version", is_merged)
 
-    // A request may break this rule, so it has a message for the client, who gets 409.
+    // A request may break the next two, so they have a message for the client, who gets 409.
     tx.guard_rule(
       "a member has at most 20 held edits",
       edits.count_by(it => it.held_by_author, tx.user_id) <= 20,
       message: "You have 20 held edits. Withdraw one, or wait for a maintainer.",
+    )
+
+    // Rows are kept for good. Only a new edit is refused, so that a hold can always be ended.
+    has_room = edits.all_changes(before.edits, (_, old_row, new_row) => {
+      (none, some(sent)) = (old_row, new_row) else return true
+      after.room_taken(member_day(sent.author, sent.submitted_at)) <= 20_000_000
+    })
+
+    tx.guard_rule(
+      "a member's edits and versions take at most 20 MB a day",
+      has_room,
+      message: "Your edits would take over 20 MB today. Send this one tomorrow.",
     )
 
     // No run could test this. The `if` leaves out the tests that break a rule on purpose.
