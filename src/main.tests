@@ -403,6 +403,16 @@ test "a preview shows the merge with the current version, and saves nothing" wit
   })
 }
 
+test "the most swaps can be previewed with the most repairs" with scenarios {
+  with_layout(olga => {
+    name = "x".repeat(32)
+    _ = put_layout(olga, 1, layout_of("", ["{name} a b"]))
+    list = List.filled(2_048, swap_keys("{name}.0", "{name}.1"))
+    body = json.object().put("based_on", 2).put("changes", list).put("repairs", list).finish()
+    expect olga.post("/preview", body).status() == 200
+  })
+}
+
 test "a maintainer can appoint another, and only the owner can dismiss one" with scenarios {
   with_layout(olga => {
     (ann, bo) = (sign_up("ann"), sign_up("bo"))
