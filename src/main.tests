@@ -413,6 +413,28 @@ test "the most swaps can be previewed with the most repairs" with scenarios {
   })
 }
 
+// Returns an object of 512 KiB, and the list that ends it, which has this change and then spaces.
+fn largest_body(start: Str, change: Change) -> (Text, Text) {
+  list = "[" + json.encode(change).pad_end(512 * 1_024 - start.size - 4) + "]"
+  ("\{{start}{list}\}", list)
+}
+
+test "any edit and repairs that fit in their own requests can be previewed" with scenarios {
+  with_layout(olga => {
+    (edit_body, sent) = largest_body(`"title":"x","based_on":1,"changes":`, set_key("nav.4", "x"))
+    (accept_body, repairs) = largest_body(`"against":1,"repairs":`, set_key("nav.2", "toggle:nav"))
+    expect olga.post("/edits", edit_body + " ").status() == 413
+    path = "/edits/{olga.post("/edits", edit_body).text_at("id")}/accept"
+
+    shown =
+      olga.post("/preview", `{"based_on":1,"changes":` + sent + `,"repairs":` + repairs + "\}")
+    expect shown.status() == 200
+    expect olga.post(path, accept_body + " ").status() == 413
+    expect olga.post(path, accept_body).status() == 200
+    expect shown.json_at("layout") == json.encode(current_layout())
+  })
+}
+
 test "a maintainer can appoint another, and only the owner can dismiss one" with scenarios {
   with_layout(olga => {
     (ann, bo) = (sign_up("ann"), sign_up("bo"))
