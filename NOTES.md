@@ -60,6 +60,7 @@ Limits
 - A layout is `too_complex`, and can't be accepted, if it can reach over 50,000 combinations of held
   keys and toggled layers, or one that takes over 64 steps to reach.
 - An edit has at most 2,048 changes and a title of 200 characters. A note has at most 2,000.
+- A request's body has at most 512 KiB, or 1 MiB for a preview. A larger one gets 413.
 - A member has at most 20 held edits, and can send 300 edits and previews an hour.
 - A member's new edit gets 409 if their edits and versions of that day, in UTC, would then take over
   20 MB of memory. That's about 1,000 small edits to an ordinary layout. A hold can still be ended,

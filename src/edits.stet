@@ -12,6 +12,9 @@ import ./review { Review }
 import ./state { database, State }
 import ./turns
 
+// In bytes. There's room for the most sets or swaps, with the longest names.
+pub const max_body = 524_288
+
 pub fn add_routes(edit router: http.Router<Text>) {
   router.read("GET /edits", list_edits)
   router.read("GET /edits/:id", show_edit)

@@ -12,7 +12,12 @@ import ./review
 import ./state { database }
 import ./verdict { Flaws }
 
-pub fn add_routes(edit router: http.Router<Text>) { router.read("POST /preview", preview) }
+pub fn add_routes(edit router: http.Router<Text>) {
+  // Its body has both an edit's changes and an acceptance's repairs.
+  router.with(http.Options { max_body: 2 * edits.max_body }, group => {
+    group.read("POST /preview", preview)
+  })
+}
 
 // With `keep` and `repairs`, a maintainer can try out a way to accept a held edit.
 data Trial is Json { based_on: Int, changes: Changes, keep: Side? = none, repairs: Changes = [] }
