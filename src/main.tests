@@ -166,6 +166,28 @@ test "an edit that would undo an accepted one is held" with scenarios {
   })
 }
 
+test "an edit is held if it would redo a change that was taken back" with scenarios {
+  (change, undo) = each(
+    (set_key("base.2", "x"), set_key("base.2", "c")),
+    (reorder("base nav num"), reorder("base num nav")),
+  )
+
+  with_layout(olga => {
+    ann = sign_up("ann")
+    _ = submit(ann, 1, [change])
+    _ = submit(olga, 2, [undo])
+    kill()
+    start([])
+
+    reply = submit(ann, 1, [change])
+    expect reply.text_at("status") == "held" and reply.int_at("hold.conflicts.size") == 1
+    expect current_layout() == first_layout()
+
+    // Someone who has seen it taken back may make it again.
+    expect submit(ann, 3, [change]).text_at("status") == "accepted"
+  })
+}
+
 test "an edit that can't be merged at all is refused" with scenarios {
   with_layout(olga => {
     (ann, change) = (sign_up("ann"), set_key("base.2", "x"))

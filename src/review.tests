@@ -52,12 +52,3 @@ test "an edit is made on its own version, and the repairs on the merge" {
   settlement = Settlement { repairs: [swap_keys("base.1", "base.2")] }
   expect review(state, proposal, 2, settlement)?.layout == layout_of("", ["base b x a"])
 }
-
-// This is an open question in NOTES.md.
-test "a key that was changed and changed back counts as unchanged" {
-  var state = history("", ["base a"], [set_key("base.0", "b")])
-  :sound(reverted) = verdict.judge(layout_of("", ["base a"])) else panic("it's sound")
-  _ = state.publish(reverted, "bo", Moment.epoch())
-  expect review_of(state, [set_key("base.0", "b")], against: 3).uncontested()?.layout
-    == layout_of("", ["base b"])
-}
