@@ -94,6 +94,18 @@ pub fn History.outcome(self, sent: Edit, keep: Side? = none, repairs: [Change] =
   Outcome { layout, conflicts, unreachable, trap_size: model.fewest_to_trap(layout) }
 }
 
+// Returns whether this layout would overwrite anything that a version after `seen` changed.
+pub fn History.would_undo(self, seen: Int, layout: Layout) -> Bool {
+  (current, next) = (board_of(@current()), board_of(layout))
+  any at in seen..@versions.size {
+    (older, newer) = (board_of(@versions[at - 1].layout), board_of(@versions[at].layout))
+    (older.order != newer.order and next.order != current.order)
+      or newer.keys.any((place, meaning) => {
+        meaning != older.keys[place] and next.keys[place] != current.keys[place]
+      })
+  }
+}
+
 // Returns the edit with its new status, or none if it would change nothing.
 pub fn History.accept(edit self, sent: Edit, layout: Layout) -> Edit? {
   if layout == @current() { return none }

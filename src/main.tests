@@ -820,3 +820,34 @@ test "the server agrees with a plain model of edits and decisions" (seed: u64) w
     expect_history(plain)
   })
 }
+
+test "no edit that's accepted at once undoes a change that its author hadn't seen" (seed: u64)
+    with scenarios {
+  set_time_limit(120s)
+  with_server(() => {
+    olga = log_in("olga")
+    first = layout_of("", ["base a b", "x a b", "y a b"])
+    _ = put_layout(olga, 0, first)
+
+    // There are so few choices that changes are often taken back, by an edit or a whole layout.
+    choices = [reorder("base x y"), reorder("base y x"), swap_keys("base.0", "x.1")]
+      + ["a", "b", "c"].flat_map(to => [set_key("base.0", to), set_key("x.1", to)])
+
+    var rng = random.new(seed)
+    var plain = History { versions: [Published { layout: first, author: "olga" }] }
+    for _ in 0..20 {
+      (change, latest) = (choices[rng.below(choices.size)], plain.versions.size)
+      if rng.below(4) == 0 {
+        _ = put_layout(olga, latest, changes.apply(plain.current(), [change]))
+      } else {
+        based_on = 1 + rng.below(latest)
+        _ = submit(olga, based_on, [change])
+        expect not plain.would_undo(based_on, current_layout())
+      }
+
+      if current_version() > latest {
+        plain.versions.push(Published { layout: current_layout(), author: "olga" })
+      }
+    }
+  })
+}
