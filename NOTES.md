@@ -3,9 +3,9 @@
 ## Open questions
 SPEC.md is a short brief. These are the answers that were chosen, for the owner to confirm.
 
-- **Is a change that was taken back protected by rule 5?** Not today. A merge compares an edit's own
-  version with the current one, and not those between. So if a key goes from `a` to `b` and back, an
-  edit from before both can set it to `b` again, with no conflict.
+- **Is a change that was taken back protected by rule 5?** Yes. If a key goes from `a` to `b` and
+  back, an edit from before both that changes the key is held. The alternative is to compare only
+  the edit's version with the current one, as git does, which holds fewer edits.
 - **Does every edit wait for a maintainer?** No. One that merges cleanly into a sound layout is
   accepted at once. The rest are held.
 - **Can a maintainer accept an edit that loses a character or has a trap?** No. They can settle its
@@ -40,8 +40,10 @@ Typing
   own.
 
 Merging
-- An edit is compared by its result. It conflicts where it and the current version have both changed
-  a key, or the order of the layers, to different things. The same change twice is made once.
+- An edit is compared by its result. It conflicts where it changes a key, or the order of the layers,
+  that any later version changed, unless the current version has the same as the edit.
+- Versions that were saved without a record of what they changed are compared only by their layouts.
+  So among those, a change that was taken back isn't noticed.
 - An edit can't be merged if the number of keys, the layers' names or the base layer differ from the
   version that it was made on. It gets 409 `reshaped`, and has to be sent again.
 - Anything that would publish the same layout again gets 409 `no_effect`.
@@ -63,6 +65,6 @@ Limits
 - A request's body has at most 512 KiB, or 1 MiB for a preview. A larger one gets 413.
 - A member has at most 20 held edits, and can send 300 edits and previews an hour.
 - A member's new edit gets 409 if their edits and versions of that day, in UTC, would then take over
-  20 MB of memory. That's about 1,000 small edits to an ordinary layout. A hold can still be ended,
+  20 MB of memory. That's about 900 small edits to an ordinary layout. A hold can still be ended,
   and a maintainer can still put a layout.
 - Versions, edits and accounts are kept for good, and members' names are public.

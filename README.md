@@ -100,10 +100,13 @@ Merging
 - Layouts are merged just when they have the same keys, layers and base layer.
 - The conflicts are exactly where both sides changed a key, or the order, to different things, and
   each is reported once. `keep` decides those alone, and all else that either side changed is kept.
+- A new version records which keys it changes, and whether it changes the order. It keeps the last
+  version's record of the rest.
 - A review makes the edit on the version that it names, merges that into the version that it's
   against, and then makes the repairs. Its verdict is about the layout that comes of that.
-- Without a conflict or a repair, a review keeps all that's different between those two versions. It
-  doesn't look at the versions between them (see the first question in NOTES.md).
+- Without a conflict or a repair, a review keeps all that's different between those two versions,
+  and all that's recorded as changed since the first, even if it changed back. Reading that record,
+  and that it has every change in the versions between them, are only tested.
 - A new edit whose review is clean and sound is published, unless it would change nothing. Any other
   that merges is held, with the review's conflicts and flaws. The limits on a member still apply.
 

@@ -68,9 +68,10 @@ pub fn History.outcome(self, sent: Edit, keep: Side? = none, repairs: [Change] =
   (original, current) = (board_of(@versions[sent.based_on - 1].layout), board_of(@current()))
   var proposed = copy original, merged = copy current, conflicts = List<Conflict>()
   proposed.make(sent.changes)
+  since = @versions[sent.based_on..].map(version => board_of(version.layout))
 
   if proposed.order != original.order {
-    clashes = current.order != original.order and current.order != proposed.order
+    clashes = since.any(board => board.order != original.order) and current.order != proposed.order
     if clashes {
       conflicts.push(:order(OrderConflict { current: current.order, proposed: proposed.order }))
     }
@@ -80,7 +81,8 @@ pub fn History.outcome(self, sent: Edit, keep: Side? = none, repairs: [Change] =
 
   for at, meaning in proposed.keys {
     if meaning == original.keys[at] { continue }
-    clashes = current.keys[at] != original.keys[at] and current.keys[at] != meaning
+    clashes =
+      since.any(board => board.keys[at] != original.keys[at]) and current.keys[at] != meaning
     if clashes {
       conflicts.push(:key(KeyConflict { at, current: current.keys[at], proposed: meaning }))
     }

@@ -183,6 +183,10 @@ test "an edit is held if it would redo a change that was taken back" with scenar
     expect reply.text_at("status") == "held" and reply.int_at("hold.conflicts.size") == 1
     expect current_layout() == first_layout()
 
+    path = "/edits/{reply.text_at("id")}/accept"
+    expect olga.post(path, `{"against":3}`).text_at("error") == "conflicts"
+    expect olga.post(path, `{"against":3,"keep":"current"}`).text_at("error") == "no_effect"
+
     // Someone who has seen it taken back may make it again.
     expect submit(ann, 3, [change]).text_at("status") == "accepted"
   })
@@ -309,8 +313,8 @@ test "whatever fails, an acknowledged edit is kept and a retry doesn't save it t
 }
 
 // Sends an edit that makes a trap, and returns its path.
-fn submit_trap(client: TestClient) -> Text {
-  reply = submit(client, 1, [set_key("nav.4", "x")])
+fn submit_trap(client: TestClient, based_on: Int = 1) -> Text {
+  reply = submit(client, based_on, [set_key("nav.4", "x")])
   expect reply.text_at("status") == "held"
   "/edits/{reply.text_at("id")}"
 }
@@ -532,7 +536,9 @@ fn kept_for(reply: Reply) -> Int {
   sent = json.decode<List<Change>>(reply.json_at("changes"))
   if reply.text_at("status") != "accepted" { return bytes.memory_size(sent) else panic("a size") }
   sequences = json.decode<List<Sequence>>(anonymous().get("/layout").json_at("sequences"))
-  bytes.memory_size((sent, current_layout(), sequences)) else panic("a size")
+  layout = current_layout()
+  last_changed = layout.layers.map(layer => layer.keys.map(_ => 0))
+  bytes.memory_size((sent, layout, sequences, last_changed)) else panic("a size")
 }
 
 type Bulk = accepted_changes | withdrawn_changes | versions
@@ -622,17 +628,24 @@ fn set_up_member(name: Str) -> Customer {
     swap_keys("num.0", "num.1"),
     reorder("base nav num"),
   ]
-  trial = json.object().put("based_on", 1).put("changes", list).put("repairs", list).finish()
+  trial = json.object()
+    .put("based_on", current_version())
+    .put("changes", list)
+    .put("repairs", list)
+    .finish()
   _ = member.post("/preview", trial)
-  _ = submit(member, 1, list)
-  _ = member.post("{submit_trap(member)}/withdraw", `{}`)
-  _ = olga.post("{submit_trap(member)}/reject", `{}`)
+
+  // The first is held, so it can be sent again. The second would then have no effect.
+  _ = submit(member, current_version(), list + [set_key("nav.4", "x")])
+  _ = submit(member, current_version(), list)
+  _ = member.post("{submit_trap(member, current_version())}/withdraw", `{}`)
+  _ = olga.post("{submit_trap(member, current_version())}/reject", `{"note":"No"}`)
 
   repairs: List<Change> = [set_key("nav.2", "toggle:nav")]
   body = json.object().put("against", current_version()).put("repairs", repairs).finish()
-  _ = olga.post("{submit_trap(member)}/accept", body)
+  _ = olga.post("{submit_trap(member, current_version())}/accept", body)
   _ = put_layout(olga, current_version(), first_layout())
-  _ = submit_trap(member)
+  _ = submit_trap(member, current_version())
   _ = olga.put("/maintainers/{name}", "")
   _ = olga.delete("/maintainers/{name}")
 

@@ -1,8 +1,10 @@
 // A three-way merge. `original` is the version that an edit was made on, `proposed` is that version
-// with the edit, and `current` is what has been accepted since.
+// with the edit, and `current` is what has been accepted since. `unseen` has what changed on the
+// way there, so a change that was taken back is still the current side's.
 part proofs/merge
 
 import json { Json }
+import ./last_changed { Unseen }
 import ./layout { Key, Layer, LayerName, Layout, Meaning, Place, meaning_at }
 
 pub type Side = current | proposed
@@ -19,12 +21,23 @@ pub data Merged { layout: Layout, conflicts: List<Conflict> }
 
 // Layers are matched by name, so an edit to a layer follows it if it has moved. The side to `keep`
 // wins each conflict. Returns none unless the layouts have the same keys and layers.
-pub fn merge(original: Layout, current: Layout, proposed: Layout, keep: Side) -> Merged? {
+pub fn merge(
+  original: Layout,
+  current: Layout,
+  proposed: Layout,
+  unseen: Unseen,
+  keep: Side,
+) -> Merged? {
   claim (result is not none)
     == (has_same_shape(original, current) and has_same_shape(original, proposed))
   claim if result is some(merged) { merged.layout.required == current.required }
-  claim if result is some(merged) { are_conflicts(original, current, proposed, merged.conflicts) }
-  claim if result is some(merged) { is_merge(original, current, proposed, keep, merged.layout) }
+  claim if result is some(merged) {
+    are_conflicts(original, current, proposed, unseen, merged.conflicts)
+  }
+
+  claim if result is some(merged) {
+    is_merge(original, current, proposed, unseen, keep, merged.layout)
+  }
 
   // With no conflict, the result has what each side changed, and nothing else that's new.
   claim if result is some(merged) and merged.conflicts.is_empty() {
@@ -33,7 +46,7 @@ pub fn merge(original: Layout, current: Layout, proposed: Layout, keep: Side) ->
   }
 
   claim if result is some(merged) and merged.conflicts.is_empty() {
-    undoes_nothing(original, current, merged.layout)
+    undoes_nothing(original, current, unseen, merged.layout)
   }
 
   if not (has_same_shape(original, current) and has_same_shape(original, proposed)) { return none }
@@ -43,6 +56,7 @@ pub fn merge(original: Layout, current: Layout, proposed: Layout, keep: Side) ->
     original: original.order(),
     current: current.order(),
     proposed: proposed.order(),
+    is_unseen: unseen.has_order(),
   }
 
   if orders.is_conflict() {
@@ -53,24 +67,25 @@ pub fn merge(original: Layout, current: Layout, proposed: Layout, keep: Side) ->
   for done, name in order {
     invariant layers.map(layer => layer.name) == order[..done]
     invariant every layer in layers {
-      settles_keys(original, current, proposed, keep, layer.name, layer.keys)
+      settles_keys(original, current, proposed, unseen, keep, layer.name, layer.keys)
         and layer.keys.size == original.key_count()
     }
 
     invariant conflicts.all_distinct(conflict => conflict)
     invariant every conflict: Conflict {
       conflicts.has(conflict)
-        == (is_real(original, current, proposed, conflict) and is_passed(conflict, order[..done]))
+        == (is_real(original, current, proposed, unseen, conflict)
+          and is_passed(conflict, order[..done]))
     }
 
     var keys = List<Meaning>()
     for key in 0..original.key_count() {
       invariant keys.size == key
-      invariant settles_keys(original, current, proposed, keep, name, keys)
+      invariant settles_keys(original, current, proposed, unseen, keep, name, keys)
       invariant conflicts.all_distinct(conflict => conflict)
       invariant every conflict: Conflict {
         conflicts.has(conflict)
-          == (is_real(original, current, proposed, conflict)
+          == (is_real(original, current, proposed, unseen, conflict)
             and (is_passed(conflict, order[..done])
               or (conflict is :key(found) and found.at.layer == name and found.at.key < key)))
       }
@@ -80,6 +95,7 @@ pub fn merge(original: Layout, current: Layout, proposed: Layout, keep: Side) ->
         original: known_meaning(original, at),
         current: known_meaning(current, at),
         proposed: known_meaning(proposed, at),
+        is_unseen: unseen.has_key(at),
       }
 
       if three.is_conflict() {
@@ -93,8 +109,8 @@ pub fn merge(original: Layout, current: Layout, proposed: Layout, keep: Side) ->
   }
 
   layout = Layout { layers, required: current.required }
-  proof layers_settle(original, current, proposed, keep, layout)
-  proof clean_keeps_both(original, current, proposed, keep, layout, conflicts)
+  proof layers_settle(original, current, proposed, unseen, keep, layout)
+  proof clean_keeps_both(original, current, proposed, unseen, keep, layout, conflicts)
   Merged { layout, conflicts }
 }
 
@@ -114,10 +130,10 @@ fn known_meaning(layout: Layout, place: Place) -> Meaning {
 }
 
 // One thing, as each of the layouts has it.
-data Three<T: Equal + Copy> { original: T, current: T, proposed: T }
+data Three<T: Equal + Copy> { original: T, current: T, proposed: T, is_unseen: Bool }
 
 fn Three.is_conflict(self) -> Bool {
-  @current != @original and @proposed != @original and @current != @proposed
+  (@current != @original or @is_unseen) and @proposed != @original and @current != @proposed
 }
 
 fn Three.merged(self, keep: Side) -> T {
@@ -137,39 +153,59 @@ pub spec fn are_conflicts(
   original: Layout,
   current: Layout,
   proposed: Layout,
+  unseen: Unseen,
   conflicts: [Conflict],
 ) -> Bool {
   conflicts.all_distinct(conflict => conflict) and every conflict: Conflict {
-    conflicts.has(conflict) == is_real(original, current, proposed, conflict)
+    conflicts.has(conflict) == is_real(original, current, proposed, unseen, conflict)
   }
 }
 
 // The sides clash there, and the conflict says truly what each has.
-spec fn is_real(original: Layout, current: Layout, proposed: Layout, conflict: Conflict) -> Bool {
+spec fn is_real(
+  original: Layout,
+  current: Layout,
+  proposed: Layout,
+  unseen: Unseen,
+  conflict: Conflict,
+) -> Bool {
   match conflict {
     :key(key) => meaning_at(current.layers, key.at) == key.current
       and meaning_at(proposed.layers, key.at) == key.proposed
-      and clash(meaning_at(original.layers, key.at), some(key.current), some(key.proposed))
+      and clash(
+        meaning_at(original.layers, key.at),
+        some(key.current),
+        some(key.proposed),
+        unseen.has_key(key.at),
+      )
     :order(order) => current.order() == order.current
       and proposed.order() == order.proposed
-      and clash(original.order(), order.current, order.proposed)
+      and clash(original.order(), order.current, order.proposed, unseen.has_order())
   }
 }
 
-spec fn clash<T: Exact + Equal>(original: T, current: T, proposed: T) -> Bool {
-  current != original and proposed != original and current != proposed
+spec fn clash<T: Exact + Equal>(original: T, current: T, proposed: T, is_unseen: Bool) -> Bool {
+  (current != original or is_unseen) and proposed != original and current != proposed
 }
 
 pub spec fn is_merge(
   original: Layout,
   current: Layout,
   proposed: Layout,
+  unseen: Unseen,
   keep: Side,
   merged: Layout,
 ) -> Bool {
-  settles(original.order(), current.order(), proposed.order(), keep, merged.order())
+  settles(
+    original.order(),
+    current.order(),
+    proposed.order(),
+    unseen.has_order(),
+    keep,
+    merged.order(),
+  )
     and every at: Place {
-      settles_key(original, current, proposed, keep, at, meaning_at(merged.layers, at))
+      settles_key(original, current, proposed, unseen, keep, at, meaning_at(merged.layers, at))
     }
 }
 
@@ -178,10 +214,11 @@ spec fn settles<T: Exact + Equal>(
   original: T,
   current: T,
   proposed: T,
+  is_unseen: Bool,
   keep: Side,
   merged: T,
 ) -> Bool {
-  if not clash(original, current, proposed) {
+  if not clash(original, current, proposed, is_unseen) {
     return keeps_both(original, current, proposed, merged)
   }
 
@@ -192,6 +229,7 @@ spec fn settles_key(
   original: Layout,
   current: Layout,
   proposed: Layout,
+  unseen: Unseen,
   keep: Side,
   at: Place,
   merged: Meaning?,
@@ -200,18 +238,22 @@ spec fn settles_key(
     meaning_at(original.layers, at),
     meaning_at(current.layers, at),
     meaning_at(proposed.layers, at),
+    unseen.has_key(at),
     keep,
     merged,
   )
 }
 
-// The layout still has all that changed from `older` to `newer`.
-pub spec fn undoes_nothing(older: Layout, newer: Layout, layout: Layout) -> Bool {
+// The layout still has all that changed from `older` to `newer`, even where it changed back.
+pub spec fn undoes_nothing(older: Layout, newer: Layout, unseen: Unseen, layout: Layout) -> Bool {
   layout.required == newer.required
-    and (newer.order() == older.order() or layout.order() == newer.order())
+    and (layout.order() == newer.order()
+      or (newer.order() == older.order() and not unseen.has_order()))
     and every place: Place {
-      meaning_at(newer.layers, place) == meaning_at(older.layers, place)
-        or meaning_at(layout.layers, place) == meaning_at(newer.layers, place)
+      if meaning_at(newer.layers, place) != meaning_at(older.layers, place)
+          or unseen.has_key(place) {
+        meaning_at(layout.layers, place) == meaning_at(newer.layers, place)
+      }
     }
 }
 

@@ -8,7 +8,8 @@ fn original() -> Layout {
 fn with_changes(changes: [Change]) -> Layout { apply(original(), changes) }
 
 fn merge_of(accepted: [Change], edited: [Change], keep: Side = :proposed) -> Merged {
-  merge(original(), with_changes(accepted), with_changes(edited), keep) else panic("same shape")
+  merge(original(), with_changes(accepted), with_changes(edited), Unseen {}, keep)
+    else panic("same shape")
 }
 
 fn clean(changes: [Change]) -> Merged { Merged { layout: with_changes(changes), conflicts: [] } }
@@ -66,7 +67,7 @@ test "the side to keep decides every conflict, and nothing else" {
 
 test "the required characters are those of the current layout" {
   current = Layout { ..original(), required: "ab" }
-  expect merge(original(), current, original(), :proposed)?.layout == current
+  expect merge(original(), current, original(), Unseen {}, :proposed)?.layout == current
 }
 
 test "layouts with other keys or layers don't merge" {
@@ -79,5 +80,5 @@ test "layouts with other keys or layers don't merge" {
     ["x 1", "base a"],
   )
 
-  expect merge(small, layout_of("", rows), small, :proposed) is none
+  expect merge(small, layout_of("", rows), small, Unseen {}, :proposed) is none
 }

@@ -2,6 +2,7 @@
 import error
 import ./changes { Change, touches }
 import ./edit_record { Proposal, Settlement }
+import ./last_changed { Unseen }
 import ./layout { Layout, Place, meaning_at }
 import ./merge { Conflict, undoes_nothing }
 import ./state { State, Version }
@@ -27,7 +28,8 @@ pub fn review(
   claim if state.versions.row(proposal.based_on) is some(older)
       and state.versions.row(against) is some(newer)
       and changes.apply(older.layout, proposal.changes) returns edited {
-    match merge.merge(older.layout, newer.layout, edited, settlement.keep else :proposed) {
+    unseen = Unseen { last_changed: newer.last_changed, seen: proposal.based_on }
+    match merge.merge(older.layout, newer.layout, edited, unseen, settlement.keep else :proposed) {
       none => succeeds and result is none
       some(both) => if changes.apply(both.layout, settlement.repairs) returns layout {
         succeeds
@@ -59,13 +61,16 @@ pub fn review(
       and settlement.repairs.is_empty()
       and state.versions.row(proposal.based_on) is some(older)
       and state.versions.row(against) is some(newer) {
-    undoes_nothing(older.layout, newer.layout, reviewed.layout)
+    unseen = Unseen { last_changed: newer.last_changed, seen: proposal.based_on }
+    undoes_nothing(older.layout, newer.layout, unseen, reviewed.layout)
   }
 
   original = named_version(state, proposal.based_on, "based_on").layout
-  current = named_version(state, against, "against").layout
+  current = named_version(state, against, "against")
   proposed = changed(original, proposal.changes, "changes")
-  merged = try merge.merge(original, current, proposed, settlement.keep else :proposed)
+  unseen = current.unseen_since(proposal.based_on)
+  merged =
+    try merge.merge(original, current.layout, proposed, unseen, settlement.keep else :proposed)
   repaired = changed(merged.layout, settlement.repairs, "repairs")
   Review { layout: repaired, conflicts: merged.conflicts, verdict: verdict.judge(repaired) }
 }

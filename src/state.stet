@@ -6,6 +6,7 @@ import server/store
 import ./analysis { Sequence }
 import ./changes
 import ./edit_record { EditRecord, Proposal, Settlement }
+import ./last_changed { LastChanged, Unseen }
 import ./layout { Layout }
 import ./merge { Merged, Side }
 import ./verdict { Sound, is_sound }
@@ -16,7 +17,18 @@ pub const maintainer_role = 1
 pub const owner_role = 2
 
 // A layout that was accepted. `author` is a member's name.
-pub data Version { layout: Layout, sequences: List<Sequence>, author: Text, accepted_at: Moment }
+pub data Version {
+  layout: Layout,
+  sequences: List<Sequence>,
+  author: Text,
+  accepted_at: Moment,
+  last_changed: LastChanged = LastChanged {},
+}
+
+// Returns what has changed between the version `seen` and this one.
+pub fn Version.unseen_since(self, seen: Int) -> Unseen {
+  Unseen { last_changed: @last_changed, seen }
+}
 
 // A member's name, and the start of a day in UTC.
 type MemberDay = (Text, Moment)
@@ -87,12 +99,31 @@ pub fn State.publish(edit self, sound: Sound, author: Str, now: Moment) -> Int {
       and is_sound(added.layout, added.sequences)
   }
 
-  if @versions.get(@latest())?.layout == sound.layout {
+  // It records what it changes, and remembers when the rest last did.
+  claim if succeeds and (old self).versions.row(result - 1) is some(older) {
+    @versions.row(result) is some(added)
+      and added.last_changed.follows(older.last_changed, older.layout, added.layout, result)
+  }
+
+  previous = @versions.get(@latest())
+  if previous?.layout == sound.layout {
     fail error.conflict("that would leave the layout as it is", code: "no_effect")
   }
 
   number = @latest() + 1
-  version = Version { layout: sound.layout, sequences: sound.sequences, author, accepted_at: now }
+  last_changed = match previous {
+    some(older) => older.last_changed.with_version(older.layout, sound.layout, number)
+    none => LastChanged {}
+  }
+
+  version = Version {
+    layout: sound.layout,
+    sequences: sound.sequences,
+    author,
+    accepted_at: now,
+    last_changed,
+  }
+
   @versions.insert(number, version)
   number
 }
@@ -100,9 +131,9 @@ pub fn State.publish(edit self, sound: Sound, author: Str, now: Moment) -> Int {
 // Returns none if the proposal doesn't fit its version, or can't be merged into the current one.
 fn State.merged(self, proposal: Proposal, keep: Side) -> Merged? {
   original = (try @versions.get(proposal.based_on)).layout
-  current = (try @versions.get(@latest())).layout
+  current = try @versions.get(@latest())
   proposed = changes.apply(original, proposal.changes) catch _ { return none }
-  merge.merge(original, current, proposed, keep)
+  merge.merge(original, current.layout, proposed, current.unseen_since(proposal.based_on), keep)
 }
 
 // The layout is the edit's merge and its repairs, and a maintainer settled any conflict.

@@ -5,13 +5,14 @@ spec fn settles_keys(
   original: Layout,
   current: Layout,
   proposed: Layout,
+  unseen: Unseen,
   keep: Side,
   layer: LayerName,
   keys: [Meaning],
 ) -> Bool {
   every key: Key {
     if key < keys.size {
-      settles_key(original, current, proposed, keep, Place { layer, key }, keys[key])
+      settles_key(original, current, proposed, unseen, keep, Place { layer, key }, keys[key])
     }
   }
 }
@@ -25,22 +26,23 @@ proof fn layers_settle(
   original: Layout,
   current: Layout,
   proposed: Layout,
+  unseen: Unseen,
   keep: Side,
   merged: Layout,
 ) {
   require has_same_shape(original, current) and has_same_shape(original, proposed)
   require merged.order() == current.order() or merged.order() == proposed.order()
   require every layer in merged.layers {
-    settles_keys(original, current, proposed, keep, layer.name, layer.keys)
+    settles_keys(original, current, proposed, unseen, keep, layer.name, layer.keys)
       and layer.keys.size == original.key_count()
   }
 
   claim every at: Place {
-    settles_key(original, current, proposed, keep, at, meaning_at(merged.layers, at))
+    settles_key(original, current, proposed, unseen, keep, at, meaning_at(merged.layers, at))
   }
 
   prove every at: Place {
-    settles_key(original, current, proposed, keep, at, meaning_at(merged.layers, at))
+    settles_key(original, current, proposed, unseen, keep, at, meaning_at(merged.layers, at))
   } by {
     has_place(original, at)
   }
@@ -56,14 +58,15 @@ proof fn clean_keeps_both(
   original: Layout,
   current: Layout,
   proposed: Layout,
+  unseen: Unseen,
   keep: Side,
   merged: Layout,
   conflicts: [Conflict],
 ) {
   require has_same_shape(original, current) and has_same_shape(original, proposed)
-  require are_conflicts(original, current, proposed, conflicts)
+  require are_conflicts(original, current, proposed, unseen, conflicts)
   require every layer in merged.layers {
-    settles_keys(original, current, proposed, keep, layer.name, layer.keys)
+    settles_keys(original, current, proposed, unseen, keep, layer.name, layer.keys)
       and layer.keys.size == original.key_count()
   }
 
@@ -73,12 +76,13 @@ proof fn clean_keeps_both(
         meaning_at(original.layers, at),
         meaning_at(current.layers, at),
         meaning_at(proposed.layers, at),
+        unseen.has_key(at),
       )
     }
   } by {
     if meaning_at(current.layers, at) is some(ours)
         and meaning_at(proposed.layers, at) is some(theirs) {
-      prove not is_real(original, current, proposed, :key(KeyConflict {
+      prove not is_real(original, current, proposed, unseen, :key(KeyConflict {
         at,
         current: ours,
         proposed: theirs,
