@@ -88,6 +88,7 @@ Typing
 - A layout is called too complex only if it's past a limit in NOTES.md.
 - No sequence presses a key between holding it and releasing it. A hold or a release leaves the
   other held keys and the toggles alone, and a switch key acts only on the layer that it names.
+- A toggle turns its layer on, and off again unless a key is holding it.
 
 Changes
 - A set gives a key its meaning, a swap exchanges two, and the last reorder gives the order. Every

@@ -110,6 +110,16 @@ pub fn Stance.after(self, layout: Layout, step: Step) -> Stance? {
     }
   }
 
+  // A toggle turns its layer on, or else off unless a key is holding it.
+  claim if result is some(next) and @meaning(layout, step.key) is some(:toggle(name)) {
+    every position in 1..layout.layers.size {
+      if layout.layers[position].name == name {
+        next.is_on(position)
+          == (not @toggled[position] or any held in @held { held.layer == position })
+      }
+    }
+  }
+
   // A hold adds its own key. The others stay down on their layers, and no toggle changes.
   claim if result is some(next) and @meaning(layout, step.key) is some(:hold(name)) {
     next.toggled == @toggled and every held: HeldKey {
