@@ -3,6 +3,14 @@
 ## Open questions
 SPEC.md is a short brief. These are the answers that were chosen, for the owner to confirm.
 
+- **May anyone join, and can a member be shut out?** Anyone may join, and nobody can be banned. The
+  limits are for each member, so someone with many accounts can still fill the server's memory or
+  crowd the queue of edits. The alternatives are invitations or bans, and keeping history on disk.
+- **Who may appoint maintainers?** Any maintainer. Those they appoint stay when they're dismissed,
+  and can appoint them again, and no route lists the maintainers. The alternative is only the owner.
+- **How large a layout has to be accepted?** Five layers above the base, each with two hold keys and
+  a toggle, can be. Six such layers are `too_complex`, as are eight with a hold key and a toggle
+  each. The alternatives are slower reviews, or a limit on how many keys are held at once.
 - **Is a change that was taken back protected by rule 5?** Yes. If a key goes from `a` to `b` and
   back, an edit from before both that changes the key is held. The alternative is to compare only
   the edit's version with the current one, as git does, which holds fewer edits.
@@ -27,6 +35,9 @@ SPEC.md is a short brief. These are the answers that were chosen, for the owner 
    held, rejected or withdrawn publishes nothing, and no edit is rewritten after it's sent.
 
 ## Other rules
+Accounts
+- Starting the server with a new OWNER_NAME adds another owner. No owner can be dismissed.
+
 Typing
 - A sequence starts with only the base layer on. Each hold, tap and release counts as one step, and
   the releases after the last tap aren't part of it.
@@ -51,7 +62,8 @@ Merging
   preview shows how it would merge now.
 - If an edit has conflicts, its flaws are those of the layout in which it wins them all.
 - `keep` settles all of an edit's conflicts the same way, and `repairs` are made after that.
-- A maintainer who names a version that's no longer current gets 409 `stale`.
+- A maintainer who names a version that's no longer current gets 409 `stale`, unless their layout is
+  unsound or their repairs don't fit that version.
 - Edits, acceptances and whole layouts are saved one at a time, and members take turns. One that
   gets no turn within about 25 seconds gets 503 `busy`, saves nothing, and can be sent again.
 - A maintainer may decide on their own edit. An accepted edit's version is credited to its author.

@@ -145,4 +145,5 @@ store and its sign-in, and nothing judges a stored version again when it's read.
 - That a layout past a limit is refused, and that a maintainer's stale request is.
 - That a review ends in time, and doesn't panic. The proofs are about calls that return.
 - Accounts, appointing maintainers, and the limit on reviews.
+- That what's counted toward a member's 20 MB is what they really take.
 - What happens when requests race, or the server or its disk fails.
