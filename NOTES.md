@@ -7,7 +7,7 @@ SPEC.md is a short brief. These are the answers that were chosen, for the owner 
   limits are for each member, so someone with many accounts can still fill the server's memory or
   crowd the queue of edits. The alternatives are invitations or bans, and keeping history on disk.
 - **Who may appoint maintainers?** Any maintainer. Those they appoint stay when they're dismissed,
-  and can appoint them again, and no route lists the maintainers. The alternative is only the owner.
+  and can appoint them again. The alternative is only the owner.
 - **How large a layout has to be accepted?** Five layers above the base, each with two hold keys and
   a toggle, can be. Six such layers are `too_complex`, as are eight with a hold key and a toggle
   each. The alternatives are slower reviews, or a limit on how many keys are held at once.
@@ -33,6 +33,7 @@ SPEC.md is a short brief. These are the answers that were chosen, for the owner 
 6. Only a maintainer decides on a held edit, and a decision is final.
 7. An accepted edit has a version of its own, which is its merge with any repairs. An edit that's
    held, rejected or withdrawn publishes nothing, and no edit is rewritten after it's sent.
+8. The list of maintainers is exactly those who can decide on a held edit.
 
 ## Other rules
 Accounts

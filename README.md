@@ -74,6 +74,7 @@ for an unsound layout also has `flaws`: `unreachable`, `trap` and `too_complex`.
 | `POST /edits/:id/reject` | maintainers | [`note`] |
 | `POST /edits/:id/accept` | maintainers | `against` (the current version), [`repairs`], [`note`], and if there are conflicts, which side to `keep`: `current` or `proposed` |
 | `PUT /layout` | maintainers | `based_on` (the current version, or 0), `layout`. This is how to change the required characters, or add or remove keys and layers |
+| `GET /maintainers` | maintainers | `maintainers`: everyone who may decide on a held edit, each with a `name` and whether they're the `owner`, in the code point order of their names |
 | `PUT /maintainers/:name` | maintainers | Appoints a member |
 | `DELETE /maintainers/:name` | the owner | Dismisses a maintainer |
 
@@ -144,6 +145,6 @@ store and its sign-in, and nothing judges a stored version again when it's read.
   random layouts.
 - That a layout past a limit is refused, and that a maintainer's stale request is.
 - That a review ends in time, and doesn't panic. The proofs are about calls that return.
-- Accounts, appointing maintainers, and the limit on reviews.
+- Accounts, appointing and listing maintainers, and the limit on reviews.
 - That what's counted toward a member's 20 MB is what they really take.
 - What happens when requests race, or the server or its disk fails.

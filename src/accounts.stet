@@ -1,13 +1,15 @@
 // Signing up, logging in and out, and choosing the maintainers.
 import error
+import json { Json }
 import server/http { Anyone, NoLimit, Request, Response, SignedIn, Staff }
-import server/members
+import server/members { Member, Members }
 import server/saved_state { Tx }
 import server/verbs { Verbs }
-import ./state { database, maintainer_role }
+import ./state { database, maintainer_role, owner_role }
 
 pub fn add_routes(edit router: http.Router<Text>) {
   router.write("POST /logout", log_out)
+  router.read("GET /maintainers", list_maintainers)
   router.write("PUT /maintainers/:name", appoint)
   router.write("DELETE /maintainers/:name", dismiss)
 
@@ -35,6 +37,30 @@ fn log_in(_: Anyone<NoLimit>, request: Request) -> Response {
 
 fn log_out(caller: SignedIn<Text>, request: Request) -> Response {
   members.log_out(request, caller, database)
+}
+
+// Returns the members whose role is at least `least`. Anyone may join, so it reads a page at a
+// time.
+fn with_role(everyone: Members, least: Int) -> List<Member> {
+  var found = List<Member>(), after = ""
+  loop {
+    page = everyone.list(after, 1_000)
+    found.append(page.items.filter(member => member.role >= least))
+    after = page.next else return found
+  }
+}
+
+data Maintainer { name: Text, owner: Bool }
+data Maintainers is Json { maintainers: List<Maintainer> }
+
+fn list_maintainers(_: Staff<Text>, request: Request) -> Maintainers {
+  everyone = database.members()
+  found = request.compute(() => with_role(everyone, maintainer_role))
+  maintainers =
+    found.map(member => Maintainer { name: member.name, owner: member.role >= owner_role })
+
+  // The order of UTF-8's bytes is that of its code points.
+  Maintainers { maintainers: maintainers.sorted_by(it => it.name[..]) }
 }
 
 fn appoint(caller: Staff<Text>, request: Request, name: Str) -> Response {

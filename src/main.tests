@@ -478,6 +478,56 @@ test "a maintainer can appoint another, and only the owner can dismiss one" with
   })
 }
 
+// Returns the maintainers' names as they're listed, with a * after an owner's.
+fn listed_for(client: TestClient) -> Text {
+  reply = client.get("/maintainers")
+  names = List.filled_by(reply.int_at("maintainers.size"), i => {
+    mark = if reply.json_at("maintainers.{i}.owner") == "true" { "*" } else { "" }
+    reply.text_at("maintainers.{i}.name") + mark
+  })
+
+  names.join(" ")
+}
+
+test "only a maintainer can list the maintainers" with scenarios {
+  with_layout(olga => {
+    (ann, bob) = (sign_up("ann"), sign_up("bob"))
+    expect olga.put("/maintainers/ann", "").status() == 204
+    expect ann.get("/maintainers").body
+      == `{"maintainers":[{"name":"ann","owner":false},{"name":"olga","owner":true}]}`
+    expect bob.get("/maintainers").status() == 403
+    expect anonymous().get("/maintainers").status() == 401
+
+    expect olga.delete("/maintainers/ann").status() == 204
+    expect ann.get("/maintainers").status() == 403 and listed_for(olga) == "olga*"
+  })
+}
+
+test "maintainers are listed in code point order, and names that look alike differ" with scenarios {
+  with_layout(olga => {
+    // The third begins with a Cyrillic letter, and UTF-16 would put the first before the second.
+    for name in ["\u{20000}", "\u{ff5a}", "\u{43e}lga", "émile", "ann", "Zed"] {
+      _ = sign_up(name.percent_encode())
+      expect olga.put("/maintainers/{name.percent_encode()}", "").status() == 204
+    }
+
+    expect listed_for(olga) == "Zed ann olga* émile \u{43e}lga \u{ff5a} \u{20000}"
+  })
+}
+
+test "a maintainer is listed however many members joined before them" with scenarios {
+  set_time_limit(120s)
+  with_layout(olga => {
+    for i in 0..1_001 {
+      if i == 500 { wait(1h) }  // An address may sign up 600 an hour.
+      _ = sign_up("member{i}")
+    }
+
+    for i in 998..1_001 { _ = olga.put("/maintainers/member{i}", "") }
+    expect listed_for(olga) == "member1000 member998 member999 olga*"
+  })
+}
+
 test "a maintainer who is dismissed meanwhile publishes a layout or gets 403" with scenarios {
   with_layout(olga => {
     ann = sign_up("ann")
