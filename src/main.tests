@@ -478,6 +478,25 @@ test "a maintainer can appoint another, and only the owner can dismiss one" with
   })
 }
 
+test "a maintainer can't appoint, so one who is dismissed stays dismissed" with scenarios {
+  with_layout(olga => {
+    (ann, bob) = (sign_up("ann"), sign_up("bob"))
+    expect olga.put("/maintainers/ann", "").status() == 204
+    expect ann.put("/maintainers/bob", "").status() == 403
+    expect listed_for(ann) == "ann olga*"
+
+    expect olga.put("/maintainers/bob", "").status() == 204
+    expect olga.delete("/maintainers/ann").status() == 204
+    for name in ["ann", "bob", "olga", "nobody"] {
+      refusal = bob.put("/maintainers/{name}", "")
+      expect refusal.status() == 403 and refusal.text_at("error") == "outranked"
+    }
+
+    expect put_layout(ann, 1, layout_of("x", ["base x"])).status() == 403
+    expect listed_for(olga) == "bob olga*"
+  })
+}
+
 // Returns the maintainers' names as they're listed, with a * after an owner's.
 fn listed_for(client: TestClient) -> Text {
   reply = client.get("/maintainers")
