@@ -75,7 +75,14 @@ fn dismiss(caller: Staff<Text>, request: Request, name: Str) -> Response {
 fn set_role(caller: Staff<Text>, request: Request, name: Str, role: Int) -> Response {
   database.write(request, caller, (_, tx) => {
     member = error.found(tx.members.by_name(name))
-    members.set_role(edit tx, member.id, role, members.as_staff(caller), database)
+    give_role(edit tx, member.id, role, members.as_staff(caller))
     http.empty(204)
   })
+}
+
+// It's the only way to change a member's role.
+fn give_role(edit tx: Tx, id: Str, role: Int, permission: members.Permission) {
+  proved require role == 0 or (role == maintainer_role and tx.role >= owner_role)
+
+  members.set_role(edit tx, id, role, permission, database)
 }

@@ -29,6 +29,9 @@ claim before verdict.judge(_) inside edits.submit,
 // No route adds a version while an edit is being reviewed.
 claim before state.State.publish(_, _, _, _) inside turns.in_turn { true }
 
+// So whatever changes a role has to prove that an owner makes each appointment.
+claim never uses members.set_role except [accounts.give_role]
+
 fn add_routes(edit router: http.Router<Text>) {
   accounts.add_routes(edit router)
   versions.add_routes(edit router)

@@ -249,6 +249,13 @@ pub State is saved_state.Stored {
       tx.keeps_rule("a version is from one edit, or else from a maintainer", has_a_source)
     proved require kept_has_a_source
 
+    // Role 0 is a plain member's. A start adds an owner with their role, and doesn't set it.
+    is_appointed = tx.members.new_roles().all(given => {
+      given.role == 0 or (given.role == maintainer_role and tx.role >= owner_role)
+    })
+
+    tx.guard_rule("only an owner appoints, and only as a maintainer", is_appointed)
+
     // The routes merge before they write, and a proof can't tie that read to this State. So the
     // merge is made again here, which costs little beside exploring its result.
     is_merged = edits.all_changes(before.edits, (_, _, new_row) => {

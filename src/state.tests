@@ -1,4 +1,5 @@
 // These tests break each rule in `State.rules` on purpose, which the routes never do.
+import server/members
 import ./edit_record { Decision, Hold, Status }
 import ./merge { KeyConflict }
 import ./samples { layout_of, place_of, set_key }
@@ -168,6 +169,18 @@ test "a version is from one edit, or else from a maintainer" {
   expect rule == broken_rule("ann", state => {
     for id in ["first", "second"] { state.save(id, accepted_at_once()) }
   })
+}
+
+test "only an owner appoints, and only as a maintainer" {
+  (by, given) = (each(0..=owner_role), each(0..=owner_role))
+  var tx = saved_state.fake_tx("mia", Moment.epoch(), by)
+  ann = members.add_account(edit tx, "ann", members.no_password(), database)
+  members.set_role(edit tx, ann.id, given, members.allowed_by_app(), database)
+  saved_state.run_rules(State {}, State {}, edit tx)
+  expect (tx.broken_rule?.text() else "") == match (by, given) {
+    (_, 0) | (2, 1) => ""
+    else => "only an owner appoints, and only as a maintainer"
+  }
 }
 
 const is_merged = "an edit is accepted or held by its merge with the current version"
