@@ -6,8 +6,6 @@ SPEC.md is a short brief. These are the answers that were chosen, for the owner 
 - **May anyone join, and can a member be shut out?** Anyone may join, and nobody can be banned. The
   limits are for each member, so someone with many accounts can still fill the server's memory or
   crowd the queue of edits. The alternatives are invitations or bans, and keeping history on disk.
-- **Who may appoint maintainers?** Any maintainer. Those they appoint stay when they're dismissed,
-  and can appoint them again. The alternative is only the owner.
 - **How large a layout has to be accepted?** Five layers above the base, each with two hold keys and
   a toggle, can be. Six such layers are `too_complex`, as are eight with a hold key and a toggle
   each. The alternatives are slower reviews, or a limit on how many keys are held at once.
@@ -34,9 +32,11 @@ SPEC.md is a short brief. These are the answers that were chosen, for the owner 
 7. An accepted edit has a version of its own, which is its merge with any repairs. An edit that's
    held, rejected or withdrawn publishes nothing, and no edit is rewritten after it's sent.
 8. The list of maintainers is exactly those who can decide on a held edit.
+9. Nobody becomes a maintainer unless the owner appoints them, or a start makes them the owner.
 
 ## Other rules
 Accounts
+- Only the owner appoints. A maintainer whom another maintainer once appointed is still one.
 - Starting the server with a new OWNER_NAME adds another owner. No owner can be dismissed.
 
 Typing

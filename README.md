@@ -75,7 +75,7 @@ for an unsound layout also has `flaws`: `unreachable`, `trap` and `too_complex`.
 | `POST /edits/:id/accept` | maintainers | `against` (the current version), [`repairs`], [`note`], and if there are conflicts, which side to `keep`: `current` or `proposed` |
 | `PUT /layout` | maintainers | `based_on` (the current version, or 0), `layout`. This is how to change the required characters, or add or remove keys and layers |
 | `GET /maintainers` | maintainers | `maintainers`: everyone who may decide on a held edit, each with a `name` and whether they're the `owner`, in the code point order of their names |
-| `PUT /maintainers/:name` | maintainers | Appoints a member |
+| `PUT /maintainers/:name` | the owner | Appoints a member |
 | `DELETE /maintainers/:name` | the owner | Dismisses a maintainer |
 
 ## What's proved, and what isn't
@@ -116,6 +116,8 @@ Requests
 - A request explores one layout at most, however many others arrive with it.
 - A version is only added in a request's turn. That turns don't overlap, and are fair, is only
   tested.
+- A member is only appointed by an owner, and no request makes anyone an owner. That's also checked
+  on every write.
 
 ### Proved of the saved data, for every route
 
@@ -145,6 +147,6 @@ store and its sign-in, and nothing judges a stored version again when it's read.
   random layouts.
 - That a layout past a limit is refused, and that a maintainer's stale request is.
 - That a review ends in time, and doesn't panic. The proofs are about calls that return.
-- Accounts, appointing and listing maintainers, and the limit on reviews.
+- Accounts, listing and dismissing maintainers, and the limit on reviews.
 - That what's counted toward a member's 20 MB is what they really take.
 - What happens when requests race, or the server or its disk fails.

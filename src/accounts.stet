@@ -64,18 +64,19 @@ fn list_maintainers(_: Staff<Text>, request: Request) -> Maintainers {
 }
 
 fn appoint(caller: Staff<Text>, request: Request, name: Str) -> Response {
-  set_role(caller, request, name, maintainer_role)
-}
-
-fn dismiss(caller: Staff<Text>, request: Request, name: Str) -> Response {
-  set_role(caller, request, name, 0)
+  database.write(request, caller, (_, tx) => {
+    if tx.role < owner_role { fail error.forbidden(code: "outranked") }
+    member = error.found(tx.members.by_name(name))
+    give_role(edit tx, member.id, maintainer_role, members.as_staff(caller))
+    http.empty(204)
+  })
 }
 
 // `as_staff` only covers members whose role is lower than the caller's.
-fn set_role(caller: Staff<Text>, request: Request, name: Str, role: Int) -> Response {
+fn dismiss(caller: Staff<Text>, request: Request, name: Str) -> Response {
   database.write(request, caller, (_, tx) => {
     member = error.found(tx.members.by_name(name))
-    give_role(edit tx, member.id, role, members.as_staff(caller))
+    give_role(edit tx, member.id, 0, members.as_staff(caller))
     http.empty(204)
   })
 }

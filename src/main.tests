@@ -461,14 +461,15 @@ test "any edit and repairs that fit in their own requests can be previewed" with
   })
 }
 
-test "a maintainer can appoint another, and only the owner can dismiss one" with scenarios {
+test "only the owner can appoint a maintainer, or dismiss one" with scenarios {
   with_layout(olga => {
     (ann, bo) = (sign_up("ann"), sign_up("bo"))
     (first, second) = (submit_trap(ann), submit_trap(ann))
     expect ann.put("/maintainers/ann", "").status() == 403
     expect olga.put("/maintainers/nobody", "").status() == 404
     expect olga.put("/maintainers/ann", "").status() == 204
-    expect ann.put("/maintainers/bo", "").status() == 204
+    expect ann.put("/maintainers/bo", "").status() == 403
+    expect olga.put("/maintainers/bo", "").status() == 204
     expect bo.post("{first}/reject", `{}`).status() == 200
 
     for name in ["bo", "olga"] { expect ann.delete("/maintainers/{name}").status() == 403 }

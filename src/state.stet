@@ -13,7 +13,7 @@ import ./verdict { Sound, is_sound }
 
 pub const maintainer_role = 1
 
-// The owner is a maintainer who can dismiss the others.
+// The owner is a maintainer who can appoint and dismiss the others.
 pub const owner_role = 2
 
 // A layout that was accepted. `author` is a member's name.
