@@ -563,6 +563,39 @@ test "a maintainer who is dismissed meanwhile publishes a layout or gets 403" wi
   })
 }
 
+// Starts the server again with this OWNER_NAME, or with none if it's empty.
+fn restart_as(name: Str) {
+  start(["OWNER_NAME={name}", "OWNER_PASSWORD={name} password"])
+}
+
+test "a start with a new name hands the server over, and no other start does" with scenarios {
+  with_layout(olga => {
+    (_, bob, cy) = (sign_up("ann"), sign_up("bob"), sign_up("cy"))
+    _ = olga.put("/maintainers/bob", "")
+    path = submit_trap(cy)
+    for name in ["cy", "CY", "bob", ""] {
+      restart_as(name)
+      expect listed_for(bob) == "bob olga*"
+    }
+
+    history = [path, "/versions/1"].map(it => anonymous().get(it).body)
+    restart_as("pia")
+    pia = log_in("pia")
+    expect listed_for(pia) == "bob pia*"
+    expect olga.post("{path}/reject", `{}`).status() == 403
+    expect put_layout(olga, 1, layout_of("x", ["base x"])).status() == 403
+    expect olga.put("/maintainers/ann", "").status() == 403
+    expect [path, "/versions/1"].map(it => anonymous().get(it).body) == history
+
+    restart_as("olga")
+    expect listed_for(pia) == "bob pia*"
+    expect pia.put("/maintainers/olga", "").status() == 204
+    expect olga.post("{path}/reject", `{}`).status() == 200
+    expect olga.delete("/maintainers/bob").status() == 403
+    expect listed_for(olga) == "bob olga pia*"
+  })
+}
+
 test "a member can have 20 held edits, and still send one that's accepted" with scenarios {
   with_layout(_ => {
     ann = sign_up("ann")
