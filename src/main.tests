@@ -596,6 +596,106 @@ test "a start with a new name hands the server over, and no other start does" wi
   })
 }
 
+test "whatever fails during a handover, there's one owner" with scenarios {
+  with_layout(olga => {
+    bob = sign_up("bob")
+    _ = olga.put("/maintainers/bob", "")
+    simulate(() => restart_as("pia"))
+    expect listed_for(bob) is "bob olga*" | "bob pia*"
+
+    restart_as("pia")
+    expect listed_for(bob) == "bob pia*"
+  })
+}
+
+// Gives the data two owners before the server first opens it, as an earlier build could.
+fn add_two_owners() {
+  with saved_state.Store = database.open() {
+    members.add_admin_from_env("FIRST_NAME", "FIRST_PASSWORD", database, role: owner_role)
+    members.add_admin_from_env("SECOND_NAME", "SECOND_PASSWORD", database, role: owner_role)
+    database.close()
+  }
+}
+
+fn main_with_two_owners() -> u8 {
+  add_two_owners() catch e { panic("{e}") }
+  main()
+}
+
+type Rank = member | maintainer | owner
+
+// Everyone tries each right with the first token that they had. Only the rejection can save.
+fn expect_rights(ranks: Map<Text, Rank>, clients: Map<Text, TestClient>) {
+  listed = ranks.keys().sorted().filter_map(name => match ranks[name] {
+    :member => none
+    :maintainer => some(name)
+    :owner => some("{name}*")
+  })
+
+  for name, client in clients {
+    (path, decides) = (submit_trap(client), ranks[name] is not :member)
+    statuses = [
+      put_layout(client, 1, first_layout()).status(),
+      client.post("{path}/accept", `{"against":1}`).status(),
+      client.post("{path}/reject", `{}`).status(),
+      client.post("{path}/withdraw", `{}`).status(),
+      client.get("/maintainers").status(),
+    ]
+
+    expect statuses == if decides { [409, 422, 200, 409, 200] } else { [403, 403, 403, 200, 403] }
+    if decides { expect listed_for(client) == listed.join(" ") }
+    expect client.put("/maintainers/nobody", "").status()
+      == if ranks[name] is :owner { 404 } else { 403 }
+  }
+}
+
+test "after any appointments, dismissals and starts, everyone has just their rights" (seed: u64)
+    with scenarios {
+  set_time_limit(120s)
+  old_owners = [
+    "FIRST_NAME=olga",
+    "FIRST_PASSWORD=olga password",
+    "SECOND_NAME=otto",
+    "SECOND_PASSWORD=otto password",
+  ]
+
+  scenarios.run(main_with_two_owners, settings: old_owners, () => {
+    var ranks = Map<Text, Rank>.of_pairs([("olga", :owner), ("otto", :owner), ("ann", :member)])
+    _ = sign_up("ann")
+    var clients = Map.of(ranks.keys(), name => (name, log_in(name)))
+    _ = put_layout(clients["olga"], 0, first_layout())
+
+    var rng = random.new(seed)
+    for step in 0..12 {
+      names = ranks.keys()
+      (by, name) = (names[rng.below(names.size)], names[rng.below(names.size)])
+      match rng.below(8) {
+        0 => {
+          restart_as("new{step}")
+          for other in names {
+            if ranks[other] is :owner { ranks[other] = :member }
+          }
+
+          ranks["new{step}"] = :owner
+          clients["new{step}"] = log_in("new{step}")
+        }
+        1 => restart_as(name)
+        2 => restart_as("")
+        3 | 4 => {
+          _ = clients[by].delete("/maintainers/{name}")
+          if ranks[by] is :owner and ranks[name] is not :owner { ranks[name] = :member }
+        }
+        else => {
+          _ = clients[by].put("/maintainers/{name}", "")
+          if ranks[by] is :owner and ranks[name] is not :owner { ranks[name] = :maintainer }
+        }
+      }
+
+      expect_rights(ranks, clients)
+    }
+  })
+}
+
 test "a member can have 20 held edits, and still send one that's accepted" with scenarios {
   with_layout(_ => {
     ann = sign_up("ann")
