@@ -33,11 +33,14 @@ SPEC.md is a short brief. These are the answers that were chosen, for the owner 
    held, rejected or withdrawn publishes nothing, and no edit is rewritten after it's sent.
 8. The list of maintainers is exactly those who can decide on a held edit.
 9. Nobody becomes a maintainer unless the owner appoints them, or a start makes them the owner.
+10. Someone who was dismissed, or whose ownership was handed over, can't decide on anyone's held edit,
+    put a layout or appoint until they're given that right again.
 
 ## Other rules
 Accounts
 - Only the owner appoints. A maintainer whom another maintainer once appointed is still one.
-- Starting the server with a new OWNER_NAME adds another owner. No owner can be dismissed.
+- No owner can be appointed or dismissed, even by an owner. Only a handover changes their rights.
+- Data from before there were handovers may have several owners. They all stay until the next one.
 
 Typing
 - A sequence starts with only the base layer on. Each hold, tap and release counts as one step, and

@@ -14,6 +14,21 @@ maintainer, with its conflicts, the characters that it loses, or a sequence that
 It listens on 127.0.0.1:8080 and keeps its data in data/. Set HOST, PORT or DATA to change those.
 The owner is the first maintainer, and is created on the first start.
 
+### Handing over
+
+To replace the owner, as when their password is stolen, stop the server and start it with a new name
+and password:
+
+    OWNER_NAME=pia OWNER_PASSWORD='another long password' tmp/main
+
+The name has to be new: it can't be that of any account, whatever its case. Every earlier owner
+becomes a plain member at once, even with a token from before, and the new owner may appoint them
+like anyone else. Other maintainers, and all edits, decisions and versions, stay as they are.
+
+A start with no OWNER_NAME, or with a name that has an account, changes nobody's rights. Nor does one
+whose name or password is refused, and the server still starts. So log in as the new owner and check
+`GET /maintainers`, which also shows anyone whom a thief appointed.
+
 ## An example
 
 The owner puts the first layout. The reply has a shortest sequence for each required character, such
@@ -147,6 +162,8 @@ store and its sign-in, and nothing judges a stored version again when it's read.
   random layouts.
 - That a layout past a limit is refused, and that a maintainer's stale request is.
 - That a review ends in time, and doesn't panic. The proofs are about calls that return.
-- Accounts, listing and dismissing maintainers, and the limit on reviews.
+- Accounts, and the limit on reviews.
+- That a dismissal or a handover ends someone's rights, and that the list of maintainers is exactly
+  those who can decide. Those are compared with a plain model on random steps.
 - That what's counted toward a member's 20 MB is what they really take.
 - What happens when requests race, or the server or its disk fails.

@@ -20,6 +20,24 @@ pub fn add_routes(edit router: http.Router<Text>) {
   })
 }
 
+// If OWNER_NAME has no account yet, adds it as the only owner. That's one change, so a crash can't
+// leave two owners, or none.
+pub fn add_owner_from_env() {
+  members.add_admin_from_env_with(
+    "OWNER_NAME",
+    "OWNER_PASSWORD",
+    database,
+    role: owner_role,
+    (draft, added) => {
+      for owner in with_role(draft.tx.members, owner_role) {
+        if owner.id != added.id {
+          give_role(edit draft.tx, owner.id, 0, members.allowed_by_app())
+        }
+      }
+    },
+  )
+}
+
 // Returns the name of the member whom a change is made for.
 pub fn caller_name(tx: Tx) -> Text {
   member = tx.members.get(tx.user_id) else panic("a signed-in caller is a member")

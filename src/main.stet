@@ -13,7 +13,7 @@ import ./accounts
 import ./decisions
 import ./edits
 import ./preview
-import ./state { database, maintainer_role, owner_role }
+import ./state { database, maintainer_role }
 import ./turns
 import ./verdict
 import ./versions
@@ -54,7 +54,7 @@ fn main() {
   // Check the settings first, since opening the data may upgrade it, and that can't be undone.
   http_config.validate(host)
   with saved_state.Store = database.open() {
-    members.add_admin_from_env("OWNER_NAME", "OWNER_PASSWORD", database, role: owner_role)
+    accounts.add_owner_from_env()
     cores.each(config.core_count(port), _ => {
       http.serve(
         host,

@@ -578,6 +578,9 @@ test "a start with a new name hands the server over, and no other start does" wi
       expect listed_for(bob) == "bob olga*"
     }
 
+    start(["OWNER_NAME=pia", "OWNER_PASSWORD=short"])
+    expect listed_for(bob) == "bob olga*"
+
     history = [path, "/versions/1"].map(it => anonymous().get(it).body)
     restart_as("pia")
     pia = log_in("pia")
@@ -611,8 +614,8 @@ test "whatever fails during a handover, there's one owner" with scenarios {
 // Gives the data two owners before the server first opens it, as an earlier build could.
 fn add_two_owners() {
   with saved_state.Store = database.open() {
-    members.add_admin_from_env("FIRST_NAME", "FIRST_PASSWORD", database, role: owner_role)
-    members.add_admin_from_env("SECOND_NAME", "SECOND_PASSWORD", database, role: owner_role)
+    members.add_admin_from_env("FIRST_NAME", "FIRST_PASSWORD", database, role: state.owner_role)
+    members.add_admin_from_env("SECOND_NAME", "SECOND_PASSWORD", database, role: state.owner_role)
     database.close()
   }
 }
