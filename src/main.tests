@@ -699,6 +699,28 @@ test "after any appointments, dismissals and starts, everyone has just their rig
   })
 }
 
+fn expect_forbidden(reply: Reply, code: Str, words: Str) {
+  expect reply.status() == 403 and reply.text_at("error") == code
+  expect reply.text_at("message").contains(words)
+}
+
+test "a refused withdrawal, appointment or dismissal says who may do it" with scenarios {
+  with_layout(olga => {
+    (ann, bob, cy) = (sign_up("ann"), sign_up("bob"), sign_up("cy"))
+    for name in ["ann", "bob"] { _ = olga.put("/maintainers/{name}", "") }
+    path = submit_trap(cy)
+    expect_forbidden(bob.post("{path}/withdraw", `{}`), "not_allowed", "only its author may")
+    expect anonymous().get(path).text_at("status") == "held"
+
+    for (method, verb) in [("PUT", "appoint"), ("DELETE", "dismiss")] {
+      words = "only the owner may {verb}"
+      expect_forbidden(ann.call(method, "/maintainers/bob", ""), "outranked", words)
+      expect_forbidden(cy.call(method, "/maintainers/bob", ""), "forbidden", words)
+      expect_forbidden(olga.call(method, "/maintainers/olga", ""), "outranked", "isn't an owner")
+    }
+  })
+}
+
 test "a member can have 20 held edits, and still send one that's accepted" with scenarios {
   with_layout(_ => {
     ann = sign_up("ann")
