@@ -721,6 +721,79 @@ test "a refused withdrawal, appointment or dismissal says who may do it" with sc
   })
 }
 
+// Returns the codes of the refusals whose message is a single word, and so explains nothing.
+fn unexplained(replies: [Reply]) -> List<Text> {
+  refusals = replies.filter(it => it.status() >= 400 and not it.text_at("message").contains(" "))
+  Set.of(refusals.map(it => it.text_at("error"))).keys()
+}
+
+test "whoever is refused, by whichever route, is told more than a code" with scenarios {
+  with_layout(olga => {
+    (ann, bob) = (sign_up("ann"), sign_up("bob"))
+    path = submit_trap(sign_up("cy"))
+    paths = ["/join", "/login", "/layout", "/versions/9", "/edits", "/preview", "/maintainers"]
+      + ["olga", "ann", "nobody"].map(name => "/maintainers/{name}")
+      + ["withdraw", "accept", "reject"].map(verb => "{path}/{verb}")
+    bodies = [
+      "",
+      `{}`,
+      `{"against":0}`,
+      `{"name":"ann","password":"a wrong password"}`,
+      `{"based_on":9,"changes":[]}`,
+      `{"title":"x","based_on":1,"changes":[]}`,
+    ]
+
+    var replies = List<Reply>()
+    for client in [anonymous(), bob, ann, olga, olga.with_header("idempotency-key", "reused")] {
+      _ = olga.put("/maintainers/ann", "")
+      for method in ["GET", "POST", "PUT", "DELETE"] {
+        for target in paths {
+          for body in bodies { replies.push(client.call(method, target, body)) }
+        }
+      }
+    }
+
+    expect unexplained(replies) == []
+  })
+}
+
+test "whoever is past a limit is told more than a code, and when to try again" with scenarios {
+  set_time_limit(120s)
+  path = each("/preview", "/login", "/join")
+  with_layout(olga => {
+    replies = List.filled_by(700, i => olga.post(path, match path {
+      "/preview" => `{"based_on":1,"changes":[]}`
+      "/login" => `{"name":"olga","password":"a wrong password"}`
+      else => json.object().put("name", "member{i}").put("password", "a long password").finish()
+    }))
+
+    expect replies.first_where(it => it.status() == 429) is some(refusal)
+      and refusal.text_at("error") == "too_many"
+      and (refusal.header("retry-after").to_int() else 0) > 0
+    expect unexplained(replies) == []
+  })
+}
+
+test "a maintainer who is dismissed while they wait their turn is told more than a code"
+    with scenarios {
+  with_layout(olga => {
+    (ann, bob) = (sign_up("ann"), sign_up("bob"))
+    _ = olga.put("/maintainers/ann", "")
+    set_disk_fault(:slow(2s))
+    replies = tasks.map_index(3, i => {
+      wait(100ms * i)
+      match i {
+        0 => submit(bob, 1, [set_key("nav.4", "x")])
+        1 => put_layout(ann, 1, layout_of("x", ["base x"]))
+        else => olga.delete("/maintainers/ann")
+      }
+    })
+
+    expect replies.map(it => it.status()) == [201, 403, 204] and current_version() == 1
+    expect replies[1].text_at("error") == "right_ended" and unexplained(replies) == []
+  })
+}
+
 test "a member can have 20 held edits, and still send one that's accepted" with scenarios {
   with_layout(_ => {
     ann = sign_up("ann")
