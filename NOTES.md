@@ -39,6 +39,8 @@ SPEC.md is a short brief. These are the answers that were chosen, for the owner 
 ## Other rules
 Accounts
 - Only the owner appoints. A maintainer whom another maintainer once appointed is still one.
+- A refused appointment or dismissal is 403 `forbidden` for a plain member, and otherwise
+  `outranked`. A maintainer who dismisses a plain member gets 204, since nothing has to change.
 - No owner can be appointed or dismissed, even by an owner. Only a handover changes their rights.
 - Data from before there were handovers may have several owners. They all stay until the next one.
 

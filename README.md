@@ -75,8 +75,9 @@ A change is a `set` or a `swap`, as above, or `{"type": "reorder", "layers": [ev
 
 ## Routes
 
-Bodies are JSON, and fields in brackets are optional. A refusal is `{"error", "message"}`, and a 422
-for an unsound layout also has `flaws`: `unreachable`, `trap` and `too_complex`.
+Bodies are JSON, and fields in brackets are optional. A refusal is `{"error", "message"}`, a code
+and a sentence. A 422 for an unsound layout also has `flaws`: `unreachable`, `trap` and
+`too_complex`.
 
 | Route | Who | What it takes or gives |
 |-|-|-|

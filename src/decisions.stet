@@ -66,7 +66,13 @@ fn close(edit state: State, tx: Tx, id: Str, status: Status, note: Note) -> Resp
 // Fails unless the caller may give the edit this status now.
 fn held_edit(state: State, tx: Tx, id: Str, status: Status) -> EditRecord {
   record = state.find_edit(id)
-  if not may_decide(tx, record, status) { fail error.forbidden(code: "not_allowed") }
+  if not may_decide(tx, record, status) {
+    fail error.forbidden(
+      "only a maintainer may decide on an edit, and only its author may withdraw it",
+      code: "not_allowed",
+    )
+  }
+
   if record.status is not :held { fail error.conflict("the edit isn't held", code: "not_held") }
   record
 }

@@ -13,6 +13,7 @@ import ./accounts
 import ./decisions
 import ./edits
 import ./preview
+import ./refusals
 import ./state { database, maintainer_role }
 import ./turns
 import ./verdict
@@ -61,7 +62,7 @@ fn main() {
         port,
         http_config,
         sign_in,
-        http.coded_errors,
+        refusals.respond,
         add_routes,
         store: database.upkeep(),
       )

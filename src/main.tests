@@ -761,7 +761,8 @@ test "whoever is past a limit is told more than a code, and when to try again" w
   set_time_limit(120s)
   path = each("/preview", "/login", "/join")
   with_layout(olga => {
-    replies = List.filled_by(700, i => olga.post(path, match path {
+    // Wrong passwords are only slowed down if they come one at a time.
+    replies = tasks.map_index(700, i => olga.post(path, match path {
       "/preview" => `{"based_on":1,"changes":[]}`
       "/login" => `{"name":"olga","password":"a wrong password"}`
       else => json.object().put("name", "member{i}").put("password", "a long password").finish()
