@@ -205,6 +205,31 @@ test "an edit that can't be merged at all is refused" with scenarios {
   })
 }
 
+// The edit loses `a`.
+fn submit_titled(client: TestClient, title: Str) -> Reply {
+  list: List<Change> = [set_key("base.0", "#")]
+  body = json.object().put("title", title).put("based_on", 1).put("changes", list)
+  client.post("/edits", body.finish())
+}
+
+test "a blank title gets 400, and any other is kept as it was sent" with scenarios {
+  with_layout(_ => {
+    cy = sign_up("cy")
+    for title in ["", " ", "\t\n", "\u{b}\u{a0}\u{3000}", "\u{200b}", "x".repeat(201)] {
+      refusal = submit_titled(cy, title)
+      expect refusal.status() == 400 and refusal.text_at("field") == "title"
+    }
+
+    expect anonymous().get("/edits").int_at("edits.size") == 0
+
+    for title in [" Drop a ", "\n.\u{3000}", "x".pad_start(200)] {
+      reply = submit_titled(cy, title)
+      expect reply.status() == 201 and reply.json_at("hold.flaws.unreachable") == `["a"]`
+      expect anonymous().get("/edits/{reply.text_at("id")}").text_at("title") == title
+    }
+  })
+}
+
 test "edits that arrive together are all merged" with scenarios {
   with_layout(_ => {
     ann = sign_up("ann")
