@@ -6,9 +6,12 @@ import random
 import tasks
 import server/access_test { Customer }
 import server/request_search
+import server/rules
 import server/scenarios { Reply, TestClient, anonymous, as_user, kill, set_disk_fault, start, wait }
+import server/store
 import ./analysis { Sequence }
 import ./changes { Change }
+import ./edit_record { EditRecord, Proposal }
 import ./history { Edit, History, Outcome, Published }
 import ./layout { Layout }
 import ./merge { Conflict, Side }
@@ -16,9 +19,9 @@ import ./model
 import ./samples { layout_of, reorder, set_key, small_changes, swap_keys }
 import ./verdict { Flaws }
 
-fn with_server(scene: fn()) {
-  scenarios.run(main, settings: ["OWNER_NAME=olga", "OWNER_PASSWORD=olga password"], scene)
-}
+const first_owner: [Str] = ["OWNER_NAME=olga", "OWNER_PASSWORD=olga password"]
+
+fn with_server(scene: fn()) { scenarios.run(main, settings: first_owner, scene) }
 
 fn sign_up(name: Str) -> TestClient {
   as_user(name).with_login(anonymous().post("/join", "name={name}&password={name}+password", :form))
@@ -585,6 +588,68 @@ test "a maintainer who is dismissed meanwhile publishes a layout or gets 403" wi
     })
 
     expect statuses == [if current_version() == 2 { 200 } else { 403 }, 204]
+  })
+}
+
+// The same tables as State's with no rules, so that it can save what only an earlier build would.
+type OldState {
+  versions: store.Table<Int, state.Version> = store.Table(),
+  edits: store.Table<Text, EditRecord> = store.Table(),
+}
+
+OldState is store.Tables
+
+OldState is saved_state.Stored {
+  keeps_members = true
+  fn rules(_before: OldState, _after: OldState, edit _tx: saved_state.Tx) {}
+}
+
+// Saves the first layout, and three held edits of the owner's.
+fn save_blank_titles() {
+  old_database = saved_state.Database<OldState>.new()
+  :sound(sound) = verdict.judge(first_layout()) else panic("the first layout is sound")
+  with saved_state.Store = old_database.open() {
+    members.add_admin_from_env("OWNER_NAME", "OWNER_PASSWORD", old_database, role: state.owner_role)
+    old_database.change(rules.no_caller(), (saved, tx) => {
+      saved.versions.put(1, state.Version {
+        layout: sound.layout,
+        sequences: sound.sequences,
+        author: "olga",
+        accepted_at: tx.now,
+      })
+
+      for id in ["first", "second", "third"] {
+        saved.edits.put(id, EditRecord {
+          author_id: tx.members.by_name("olga")?.id else panic("olga was added"),
+          author: "olga",
+          title: " ",
+          proposal: Proposal { based_on: 1, changes: [set_key("base.2", "x")] },
+          submitted_at: tx.now,
+          status: :held,
+        })
+      }
+    })
+
+    old_database.close()
+  }
+}
+
+fn main_with_blank_titles() -> u8 {
+  save_blank_titles() catch e { panic("{e}") }
+  main()
+}
+
+test "stored edits with blank titles still open, and can be decided" with scenarios {
+  scenarios.run(main_with_blank_titles, settings: first_owner, () => {
+    olga = log_in("olga")
+    for reply in [
+      anonymous().get("/edits/first"),
+      olga.post("/edits/first/accept", `{"against":1}`),
+      olga.post("/edits/second/reject", `{}`),
+      olga.post("/edits/third/withdraw", `{}`),
+    ] {
+      expect reply.status() == 200 and reply.text_at("title") == " "
+    }
   })
 }
 

@@ -215,6 +215,15 @@ pub State is saved_state.Stored {
       tx.keeps_rule("a new edit is held or accepted, with no decision", starts_undecided)
     proved require kept_starts_undecided
 
+    // Older edits may have a blank title.
+    is_titled = edits.all_changes(before.edits, (_, old_row, new_row) => {
+      (none, some(sent)) = (old_row, new_row) else return true
+      not sent.title.is_blank()
+    })
+
+    kept_is_titled = tx.keeps_rule("a new edit's title isn't blank", is_titled)
+    proved require kept_is_titled
+
     stays_as_sent = edits.all_changes(before.edits, (_, old_row, new_row) => {
       (some(held), some(decided)) = (old_row, new_row) else return true
       decided.decision is not none

@@ -124,6 +124,11 @@ test "a new edit is held or accepted, with no decision" {
     == "a new edit is held or accepted, with no decision"
 }
 
+test "a new edit's title isn't blank" {
+  expect broken_rule("ann", state => state.save("new", EditRecord { ..held_edit(), title: " \t" }))
+    == "a new edit's title isn't blank"
+}
+
 test "a decision is recorded, and leaves the edit as it was sent" {
   rejected = decided_edit(:rejected)
   bad = each(
