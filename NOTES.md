@@ -80,6 +80,9 @@ Limits
 - A layout is `too_complex`, and can't be accepted, if it can reach over 50,000 combinations of held
   keys and toggled layers, or one that takes over 64 steps to reach.
 - An edit has at most 2,048 changes and a title of 200 characters. A note has at most 2,000.
+- A new edit's title gets 400 if it's only white space, which includes Unicode's spaces and the
+  zero-width ones. Any other is kept as it was sent. Older edits may have blank titles, and can
+  still be decided.
 - A request's body has at most 512 KiB, or 1 MiB for a preview. A larger one gets 413.
 - A member has at most 20 held edits, and can send 300 edits and previews an hour.
 - A member's new edit gets 409 if their edits and versions of that day, in UTC, would then take over

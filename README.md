@@ -142,7 +142,7 @@ Requests
 - Versions are added one at a time, and never change. Each is from one edit, or from a maintainer.
 - An edit is accepted just when a new version in its author's name is added with it. A hold, a
   rejection or a withdrawal publishes nothing.
-- A new edit has its sender's id, and no decision.
+- A new edit has its sender's id, a title that isn't blank, and no decision.
 - Only a maintainer accepts or rejects a held edit, and only its author withdraws it. The decision
   is recorded, leaves the edit as it was sent, and is final.
 

@@ -84,7 +84,10 @@ pub fn reshaped() -> error.Error {
 // Each review takes CPU time, and each edit is kept for good, so a member can only ask for so many.
 pub const review_rate = rate.Rate { name: "reviews", n: 300, per: 1h }
 
-data NewEdit is Json { title: Title, based_on: Int, changes: Changes }
+// A stored Title may be blank, since older edits have those.
+type NewTitle = Title where not it.is_blank(), "can't be blank"
+
+data NewEdit is Json { title: NewTitle, based_on: Int, changes: Changes }
 
 // A review can take a second, so it's done before the write, where it doesn't hold up the store.
 fn submit(caller: SignedIn<Text>, request: Request, new: NewEdit) -> Response {
