@@ -1,25 +1,7 @@
 # Notes
 
 ## Open questions
-SPEC.md is a short brief. These are the answers that were chosen, for the owner to confirm.
-
-- **May anyone join, and can a member be shut out?** Anyone may join, and nobody can be banned. The
-  limits are for each member, so someone with many accounts can still fill the server's memory or
-  crowd the queue of edits. The alternatives are invitations or bans, and keeping history on disk.
-- **How large a layout has to be accepted?** Five layers above the base, each with two hold keys and
-  a toggle, can be. Six such layers are `too_complex`, as are eight with a hold key and a toggle
-  each. The alternatives are slower reviews, or a limit on how many keys are held at once.
-- **Is a change that was taken back protected by rule 5?** Yes. If a key goes from `a` to `b` and
-  back, an edit from before both that changes the key is held. The alternative is to compare only
-  the edit's version with the current one, as git does, which holds fewer edits.
-- **Does every edit wait for a maintainer?** No. One that merges cleanly into a sound layout is
-  accepted at once. The rest are held.
-- **Can a maintainer accept an edit that loses a character or has a trap?** No. They can settle its
-  conflicts, repair it or reject it.
-- **Can the base layer be reordered?** No. It is always on, and always at the bottom.
-- **How many keys can a typist hold?** Any number. The service doesn't model hands or fingers.
-- **Who chooses the required characters?** Maintainers. Otherwise an edit could pass by dropping the
-  character that it loses.
+None.
 
 ## Rules that must always hold
 1. I can type every required character on an accepted layout.
@@ -33,11 +15,13 @@ SPEC.md is a short brief. These are the answers that were chosen, for the owner 
    held, rejected or withdrawn publishes nothing, and no edit is rewritten after it's sent.
 8. The list of maintainers is exactly those who can decide on a held edit.
 9. Nobody becomes a maintainer unless the owner appoints them, or a start makes them the owner.
-10. Someone who was dismissed, or whose ownership was handed over, can't decide on anyone's held edit,
-    put a layout or appoint until they're given that right again.
+10. Someone who was dismissed, or whose ownership was handed over, can't decide on anyone's held
+    edit, put a layout or appoint until they're given that right again.
 
 ## Other rules
 Accounts
+- Anyone may join, and there are no invitations or bans. Names that only look alike are different
+  members, and every limit on a member is for each account.
 - Only the owner appoints. A maintainer whom another maintainer once appointed is still one.
 - A refused appointment or dismissal is 403 `forbidden` for a plain member, and otherwise
   `outranked`. A maintainer who dismisses a plain member gets 204, since nothing has to change.
@@ -47,18 +31,27 @@ Accounts
 Typing
 - A sequence starts with only the base layer on. Each hold, tap and release counts as one step, and
   the releases after the last tap aren't part of it.
+- A typist can hold any number of keys. The service doesn't model hands or fingers.
 - Being back at the base layer means that nothing is held or toggled.
 - A trap's sequence ends at the step after which there's no way back, which may be a release.
 - A held key keeps its layer on until it's released, even if the layer that the key was on goes off.
 - A layer stays on while it's toggled or any key holds it. So a second key for a layer lets the
   typist release the first, and then press it there.
-- Nothing can switch to the base layer. A transparent key on the base layer does nothing.
+- The base layer is always on, and always at the bottom, so it can't be reordered. Nothing can
+  switch to it, and a transparent key on it does nothing.
+- Only maintainers choose the required characters, so an edit can't pass by dropping one that it
+  loses.
 - A character is one Unicode code point. There's no built-in shift, so capitals need keys of their
   own.
 
 Merging
+- An edit that merges cleanly into a sound layout is accepted at once. The rest are held.
+- A maintainer can't accept an edit that loses a character or has a trap. They can settle its
+  conflicts, repair it or reject it.
 - An edit is compared by its result. It conflicts where it changes a key, or the order of the layers,
   that any later version changed, unless the current version has the same as the edit.
+- Rule 5 protects a change that was taken back. If a key goes from `a` to `b` and back, an edit from
+  before both that changes the key is held.
 - Versions that were saved without a record of what they changed are compared only by their layouts.
   So among those, a change that was taken back isn't noticed.
 - An edit can't be merged if the number of keys, the layers' names or the base layer differ from the
@@ -78,7 +71,8 @@ Limits
 - A layout has at most 128 keys, 16 layers and 1,000 required characters. A layer's name is 1 to 32
   lower-case letters, digits, - or _.
 - A layout is `too_complex`, and can't be accepted, if it can reach over 50,000 combinations of held
-  keys and toggled layers, or one that takes over 64 steps to reach.
+  keys and toggled layers, or one that takes over 64 steps to reach. So five layers above the base,
+  each with two hold keys and a toggle, can be accepted. Six can't, nor eight with one of each.
 - An edit has at most 2,048 changes and a title of 200 characters. A note has at most 2,000.
 - A new edit's title gets 400 if it's only white space, which includes Unicode's spaces and the
   zero-width ones. Any other is kept as it was sent. Older edits may have blank titles, and can

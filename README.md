@@ -12,7 +12,12 @@ maintainer, with its conflicts, the characters that it loses, or a sequence that
     OWNER_NAME=olga OWNER_PASSWORD='a long password' tmp/main
 
 It listens on 127.0.0.1:8080 and keeps its data in data/. Set HOST, PORT or DATA to change those.
-The owner is the first maintainer, and is created on the first start.
+The owner is the first maintainer, and is created on the first start. Only the owner appoints and
+dismisses the others.
+
+Anyone may join, and there are no invitations or bans. Names that only look alike, such as olga with
+a Latin and with a Cyrillic "o", are different members. The limits in NOTES.md are for each account,
+so someone with many accounts has that many allowances.
 
 ### Handing over
 
@@ -25,9 +30,9 @@ The name has to be new: it can't be that of any account, whatever its case. Ever
 becomes a plain member at once, even with a token from before, and the new owner may appoint them
 like anyone else. Other maintainers, and all edits, decisions and versions, stay as they are.
 
-A start with no OWNER_NAME, or with a name that has an account, changes nobody's rights. Nor does one
-whose name or password is refused, and the server still starts. So log in as the new owner and check
-`GET /maintainers`, which also shows anyone whom a thief appointed.
+A start with no OWNER_NAME, or with a name that has an account, changes nobody's rights. Nor does
+one whose name or password is refused, and the server still starts. So log in as the new owner and
+check `GET /maintainers`, which also shows anyone whom a thief appointed.
 
 ## An example
 
@@ -132,8 +137,8 @@ Requests
 - A request explores one layout at most, however many others arrive with it.
 - A version is only added in a request's turn. That turns don't overlap, and are fair, is only
   tested.
-- A member is only appointed by an owner, and no request makes anyone an owner. That's also checked
-  on every write.
+- Only an owner can make a member a maintainer, and nobody can make a member an owner. That's also
+  checked on every write. That everyone joins as a plain member is only tested.
 
 ### Proved of the saved data, for every route
 
@@ -166,5 +171,6 @@ store and its sign-in, and nothing judges a stored version again when it's read.
 - Accounts, and the limit on reviews.
 - That a dismissal or a handover ends someone's rights, and that the list of maintainers is exactly
   those who can decide. Those are compared with a plain model on random steps.
+- That a refusal has a sentence, and that a blank title gets 400.
 - That what's counted toward a member's 20 MB is what they really take.
 - What happens when requests race, or the server or its disk fails.
