@@ -806,7 +806,7 @@ test "a refused withdrawal, appointment or dismissal says who may do it" with sc
       words = "only the owner may {verb}"
       expect_forbidden(ann.call(method, "/maintainers/bob", ""), "outranked", words)
       expect_forbidden(cy.call(method, "/maintainers/bob", ""), "forbidden", words)
-      expect_forbidden(olga.call(method, "/maintainers/olga", ""), "outranked", "isn't an owner")
+      expect_forbidden(olga.call(method, "/maintainers/olga", ""), "outranked", "{verb} an owner")
     }
   })
 }

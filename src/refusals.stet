@@ -26,8 +26,8 @@ fn explained(request: Request, failure: Error) -> Error {
 fn who_may(method: Str, route: Str) -> error.Sentence? {
   if route != "/maintainers/:name" { return none }
   match method {
-    "PUT" => "only the owner may appoint, and only someone who isn't an owner"
-    "DELETE" => "only the owner may dismiss, and only someone who isn't an owner"
+    "PUT" => "only the owner may appoint a maintainer, and nobody may appoint an owner"
+    "DELETE" => "only the owner may dismiss a maintainer, and nobody may dismiss an owner"
     else => none
   }
 }
