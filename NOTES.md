@@ -6,8 +6,8 @@ None.
 ## Rules that must always hold
 1. I can type every required character on an accepted layout.
 2. Whatever I press on an accepted layout, I can get back to the base layer.
-3. A sequence that I'm shown works, and no shorter one does. It never has me press a key that I'm
-   holding.
+3. A sequence that I'm shown types its character once, and nothing else. No shorter one types it,
+   and it never has me press a key that I'm holding.
 4. Reordering layers never changes which layer a switch key targets.
 5. Nobody's accepted change is silently undone by an edit that was made without seeing it.
 6. Only a maintainer decides on a held edit, and a decision is final.
@@ -17,6 +17,7 @@ None.
 9. Nobody becomes a maintainer unless the owner appoints them, or a start makes them the owner.
 10. Someone who was dismissed, or whose ownership was handed over, can't decide on anyone's held
     edit, put a layout or appoint until they're given that right again.
+11. A one-shot acts on my next press, and on no later one.
 
 ## Other rules
 Accounts
@@ -32,11 +33,18 @@ Typing
 - A sequence starts with only the base layer on. Each hold, tap and release counts as one step, and
   the releases after the last tap aren't part of it.
 - A typist can hold any number of keys. The service doesn't model hands or fingers.
-- Being back at the base layer means that nothing is held or toggled.
+- A `hold:` key can only be held, a `dual:` or `once:` key can be tapped or held, and any other can
+  only be tapped. A press is a tap or a hold.
+- Being back at the base layer means that nothing is held, toggled or armed. The way back may type
+  something, as when that's the only way to use up an arming.
 - A trap's sequence ends at the step after which there's no way back, which may be a release.
 - A held key keeps its layer on until it's released, even if the layer that the key was on goes off.
-- A layer stays on while it's toggled or any key holds it. So a second key for a layer lets the
-  typist release the first, and then press it there.
+- A layer stays on while it's toggled or armed, or any key holds it. So a second key for a layer
+  lets the typist release the first, and then press it there.
+- Any press uses up an arming, even if the key is blocked or a switch, is transparent on the armed
+  layer, or is the one-shot key itself. If it taps a one-shot key, that key's layer is armed
+  instead, so one layer at most is armed.
+- Arming a layer, and using that up, leave toggles and held keys alone.
 - The base layer is always on, and always at the bottom, so it can't be reordered. Nothing can
   switch to it, and a transparent key on it does nothing.
 - Only maintainers choose the required characters, so an edit can't pass by dropping one that it
@@ -50,6 +58,8 @@ Merging
   conflicts, repair it or reject it.
 - An edit is compared by its result. It conflicts where it changes a key, or the order of the layers,
   that any later version changed, unless the current version has the same as the edit.
+- A key's whole meaning is compared. So an edit to a dual-role key's character conflicts with one to
+  its layer.
 - Rule 5 protects a change that was taken back. If a key goes from `a` to `b` and back, an edit from
   before both that changes the key is held.
 - Versions that were saved without a record of what they changed are compared only by their layouts.
@@ -71,8 +81,9 @@ Limits
 - A layout has at most 128 keys, 16 layers and 1,000 required characters. A layer's name is 1 to 32
   lower-case letters, digits, - or _.
 - A layout is `too_complex`, and can't be accepted, if it can reach over 50,000 combinations of held
-  keys and toggled layers, or one that takes over 64 steps to reach. So five layers above the base,
-  each with two hold keys and a toggle, can be accepted. Six can't, nor eight with one of each.
+  keys, toggled layers and what's armed, or one that takes over 64 steps to reach. So five layers
+  above the base, each with two hold keys and a toggle, can be accepted. Six can't, nor eight with
+  one of each.
 - An edit has at most 2,048 changes and a title of 200 characters. A note has at most 2,000.
 - A new edit's title gets 400 if it's only white space, which includes Unicode's spaces and the
   zero-width ones. Any other is kept as it was sent. Older edits may have blank titles, and can
