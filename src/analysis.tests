@@ -36,6 +36,12 @@ test "a character is unreachable if a higher layer always covers it" {
   expect findings_for("1", [base, num, gate]).unreachable == ['1']
 }
 
+test "a dual-role key gives its character and its layer, but not what's under it there" {
+  found = findings_for("z12", ["base a dual:num:z", "num 1 2"])
+  expect found.sequences == [sequence('z', "1"), sequence('1', "+1 0")]
+  expect found.unreachable == ['2']
+}
+
 test "a toggled layer that covers its own toggle is a trap" {
   expect findings_for("", ["base a toggle:num", "num 1 2"]).trap == steps_of("1")
   expect findings_for("", ["base a toggle:num", "num 1 _"]).trap is none
@@ -66,7 +72,7 @@ test "a trap that nothing leads to doesn't count" {
 
 test "the findings agree with a plain model" (seed: u64) {
   var rng = random.new(seed)
-  layout = small_layout(edit rng)
+  layout = small_layout(edit rng, each("", "dual:x:a dual:y:b dual:z:c"))
   found = analyze(layout, Limits {}) else panic("the layout is small")
 
   for character in layout.required.chars {

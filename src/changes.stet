@@ -164,7 +164,8 @@ spec fn fits(layers: [Layer], change: Change) -> Bool {
   base = layers.first() else return false
   match change {
     :set(set) => has_key(layers, set.at) and match set.meaning {
-      :hold(name) | :toggle(name) => name != base.name and names(layers).has(name)
+      :hold(name) | :toggle(name) | :dual((name, _)) =>
+        name != base.name and names(layers).has(name)
       else => true
     }
     :swap(swap) => has_key(layers, swap.first) and has_key(layers, swap.second)

@@ -19,7 +19,13 @@ pub type LayerName = Text
 
 // What a key does on one layer. A switch key names its target and doesn't give its position, so
 // that reordering the layers can't change it.
-pub type Meaning = transparent | blocked | character(Char) | hold(LayerName) | toggle(LayerName)
+pub type Meaning =
+  | transparent
+  | blocked
+  | character(Char)
+  | hold(LayerName)
+  | toggle(LayerName)
+  | dual(Box<(LayerName, Char)>)  // Unboxed, it would make every key take more of a member's room.
 
 pub Meaning is Shown {
   fn text(self) -> Text {
@@ -29,12 +35,13 @@ pub Meaning is Shown {
       :character(character) => "{character}"
       :hold(name) => "hold:{name}"
       :toggle(name) => "toggle:{name}"
+      :dual((name, character)) => "dual:{name}:{character}"
     }
   }
 }
 
 pub Meaning is FromText {
-  misfit = "must be one character, transparent, blocked, hold:LAYER or toggle:LAYER"
+  misfit = "must be one character, transparent, blocked, hold:LAYER, toggle:LAYER or dual:LAYER:C"
 
   fn read(text: Str) -> Meaning? {
     if text.char_list() is [character] { return :character(character) }
@@ -43,6 +50,11 @@ pub Meaning is FromText {
       ("blocked", none) => :blocked
       ("hold", some(name)) => :hold(try LayerName.of(name))
       ("toggle", some(name)) => :toggle(try LayerName.of(name))
+      ("dual", some(rest)) => {
+        (name, tapped) = rest.cut(':')  // A name has no colon, though the character may be one.
+        [character] = (try tapped).char_list() else return none
+        :dual(Box.of((try LayerName.of(name), character)))
+      }
       else => none
     }
   }
@@ -54,7 +66,7 @@ pub proof fn meaning_reads_back(meaning: Meaning) { claim Meaning.read(meaning.t
 // Returns the layer that a switch key targets, or none for any other key.
 pub fn Meaning.target(self) -> Str? {
   match self {
-    :hold(name) | :toggle(name) => name
+    :hold(name) | :toggle(name) | :dual((name, _)) => name
     :transparent | :blocked | :character(_) => none
   }
 }

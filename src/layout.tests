@@ -1,3 +1,4 @@
+import bytes
 import ./samples { layout_of }
 
 test "a meaning reads back from its text" (meaning: Meaning) {
@@ -7,6 +8,23 @@ test "a meaning reads back from its text" (meaning: Meaning) {
 test "any one character is a meaning, and other text isn't" {
   expect Meaning.read(":") == :character(':') and Meaning.read("é") == :character('é')
   expect Meaning.read(each("", "ab", "hold", "hold:", "toggle:Num", "blocked:num")) is none
+}
+
+test "a dual-role key has a layer and exactly one character, which may be a space or a colon" {
+  character = each('a', ' ', ':', '⌫')
+  expect Meaning.read("dual:num:{character}") == :dual(Box.of(("num", character)))
+
+  for text in ["dual", "dual:", "dual:num", "dual:num:", "dual:num:ab", "dual::a", "dual:Num:a"] {
+    expect Meaning.read(text) is none
+  }
+}
+
+type OneValue = character(Char) | hold(LayerName)
+
+// A member's daily room is counted in memory, so larger keys would leave them fewer edits.
+test "a key takes no more memory than one name or character needs" {
+  expect bytes.memory_size(List.filled(128, Meaning.character('a')))
+    == bytes.memory_size(List.filled(128, OneValue.character('a')))
 }
 
 test "a layout is written with a text for each key" {
@@ -39,7 +57,7 @@ test "a malformed layout is refused, with the reason" {
   expect problem_with("{base},{base}").contains("different name")
   expect problem_with(base, required: "aba").contains("each only once")
 
-  switch = each("hold:num", "toggle:num", "hold:base", "toggle:base")
+  switch = each("hold:num", "toggle:num", "dual:num:a", "hold:base", "toggle:base", "dual:base:a")
   expect problem_with(layer_json("base", [switch])).contains("switch only to its own layers")
 }
 

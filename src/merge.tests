@@ -44,6 +44,18 @@ test "two meanings for one key conflict, and the rest still merges" {
   expect merge_of([accepted], [edited, other], :current).layout == with_changes([accepted, other])
 }
 
+test "a change to a dual-role key's character conflicts with one to its layer" {
+  with_key = ["dual:x:a", "dual:x:b", "dual:y:a"].map(it => with_changes([set_key("base.0", it)]))
+  conflict = KeyConflict {
+    at: place_of("base.0"),
+    current: :dual(Box.of(("x", 'b'))),
+    proposed: :dual(Box.of(("y", 'a'))),
+  }
+
+  expect merge(with_key[0], with_key[1], with_key[2], Unseen {}, :proposed)
+    == Merged { layout: with_key[2], conflicts: [:key(conflict)] }
+}
+
 test "two swaps that share a key conflict there" {
   merged = merge_of([swap_keys("x.0", "x.1")], [swap_keys("x.1", "y.0")])
   expect merged.conflicts is [:key(conflict)] and conflict.at == place_of("x.1")

@@ -19,23 +19,14 @@ fn shown(layout: Layout, keyboard: Keyboard, key: Int) -> Meaning {
   seen
 }
 
-// A finger can do just one thing to each key. This is that, and what comes of it.
+// Something that a finger can do to a key, and what comes of it.
 pub data Touch { step: Step, keyboard: Keyboard, typed: Char? }
 
-fn touch(layout: Layout, keyboard: Keyboard, key: Int) -> Touch {
+fn tap(layout: Layout, keyboard: Keyboard, key: Int) -> Touch? {
   var touched = Touch { step: Step { action: :tap, key }, keyboard, typed: none }
-  if keyboard.down[key] != "" {
-    touched.step.action = :release
-    touched.keyboard.down[key] = ""
-    return touched
-  }
-
   match shown(layout, keyboard, key) {
-    :character(character) => touched.typed = character
-    :hold(name) => {
-      touched.step.action = :hold
-      touched.keyboard.down[key] = name
-    }
+    :character(character) | :dual((_, character)) => touched.typed = character
+    :hold(_) => return none
     :toggle(name) => touched.keyboard.toggled = if keyboard.toggled.has(name) {
       keyboard.toggled.filter(other => other != name)
     } else {
@@ -47,8 +38,35 @@ fn touch(layout: Layout, keyboard: Keyboard, key: Int) -> Touch {
   touched
 }
 
+fn hold(layout: Layout, keyboard: Keyboard, key: Int) -> Touch? {
+  var touched = Touch { step: Step { action: :hold, key }, keyboard, typed: none }
+  match shown(layout, keyboard, key) {
+    :hold(name) | :dual((name, _)) => touched.keyboard.down[key] = name
+    :transparent | :blocked | :character(_) | :toggle(_) => return none
+  }
+
+  touched
+}
+
+fn release(keyboard: Keyboard, key: Int) -> Touch {
+  var touched = Touch { step: Step { action: :release, key }, keyboard, typed: none }
+  touched.keyboard.down[key] = ""
+  touched
+}
+
 pub fn touches(layout: Layout, keyboard: Keyboard) -> List<Touch> {
-  List.filled_by(keyboard.down.size, key => touch(layout, keyboard, key))
+  var options = List<Touch>()
+  for key, layer in keyboard.down {
+    if layer != "" {
+      options.push(release(keyboard, key))
+      continue
+    }
+
+    if tap(layout, keyboard, key) is some(tapped) { options.push(tapped) }
+    if hold(layout, keyboard, key) is some(held) { options.push(held) }
+  }
+
+  options
 }
 
 // Returns the last step's touch, or none if a step isn't possible.

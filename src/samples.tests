@@ -34,8 +34,8 @@ pub fn steps_of(text: Str) -> List<Step> {
 const small_words = "_ _ _ # a b c hold:x hold:y hold:z toggle:x toggle:y toggle:z"
 
 // A layout of four keys and four layers, about half of whose keys are switches.
-pub fn small_layout(edit rng: random.Rng) -> Layout {
-  words = small_words.words().list()
+pub fn small_layout(edit rng: random.Rng, more_words: Str) -> Layout {
+  words = small_words.words().list() + more_words.words().list()
   layers = ["base", "x", "y", "z"].map(name => Layer {
     name,
     keys: List.filled_by(4, _ => meaning_of(words[rng.below(words.size)])),

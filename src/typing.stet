@@ -64,14 +64,17 @@ spec fn Stance.is_clear_above(self, layout: Layout, key: Key, position: Int) -> 
 // Returns the character that tapping a key would type.
 pub fn Stance.character(self, layout: Layout, key: Key) -> Char? {
   claim every typed: Char {
-    (result == typed) == (@meaning(layout, key) is some(:character(shown)) and shown == typed)
+    (result == typed)
+      == (@meaning(layout, key) is some(:character(shown) | :dual((_, shown))) and shown == typed)
   }
 
-  if try @meaning(layout, key) is :character(character) { character } else { none }
+  match try @meaning(layout, key) {
+    :character(character) | :dual((_, character)) => character
+    else => none
+  }
 }
 
-// Returns the stance after a step, or none if the step isn't possible. Only a hold key can be held,
-// and only the others can be tapped.
+// Returns the stance after a step, or none if the step isn't possible.
 pub fn Stance.after(self, layout: Layout, step: Step) -> Stance? {
   claim never panics
   claim terminates
@@ -87,15 +90,21 @@ pub fn Stance.after(self, layout: Layout, step: Step) -> Stance? {
     }
   }
 
-  // Any other key can be pressed, and one that isn't a switch changes nothing.
+  // Any other key can be pressed, in the ways that suit it.
   claim if @meaning(layout, step.key) is some(meaning) {
-    (result is not none) == (step.action == if meaning is :hold(_) { Action.hold } else { :tap })
-      and if meaning.target() is none { result is none or result == self }
+    (result is not none) == suits(step.action, meaning)
+  }
+
+  // A tap that switches no layer changes nothing.
+  claim if result is some(next)
+      and step.action is :tap
+      and @meaning(layout, step.key) is some(:transparent | :blocked | :character(_) | :dual(_)) {
+    next == self
   }
 
   // A switch key acts on the layer that it names, wherever that is in the order, and on no other.
   claim if result is some(next) and step.action is :hold {
-    @meaning(layout, step.key) is some(:hold(name))
+    @meaning(layout, step.key) is some(:hold(name) | :dual((name, _)))
       and next.is_holding(step.key)
       and every position, layer in layout.layers {
         next.is_on(position) == (@is_on(position) or layer.name == name)
@@ -121,7 +130,9 @@ pub fn Stance.after(self, layout: Layout, step: Step) -> Stance? {
   }
 
   // A hold adds its own key. The others stay down on their layers, and no toggle changes.
-  claim if result is some(next) and @meaning(layout, step.key) is some(:hold(name)) {
+  claim if result is some(next)
+      and step.action is :hold
+      and @meaning(layout, step.key) is some(:hold(name) | :dual((name, _))) {
     next.toggled == @toggled and every held: HeldKey {
       next.held.has(held)
         == (@held.has(held) or (held.key == step.key and is_named(layout, held.layer, name)))
@@ -132,10 +143,19 @@ pub fn Stance.after(self, layout: Layout, step: Step) -> Stance? {
   if key >= layout.key_count() { return none }
   if step.action is :release { return @releasing(key) }
   match (step.action, try @meaning(layout, key)) {
-    (:hold, :hold(name)) => @holding(HeldKey { key, layer: layout.target_position(name) })
+    (:hold, :hold(name) | :dual((name, _))) =>
+      @holding(HeldKey { key, layer: layout.target_position(name) })
     (:hold, _) | (_, :hold(_)) => none
     (_, :toggle(name)) => @toggling(layout.target_position(name))
     else => self
+  }
+}
+
+spec fn suits(action: Action, meaning: Meaning) -> Bool {
+  match meaning {
+    :hold(_) => action is :hold
+    :dual(_) => action is :tap | :hold
+    :transparent | :blocked | :character(_) | :toggle(_) => action is :tap
   }
 }
 

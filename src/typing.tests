@@ -5,7 +5,10 @@ fn typed(rows: [Str], steps: Str) -> Text? {
   layout = layout_of("", rows)
   var stance = at_rest(), text = ""
   for step in steps_of(steps) {
-    if stance.character(layout, step.key) is some(character) { text.push_char(character) }
+    if step.action is :tap and stance.character(layout, step.key) is some(character) {
+      text.push_char(character)
+    }
+
     stance = try stance.after(layout, step)
   }
 
@@ -67,4 +70,11 @@ test "holding a second key leaves the first held, and the toggles as they were" 
   ]
   expect typed(rows, "3 +1 +2 4 -2 0 4") == "!1!"
   expect typed(rows, "+1 +2 1") is none
+}
+
+test "a dual-role key types when it's tapped, and only holds its layer when it's held" {
+  rows = ["base a dual:num:z", "num 1 _"]
+  expect typed(rows, "1 0") == "za"
+  expect typed(rows, "+1 0 -1 0") == "1a"
+  expect typed(rows, each("+1 1", "+1 +1", "1 -1")) is none
 }
