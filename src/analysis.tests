@@ -42,6 +42,17 @@ test "a dual-role key gives its character and its layer, but not what's under it
   expect found.unreachable == ['2']
 }
 
+test "a one-shot key reaches what's under it, and a second one can follow it" {
+  expect findings_for("1", ["base once:num", "num 1"]).sequences == [sequence('1', "0 0")]
+  expect findings_for("x", ["base once:p", "q x", "p once:q"]).sequences == [sequence('x', "0 0 0")]
+}
+
+test "an arming is a trap if every way to use it up is" {
+  expect findings_for("", ["base once:p", "g a", "p toggle:g"]).trap == steps_of("0")
+  expect findings_for("", ["base once:p a", "g b c", "p toggle:g _"]).trap == steps_of("0 0")
+  expect findings_for("", ["base once:p", "p once:p"]).trap is none  // It can be held instead.
+}
+
 test "a toggled layer that covers its own toggle is a trap" {
   expect findings_for("", ["base a toggle:num", "num 1 2"]).trap == steps_of("1")
   expect findings_for("", ["base a toggle:num", "num 1 _"]).trap is none
@@ -72,7 +83,8 @@ test "a trap that nothing leads to doesn't count" {
 
 test "the findings agree with a plain model" (seed: u64) {
   var rng = random.new(seed)
-  layout = small_layout(edit rng, each("", "dual:x:a dual:y:b dual:z:c"))
+  (dual, once) = (each("", "dual:x:a dual:y:b dual:z:c"), each("", "once:x once:y once:z"))
+  layout = small_layout(edit rng, "{dual} {once}")
   found = analyze(layout, Limits {}) else panic("the layout is small")
 
   for character in layout.required.chars {

@@ -164,7 +164,7 @@ spec fn fits(layers: [Layer], change: Change) -> Bool {
   base = layers.first() else return false
   match change {
     :set(set) => has_key(layers, set.at) and match set.meaning {
-      :hold(name) | :toggle(name) | :dual((name, _)) =>
+      :hold(name) | :toggle(name) | :dual((name, _)) | :once(name) =>
         name != base.name and names(layers).has(name)
       else => true
     }

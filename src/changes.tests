@@ -8,7 +8,7 @@ const nav = "nav < _ _"
 fn changed(changes: [Change]) -> Layout { apply(layout_of("a", [base, num, nav]), changes) }
 
 test "a key can be given any meaning" {
-  meaning = each("z", "_", "#", "hold:nav", "toggle:num", "dual:nav:z")
+  meaning = each("z", "_", "#", "hold:nav", "toggle:num", "dual:nav:z", "once:nav")
   expect changed([set_key("num.0", meaning)]) == layout_of("a", [base, "num {meaning} _ _", nav])
 }
 
@@ -38,7 +38,9 @@ test "a change to a key that isn't there is refused, with its position" {
 }
 
 test "a switch to the base layer or an unknown one is refused" {
-  bad = set_key("num.0", each("hold:base", "toggle:base", "dual:base:a", "hold:sym", "dual:sym:a"))
+  target = each("base", "sym")
+  switch = each("hold:{target}", "toggle:{target}", "dual:{target}:a", "once:{target}")
+  bad = set_key("num.0", switch)
   expect changed([bad]) fails Misfit { reason: :bad_target, .. }
 }
 

@@ -19,6 +19,11 @@ test "a stance that takes a release to reach is found" {
     == ["", "+0", "+0 +1", "+0 +1 -0"].map(text => steps_of(text))
 }
 
+test "stances that differ in what's armed count separately" {
+  expect paths(["base once:num toggle:num", "num _ _"])
+    == ["", "0", "+0", "1", "+0 1", "1 0"].map(text => steps_of(text))
+}
+
 test "a layout is explored up to each limit, and not past it" {
   rows = ["base toggle:a toggle:b toggle:c", "a _ _ _", "b _ _ _", "c _ _ _"]
   expect paths(rows, Limits { stances: 8, steps: 3 })?.size == 8

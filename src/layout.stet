@@ -26,6 +26,7 @@ pub type Meaning =
   | hold(LayerName)
   | toggle(LayerName)
   | dual(Box<(LayerName, Char)>)  // Unboxed, it would make every key take more of a member's room.
+  | once(LayerName)
 
 pub Meaning is Shown {
   fn text(self) -> Text {
@@ -36,12 +37,13 @@ pub Meaning is Shown {
       :hold(name) => "hold:{name}"
       :toggle(name) => "toggle:{name}"
       :dual((name, character)) => "dual:{name}:{character}"
+      :once(name) => "once:{name}"
     }
   }
 }
 
 pub Meaning is FromText {
-  misfit = "must be one character, transparent, blocked, hold:LAYER, toggle:LAYER or dual:LAYER:C"
+  misfit = "must be one character, transparent, blocked, hold:LAYER, toggle:LAYER, dual:LAYER:C or once:LAYER"
 
   fn read(text: Str) -> Meaning? {
     if text.char_list() is [character] { return :character(character) }
@@ -55,6 +57,7 @@ pub Meaning is FromText {
         [character] = (try tapped).char_list() else return none
         :dual(Box.of((try LayerName.of(name), character)))
       }
+      ("once", some(name)) => :once(try LayerName.of(name))
       else => none
     }
   }
@@ -66,7 +69,7 @@ pub proof fn meaning_reads_back(meaning: Meaning) { claim Meaning.read(meaning.t
 // Returns the layer that a switch key targets, or none for any other key.
 pub fn Meaning.target(self) -> Str? {
   match self {
-    :hold(name) | :toggle(name) | :dual((name, _)) => name
+    :hold(name) | :toggle(name) | :dual((name, _)) | :once(name) => name
     :transparent | :blocked | :character(_) => none
   }
 }

@@ -8,6 +8,7 @@ test "a meaning reads back from its text" (meaning: Meaning) {
 test "any one character is a meaning, and other text isn't" {
   expect Meaning.read(":") == :character(':') and Meaning.read("é") == :character('é')
   expect Meaning.read(each("", "ab", "hold", "hold:", "toggle:Num", "blocked:num")) is none
+  expect Meaning.read(each("once", "once:", "once:Num", "once:num:a")) is none
 }
 
 test "a dual-role key has a layer and exactly one character, which may be a space or a colon" {
@@ -57,7 +58,8 @@ test "a malformed layout is refused, with the reason" {
   expect problem_with("{base},{base}").contains("different name")
   expect problem_with(base, required: "aba").contains("each only once")
 
-  switch = each("hold:num", "toggle:num", "dual:num:a", "hold:base", "toggle:base", "dual:base:a")
+  target = each("num", "base")
+  switch = each("hold:{target}", "toggle:{target}", "dual:{target}:a", "once:{target}")
   expect problem_with(layer_json("base", [switch])).contains("switch only to its own layers")
 }
 

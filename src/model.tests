@@ -2,8 +2,8 @@
 import ./layout { Layout, Meaning }
 import ./typing { Step }
 
-// `down` has, for each key, the layer that it's holding on, or "".
-pub data Keyboard { toggled: List<Text>, down: List<Text> }
+// `down` has, for each key, the layer that it's holding on, or "". `armed` is a layer too, or "".
+pub data Keyboard { toggled: List<Text>, down: List<Text>, armed: Text = "" }
 
 pub fn resting(layout: Layout) -> Keyboard {
   Keyboard { toggled: [], down: layout.layers[0].keys.map<Text>(_ => "") }
@@ -12,7 +12,10 @@ pub fn resting(layout: Layout) -> Keyboard {
 fn shown(layout: Layout, keyboard: Keyboard, key: Int) -> Meaning {
   var seen = Meaning.blocked
   for position, layer in layout.layers {
-    is_on = position == 0 or keyboard.toggled.has(layer.name) or keyboard.down.has(layer.name)
+    is_on = position == 0
+      or keyboard.toggled.has(layer.name)
+      or keyboard.down.has(layer.name)
+      or keyboard.armed == layer.name
     if is_on and layer.keys[key] != :transparent { seen = layer.keys[key] }
   }
 
@@ -24,9 +27,11 @@ pub data Touch { step: Step, keyboard: Keyboard, typed: Char? }
 
 fn tap(layout: Layout, keyboard: Keyboard, key: Int) -> Touch? {
   var touched = Touch { step: Step { action: :tap, key }, keyboard, typed: none }
+  touched.keyboard.armed = ""
   match shown(layout, keyboard, key) {
     :character(character) | :dual((_, character)) => touched.typed = character
     :hold(_) => return none
+    :once(name) => touched.keyboard.armed = name
     :toggle(name) => touched.keyboard.toggled = if keyboard.toggled.has(name) {
       keyboard.toggled.filter(other => other != name)
     } else {
@@ -40,8 +45,9 @@ fn tap(layout: Layout, keyboard: Keyboard, key: Int) -> Touch? {
 
 fn hold(layout: Layout, keyboard: Keyboard, key: Int) -> Touch? {
   var touched = Touch { step: Step { action: :hold, key }, keyboard, typed: none }
+  touched.keyboard.armed = ""
   match shown(layout, keyboard, key) {
-    :hold(name) | :dual((name, _)) => touched.keyboard.down[key] = name
+    :hold(name) | :dual((name, _)) | :once(name) => touched.keyboard.down[key] = name
     :transparent | :blocked | :character(_) | :toggle(_) => return none
   }
 

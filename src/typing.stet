@@ -11,8 +11,8 @@ pub Step is Json
 data HeldKey { key: Key, layer: LayerPosition }
 
 // All that the keyboard remembers. `held` is in the order of its keys, so that holding the same
-// keys in another order gives an equal Stance.
-pub type Stance { toggled: [Bool; max_layers], held: List<HeldKey> }
+// keys in another order gives an equal Stance. `armed` is on until the next press.
+pub type Stance { toggled: [Bool; max_layers], held: List<HeldKey>, armed: LayerPosition? }
   claim every j in 0..@held.size {
     every i in 0..j { @held[i].key < @held[j].key }
   }
@@ -24,13 +24,13 @@ pub fn at_rest() -> Stance {
   claim every key: Key { not result.is_holding(key) }
   claim every layer: LayerPosition { result.is_on(layer) == (layer == 0) }
 
-  Stance { toggled: [false; max_layers], held: [] }
+  Stance { toggled: [false; max_layers], held: [], armed: none }
 }
 
 pub fn Stance.is_holding(self, key: Key) -> Bool { @held.any(held => held.key == key) }
 
 pub fn Stance.is_on(self, layer: LayerPosition) -> Bool {
-  layer == 0 or @toggled[layer] or @held.any(held => held.layer == layer)
+  layer == 0 or @toggled[layer] or @armed == layer or @held.any(held => held.layer == layer)
 }
 
 // Returns what pressing a key would do, which the highest layer that's on decides, unless the key
@@ -82,12 +82,15 @@ pub fn Stance.after(self, layout: Layout, step: Step) -> Stance? {
   // A key that's held can only be released.
   claim if @is_holding(step.key) and step.action is not :release { result is none }
 
-  // Only a key that's held can be released, and that frees no other.
+  // Only a key that's held can be released, and that frees no other and uses no arming up.
   claim if not @is_holding(step.key) and step.action is :release { result is none }
   claim if @is_holding(step.key) and step.action is :release and step.key < layout.key_count() {
-    result is some(next) and next.toggled == @toggled and every held: HeldKey {
-      next.held.has(held) == (@held.has(held) and held.key != step.key)
-    }
+    result is some(next)
+      and next.toggled == @toggled
+      and next.armed == @armed
+      and every held: HeldKey {
+        next.held.has(held) == (@held.has(held) and held.key != step.key)
+      }
   }
 
   // Any other key can be pressed, in the ways that suit it.
@@ -95,19 +98,24 @@ pub fn Stance.after(self, layout: Layout, step: Step) -> Stance? {
     (result is not none) == suits(step.action, meaning)
   }
 
-  // A tap that switches no layer changes nothing.
+  // Every press uses an arming up, and only a tap of a one-shot key makes a new one.
+  claim if result is some(next) and step.action is not :release {
+    every position: LayerPosition { (next.armed == position) == @arms(layout, step, position) }
+  }
+
+  // That's all that a tap changes, unless it's a toggle's.
   claim if result is some(next)
       and step.action is :tap
-      and @meaning(layout, step.key) is some(:transparent | :blocked | :character(_) | :dual(_)) {
-    next == self
+      and @meaning(layout, step.key) is not some(:toggle(_)) {
+    next.toggled == @toggled and next.held == @held
   }
 
   // A switch key acts on the layer that it names, wherever that is in the order, and on no other.
   claim if result is some(next) and step.action is :hold {
-    @meaning(layout, step.key) is some(:hold(name) | :dual((name, _)))
+    @meaning(layout, step.key) is some(:hold(name) | :dual((name, _)) | :once(name))
       and next.is_holding(step.key)
       and every position, layer in layout.layers {
-        next.is_on(position) == (@is_on(position) or layer.name == name)
+        next.is_on(position) == (@stays_on(position) or layer.name == name)
       }
   }
 
@@ -132,7 +140,7 @@ pub fn Stance.after(self, layout: Layout, step: Step) -> Stance? {
   // A hold adds its own key. The others stay down on their layers, and no toggle changes.
   claim if result is some(next)
       and step.action is :hold
-      and @meaning(layout, step.key) is some(:hold(name) | :dual((name, _))) {
+      and @meaning(layout, step.key) is some(:hold(name) | :dual((name, _)) | :once(name)) {
     next.toggled == @toggled and every held: HeldKey {
       next.held.has(held)
         == (@held.has(held) or (held.key == step.key and is_named(layout, held.layer, name)))
@@ -143,43 +151,58 @@ pub fn Stance.after(self, layout: Layout, step: Step) -> Stance? {
   if key >= layout.key_count() { return none }
   if step.action is :release { return @releasing(key) }
   match (step.action, try @meaning(layout, key)) {
-    (:hold, :hold(name) | :dual((name, _))) =>
-      @holding(HeldKey { key, layer: layout.target_position(name) })
+    (:hold, :hold(name) | :dual((name, _)) | :once(name)) =>
+      @disarmed().holding(HeldKey { key, layer: layout.target_position(name) })
     (:hold, _) | (_, :hold(_)) => none
-    (_, :toggle(name)) => @toggling(layout.target_position(name))
-    else => self
+    (_, :toggle(name)) => @disarmed().toggling(layout.target_position(name))
+    (_, :once(name)) => Stance { ..self, armed: layout.target_position(name) }
+    else => @disarmed()
   }
 }
 
 spec fn suits(action: Action, meaning: Meaning) -> Bool {
   match meaning {
     :hold(_) => action is :hold
-    :dual(_) => action is :tap | :hold
+    :dual(_) | :once(_) => action is :tap | :hold
     :transparent | :blocked | :character(_) | :toggle(_) => action is :tap
   }
+}
+
+// The step taps a one-shot key for the layer at this position.
+spec fn Stance.arms(self, layout: Layout, step: Step, position: Int) -> Bool {
+  step.action is :tap
+    and @meaning(layout, step.key) is some(:once(name))
+    and is_named(layout, position, name)
+}
+
+// The layer would be on even if nothing were armed.
+spec fn Stance.stays_on(self, layer: LayerPosition) -> Bool {
+  layer == 0 or @toggled[layer] or any held in @held { held.layer == layer }
 }
 
 spec fn is_named(layout: Layout, position: Int, name: Str) -> Bool {
   layout.layers.get(position) is some(layer) and layer.name == name
 }
 
-fn Stance.holding(self, new: HeldKey) -> Stance {
+fn Stance.disarmed(self) -> Stance { Stance { ..self, armed: none } }
+
+fn Stance.holding(take self, new: HeldKey) -> Stance {
   proved require not @is_holding(new.key)
 
-  var next = copy self
-  next.held.insert(@held.count(held => held.key < new.key), new)
+  var next = self
+  next.held.insert(next.held.count(held => held.key < new.key), new)
   proof pigeonhole_in_range(next.held, held => held.key, 0, max_keys)
   next
 }
 
 fn Stance.releasing(self, key: Key) -> Stance? {
   if not @is_holding(key) { return none }
-  Stance { toggled: @toggled, held: @held.filter(held => held.key != key) }
+  Stance { ..self, held: @held.filter(held => held.key != key) }
 }
 
-fn Stance.toggling(self, layer: LayerPosition) -> Stance {
-  var next = copy self
-  next.toggled[layer] = not @toggled[layer]
+fn Stance.toggling(take self, layer: LayerPosition) -> Stance {
+  var next = self
+  next.toggled[layer] = not next.toggled[layer]
   next
 }
 

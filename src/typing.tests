@@ -78,3 +78,50 @@ test "a dual-role key types when it's tapped, and only holds its layer when it's
   expect typed(rows, "+1 0 -1 0") == "1a"
   expect typed(rows, each("+1 1", "+1 +1", "1 -1")) is none
 }
+
+test "a one-shot layer is on for the next press, and no later one" {
+  expect typed(["base a once:num", "num 1 _"], "0 1 0 0") == "a1a"
+}
+
+test "an armed layer has its usual place in the order" {
+  (base, num, nav) = ("base a once:num hold:nav", "num 1 _ _", "nav < _ _")
+  expect typed([base, num, nav], "+2 1 0") == "<"
+  expect typed([base, nav, num], "+2 1 0") == "1"
+}
+
+test "a press of any key uses an arming up" {
+  (meaning, press, text) = each(
+    ("#", "1", "a"),
+    ("_", "1", "ba"),
+    ("toggle:nav", "1", "a"),
+    ("hold:nav", "+1", "a"),
+    ("dual:nav:z", "1", "za"),
+    ("dual:nav:z", "+1", "a"),
+    ("once:nav", "1", "a"),
+    ("once:nav", "+1", "a"),
+  )
+
+  expect typed(["base a b once:num", "num 1 {meaning} _", "nav _ _ _"], "2 {press} 0") == text
+}
+
+test "a one-shot key that's pressed again gets its meaning with its layer on" {
+  expect typed(["base a once:num", "num 1 2"], "1 1 0") == "2a"
+  expect typed(["base a once:num", "num 1 _"], "1 1 0 0") == "1a"
+  expect typed(["base a once:num", "num 1 _"], "1 +1 -1 0") == "a"
+}
+
+test "a release doesn't use an arming up" {
+  expect typed(["base a hold:nav b", "num 1 _ _", "nav _ _ once:num"], "+1 2 -1 0 0") == "1a"
+}
+
+test "a layer that's toggled or held stays on when its arming is used up" {
+  rows = ["base a once:num toggle:num hold:num", "num 1 _ _ _"]
+  expect typed(rows, each("2 1 0 0 2 0", "+3 1 0 0 -3 0", "1 2 0 0 2 0")) == "11a"
+}
+
+test "a one-shot key that's held is a hold key, and arms nothing" {
+  rows = ["base a once:num", "num 1 _"]
+  expect typed(rows, "+1 0 0 -1 0") == "11a"
+  expect typed(rows, "+1 -1 0") == "a"
+  expect typed(rows, each("+1 1", "1 -1")) is none
+}
