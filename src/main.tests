@@ -16,7 +16,7 @@ import ./history { Edit, History, Outcome, Published }
 import ./layout { Layout }
 import ./merge { Conflict, Side }
 import ./model
-import ./samples { layout_of, reorder, set_key, small_changes, swap_keys }
+import ./samples { layout_of, reorder, set_key, small_changes, steps_of, swap_keys }
 import ./verdict { Flaws }
 
 const first_owner: [Str] = ["OWNER_NAME=olga", "OWNER_PASSWORD=olga password"]
@@ -205,6 +205,149 @@ test "an edit that can't be merged at all is refused" with scenarios {
 
     _ = put_layout(olga, 1, layout_of("a", ["base a b c"]))
     expect submit(ann, 1, [change]).text_at("error") == "reshaped"
+  })
+}
+
+// Expects that the current version shows these steps for a character.
+fn expect_steps(character: Char, steps: Str) {
+  sequences = json.decode<List<Sequence>>(anonymous().get("/layout").json_at("sequences"))
+  expect sequences.first_where(it => it.character == character)?.steps == steps_of(steps)
+}
+
+// Runs a scene whose version 1 has a dual-role thumb key, and passes it the owner and a member.
+fn with_thumb_key(scene: fn(TestClient, TestClient)) {
+  with_server(() => {
+    olga = log_in("olga")
+    layout = layout_of("a 1", ["base dual:num:␣ a b", "num _ _ 1"])
+    expect put_layout(olga, 0, layout).status() == 200
+    scene(olga, sign_up("ann"))
+  })
+}
+
+test "a dual-role key types a space and reaches a layer, and edits can't lose either"
+    with scenarios {
+  with_thumb_key((_, ann) => {
+    expect anonymous().get("/layout").json_at("layout.layers.0.keys") == `["dual:num: ","a","b"]`
+    expect_steps(' ', "0")
+    expect_steps('1', "+0 2")
+
+    covered = submit(ann, 1, [swap_keys("num.0", "num.2")])
+    expect covered.text_at("status") == "held"
+    expect covered.json_at("hold.flaws.unreachable") == `["1"]`
+
+    only_held = submit(ann, 1, [set_key("base.0", "hold:num")])
+    expect only_held.text_at("status") == "held"
+    expect only_held.json_at("hold.flaws.unreachable") == `[" "]`
+  })
+}
+
+test "a conflict between a one-shot and a dual-role key is settled after a restart" with scenarios {
+  with_thumb_key((olga, ann) => {
+    list = [swap_keys("num.0", "num.2"), set_key("base.0", "once:num"), set_key("base.2", "␣")]
+    expect submit(ann, 1, list).int_at("version") == 2
+    expect_steps('1', "0 0")
+
+    held = submit(ann, 1, [set_key("base.0", "dual:num::")])
+    expect held.text_at("status") == "held" and held.json_at("hold.flaws.unreachable") == `["1"]`
+    expect held.json_at("hold.conflicts")
+      == `[{"type":"key","at":{"layer":"base","key":0},`
+        + `"current":"once:num","proposed":"dual:num::"}]`
+
+    kill()
+    start([])
+    repairs: List<Change> = [set_key("num.2", "1")]
+    body = json.object().put("against", 2).put("keep", "proposed").put("repairs", repairs).finish()
+    expect olga.post("/edits/{held.text_at("id")}/accept", body).int_at("version") == 3
+    expect current_layout() == layout_of("a 1", ["base dual:num:: a ␣", "num 1 _ 1"])
+    expect_steps('1', "+0 2")
+  })
+}
+
+// Sets key 1 of num to any text, whether or not it's a meaning.
+fn submit_text(client: TestClient, meaning: Str) -> Reply {
+  start = `{"title":"x","based_on":1,"changes":[{"type":"set","at":{"layer":"num","key":1},`
+  client.post("/edits", start + `"meaning":` + json.quote(meaning) + `}]}`)
+}
+
+test "a dual-role or one-shot key that's malformed, or has a bad target, gets 400" with scenarios {
+  with_thumb_key((_, ann) => {
+    for meaning in ["dual:num", "dual:num:", "dual:num:ab", "once:"] {
+      refusal = submit_text(ann, meaning)
+      expect refusal.status() == 400 and refusal.text_at("error") == "bad_request"
+      expect refusal.text_at("message").contains("toggle:LAYER, dual:LAYER:C or once:LAYER")
+    }
+
+    for meaning in ["once:base", "dual:nav:a"] {
+      refusal = submit_text(ann, meaning)
+      expect refusal.status() == 400 and refusal.text_at("error") == "bad_change"
+    }
+
+    expect current_version() == 1 and anonymous().get("/edits").int_at("edits.size") == 0
+  })
+}
+
+test "one-shot keys keep their targets through a reorder" with scenarios {
+  with_server(() => {
+    layout = layout_of("x", ["base once:p", "q x", "p once:q"])
+    expect put_layout(log_in("olga"), 0, layout).status() == 200
+    expect_steps('x', "0 0 0")
+
+    expect submit(sign_up("ann"), 1, [reorder("base p q")]).int_at("version") == 2
+    expect_steps('x', "0 0 0")
+  })
+}
+
+test "a sequence may release a key after a one-shot, or hold the key that it shows" with scenarios {
+  with_server(() => {
+    olga = log_in("olga")
+    released = layout_of("x", ["base hold:p #", "q # x", "p _ once:q"])
+    expect put_layout(olga, 0, released).status() == 200
+    expect_steps('x', "+0 1 -0 1")
+
+    held = layout_of("x", ["base once:p #", "q # x", "p hold:q #"])
+    expect put_layout(olga, 1, held).status() == 200
+    expect_steps('x', "0 +0 1")
+  })
+}
+
+test "a trap behind a one-shot key is refused, with the sequence that shows it" with scenarios {
+  (layout, trap) = each(
+    (layout_of("", ["base once:p a", "g b c", "p _ toggle:g"]), "0 1"),
+    (layout_of("", ["base once:p", "g a", "p toggle:g"]), "0"),
+  )
+
+  with_server(() => {
+    reply = put_layout(log_in("olga"), 0, layout)
+    expect reply.status() == 422
+    expect json.decode<Flaws>(reply.json_at("flaws")) == Flaws { trap: steps_of(trap) }
+  })
+}
+
+// The base layer has a toggle for each of the others, and one-shot keys for the first of them.
+fn toggles_and_one_shots(toggles: Int, one_shots: Int) -> Layout {
+  keys = List.filled_by(toggles, i => "toggle:l{i}").join(" ") + " once:l0".repeat(one_shots)
+  upper = List.filled_by(toggles, i => "l{i}" + " _".repeat(toggles + one_shots))
+  layout_of("", (["base " + keys] + upper).map(row => row[..]))
+}
+
+test "what's armed counts toward the limit on combinations" with scenarios {
+  set_time_limit(120s)
+  with_server(() => {
+    olga = log_in("olga")
+    expect put_layout(olga, 0, toggles_and_one_shots(14, 1)).status() == 200  // It has 49,152.
+
+    refusal = put_layout(olga, 1, toggles_and_one_shots(13, 2))  // It has 57,344.
+    expect refusal.status() == 422 and refusal.json_at("flaws.too_complex") == "true"
+  })
+}
+
+test "a symbol for a key such as Backspace is required like any character" with scenarios {
+  with_server(() => {
+    _ = put_layout(log_in("olga"), 0, layout_of("⌫", ["base a dual:num:⌫", "num 1 _"]))
+    expect_steps('⌫', "1")
+
+    reply = submit(sign_up("ann"), 1, [set_key("base.1", "once:num")])
+    expect reply.json_at("hold.flaws.unreachable") == `["⌫"]`
   })
 }
 

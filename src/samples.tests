@@ -4,12 +4,12 @@ import ./changes { Change, Reorder, SetKey, Swap }
 import ./layout { Layer, LayerName, Layout, Meaning, Place }
 import ./typing { Step }
 
-// Reads a meaning, where _ is short for transparent and # for blocked.
+// Reads a meaning, where _ is short for transparent, # is for blocked and ␣ is a space.
 pub fn meaning_of(word: Str) -> Meaning {
   match word {
     "_" => :transparent
     "#" => :blocked
-    else => Meaning.read(word) else panic("not a meaning")
+    else => Meaning.read(word.replace("␣", " ")) else panic("not a meaning")
   }
 }
 
@@ -64,7 +64,9 @@ pub fn reorder(names: Str) -> Change {
 
 // One or two changes to a layout of three keys, whose layers are base, x, y and z.
 pub fn small_changes(edit rng: random.Rng) -> List<Change> {
-  words = "_ _ a b c hold:x hold:y toggle:x toggle:z".words().list()
+  words =
+    "_ _ a b c hold:x hold:y toggle:x toggle:z dual:x:a dual:x:b dual:y:a once:x once:z".words()
+      .list()
   places = "base.0 base.1 base.2 x.0 x.1 y.0 y.2 z.1".words().list()
   orders = ["base x y z", "base y x z", "base z y x"]
   List.filled_by(1 + rng.below(2), _ => match rng.below(4) {
