@@ -106,6 +106,20 @@ fn race_slow_edit(owner: web.Client, url: Url) {
   if against >= first + quick_edits / 2 { panic("{against - first} edits overtook a slow one") }
 }
 
+// The largest layout with dual-role keys for its holds, but for a one-shot key to the top layer.
+// That makes 49,152 combinations.
+fn put_thumb_keys(owner: web.Client) {
+  var layout = largest_layout(0)
+  for key in 0..14 { layout.layers[0].keys[key] = "dual:{layer_name(key + 1)}:⌫" }
+  layout.layers[0].keys[14] = "once:{layer_name(15)}"
+
+  replaced = json.parse(owner.get("/layout").body).at("version").int()
+  body = json.object().put("based_on", replaced).put("layout", layout).finish()
+  if call(owner, "PUT", "/layout", body).at("sequences").items().count() != 1_000 {
+    panic("a character has no sequence with the thumb keys")
+  }
+}
+
 fn main() {
   url = settings.url("URL") else panic("URL isn't set")
   var api = web.Client { site: web.site(url), timeout: 60s }, server = start()
@@ -147,6 +161,7 @@ fn main() {
     panic("an edit is lost")
   }
 
+  put_thumb_keys(api)
   race_slow_edit(api, url)
 
   if exec.stop(server, :term, 10s) is not :exited(0) { panic("the server didn't stop cleanly") }
