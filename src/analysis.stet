@@ -2,9 +2,10 @@
 import json { Json }
 import ./graph { Graph, Limits, explore, is_over }
 import ./layout { Key, Layout }
-import ./typing { Step, Walk, at_rest, play, traps, types }
+import ./typing { Step, Walk, at_rest, play, traps, types, types_nothing }
 
-// How to type a character, starting at rest. The last step is the tap that types it.
+// How to type a character, starting at rest. The last step is the tap that types it, and no other
+// types anything.
 pub data Sequence { character: Char, steps: List<Step> }
 pub Sequence is Json
 
@@ -13,9 +14,11 @@ pub Sequence is Json
 pub data Findings { sequences: List<Sequence>, unreachable: List<Char>, trap: List<Step>? }
 
 pub spec fn is_shortest(layout: Layout, sequence: Sequence) -> Bool {
-  types(layout, sequence.steps, sequence.character) and every other: Walk {
-    if types(layout, other.steps, sequence.character) { sequence.steps.size <= other.steps.size }
-  }
+  types(layout, sequence.steps, sequence.character)
+    and types_nothing(layout, sequence.steps[..sequence.steps.size - 1])
+    and every other: Walk {
+      if types(layout, other.steps, sequence.character) { sequence.steps.size <= other.steps.size }
+    }
 }
 
 pub spec fn is_unreachable(layout: Layout, character: Char) -> Bool {

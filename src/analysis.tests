@@ -91,7 +91,10 @@ test "the findings agree with a plain model" (seed: u64) {
     steps = found.sequences.first_where(it => it.character == character)?.steps
     expect steps?.size == model.fewest_to_type(layout, character)
     expect found.unreachable.has(character) == (steps is none)
-    if steps is some(given) { expect model.play(layout, given)?.typed == character }
+    if steps is some(given) {
+      expect model.play(layout, given)?.typed == character
+      expect model.typed(layout, given) == [character]
+    }
   }
 
   expect found.trap?.size == model.fewest_to_trap(layout)

@@ -2,7 +2,7 @@
 part proofs/graph
 
 import ./layout { Layout }
-import ./typing { Stance, Step, Walk, at_rest, can_return, play }
+import ./typing { Stance, Step, Walk, at_rest, can_return, play, types_nothing }
 
 // The stances can double with each switch key, and so can the steps that it takes to reach one.
 // These limits keep a contrived layout from using up the server.
@@ -162,13 +162,18 @@ fn every_step(layout: Layout) -> List<Step> {
 // Returns a shortest sequence from rest to the node at this position.
 pub fn Graph.path_to(self, position: Size) -> List<Step> {
   require position < @nodes.size
+  proved require @is_complete()
   claim play(@layout, at_rest(), result) == @nodes[position].stance
   claim result.size == @nodes[position].distance
+  claim types_nothing(@layout, result)
   claim terminates
   decreases position
 
   if position == 0 { return [] }
   move = @nodes[position].moves_in[0]
+
+  // Typing a character only uses an arming up, and the stance that's left is nearer than this one.
+  proof @disarmed_is_no_further(move.from)
 
   // allow(deep-input): it goes as deep as the distance, which `Limits.steps` bounds.
   @path_to(move.from) + [move.step]

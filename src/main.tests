@@ -1233,6 +1233,7 @@ fn expect_sequences(shown: Str, layout: Layout) {
   expect sequences.map(it => it.character) == layout.required.char_list()
   for sequence in sequences {
     expect model.play(layout, sequence.steps)?.typed == sequence.character
+    expect model.typed(layout, sequence.steps) == [sequence.character]
     expect sequence.steps.size == model.fewest_to_type(layout, sequence.character)
   }
 }

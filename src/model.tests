@@ -86,6 +86,11 @@ pub fn play(layout: Layout, steps: [Step]) -> Touch? {
   last
 }
 
+// Returns all that the steps type.
+pub fn typed(layout: Layout, steps: [Step]) -> List<Char> {
+  List.filled_by(steps.size, last => play(layout, steps[..last + 1])).filter_map(it => it?.typed)
+}
+
 // Returns the fewest steps from `start` to a keyboard that's wanted.
 pub fn fewest_steps(layout: Layout, start: Keyboard, is_wanted: fn(Keyboard) -> Bool) -> Int? {
   var seen = Set.of([start]), level: List<Keyboard> = [start], count = 0

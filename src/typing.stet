@@ -184,7 +184,7 @@ spec fn is_named(layout: Layout, position: Int, name: Str) -> Bool {
   layout.layers.get(position) is some(layer) and layer.name == name
 }
 
-fn Stance.disarmed(self) -> Stance { Stance { ..self, armed: none } }
+pub fn Stance.disarmed(self) -> Stance { Stance { ..self, armed: none } }
 
 fn Stance.holding(take self, new: HeldKey) -> Stance {
   proved require not @is_holding(new.key)
@@ -223,6 +223,16 @@ pub spec fn types(layout: Layout, steps: [Step], character: Char) -> Bool {
     and stance.character(layout, last.key) == character
 }
 
+// The steps can be taken from rest, and none of them is a tap that types a character.
+pub spec fn types_nothing(layout: Layout, steps: [Step]) -> Bool {
+  last = steps.last() else return true
+  earlier = steps[..steps.size - 1]
+  types_nothing(layout, earlier)
+    and play(layout, at_rest(), earlier) is some(stance)
+    and stance.after(layout, last) is not none
+    and (last.action is not :tap or stance.character(layout, last.key) is none)
+}
+
 // A sequence of any length.
 pub spec data Walk { steps: List<Step> }
 
@@ -249,5 +259,12 @@ pub proof fn held_key_is_not_pressed(layout: Layout, start: Stance, steps: [Step
 
   if held_at < steps.size - 1 {
     held_key_is_not_pressed(layout, start, steps[..steps.size - 1], held_at)
+  }
+}
+
+// A step that leaves a layer armed does nothing else, or is a release that needs no arming.
+pub proof fn arming_is_separate(layout: Layout, stance: Stance, step: Step) {
+  claim if stance.after(layout, step) is some(next) and next != next.disarmed() {
+    next.disarmed() == stance.disarmed() or stance.disarmed().after(layout, step) == next.disarmed()
   }
 }

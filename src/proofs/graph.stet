@@ -11,6 +11,20 @@ pub proof fn Graph.has_every_stance(self, steps: [Step]) {
   if steps.last() is some(last) { @has_every_stance(steps[..steps.size - 1]) }
 }
 
+// Leaving out the taps that armed a layer gives a way to the same stance with nothing armed.
+proof fn Graph.disarmed_is_no_further(self, at: Size) {
+  require @is_complete() and at < @nodes.size
+  claim @positions.get(@nodes[at].stance.disarmed()) is some(plain)
+    and @nodes[plain].distance <= @nodes[at].distance
+  decreases at
+
+  if at > 0 {
+    move = @nodes[at].moves_in[0]
+    @disarmed_is_no_further(move.from)
+    typing.arming_is_separate(@layout, @nodes[move.from].stance, move.step)
+  }
+}
+
 // If whatever leads to a marked node is marked too, no sequence leads to one from any other.
 proof fn Graph.stays_unmarked(self, marked: [Bool], start: Int, steps: [Step]) {
   require @is_complete() and marked.size == @nodes.size and 0 <= start < @nodes.size
