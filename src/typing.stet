@@ -262,6 +262,32 @@ pub proof fn held_key_is_not_pressed(layout: Layout, start: Stance, steps: [Step
   }
 }
 
+// A one-shot acts on the next press, and on no later one. From a press until the next, a layer that
+// isn't toggled or held is on just if that press tapped a one-shot key for it.
+pub proof fn one_shot_lasts_one_press(
+  layout: Layout,
+  start: Stance,
+  steps: [Step],
+  pressed_at: Size,
+) {
+  require pressed_at < steps.size and steps[pressed_at].action is not :release
+  require every later in pressed_at + 1..steps.size { steps[later].action is :release }
+
+  claim if play(layout, start, steps) is some(stance) {
+    play(layout, start, steps[..pressed_at]) is some(before) and every position: LayerPosition {
+      is_armed = before.arms(layout, steps[pressed_at], position)
+      (stance.armed == position) == is_armed
+        and stance.is_on(position) == (is_armed or stance.stays_on(position))
+    }
+  }
+
+  if pressed_at < steps.size - 1 {
+    earlier = steps[..steps.size - 1]
+    one_shot_lasts_one_press(layout, start, earlier, pressed_at)
+    prove play(layout, start, earlier[..pressed_at]) == play(layout, start, steps[..pressed_at])
+  }
+}
+
 // A step that leaves a layer armed does nothing else, or is a release that needs no arming.
 pub proof fn arming_is_separate(layout: Layout, stance: Stance, step: Step) {
   claim if stance.after(layout, step) is some(next) and next != next.disarmed() {
