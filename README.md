@@ -75,8 +75,33 @@ highest layer that's on decides what a key means, which is one of these:
 | `blocked` | Nothing |
 | `hold:NAME` | Keeps that layer on until the key is released |
 | `toggle:NAME` | Turns that layer on, or off again |
+| `dual:NAME:C` | Types the character C if it's tapped, and is `hold:NAME` if it's held |
+| `once:NAME` | Turns that layer on for the next press if it's tapped, and is `hold:NAME` if it's held |
+
+A key such as Backspace can be written as a symbol, such as ⌫, and required like any character.
 
 A change is a `set` or a `swap`, as above, or `{"type": "reorder", "layers": [every name]}`.
+
+### Dual-role and one-shot keys
+
+    {"required": "a 1A⌫", "layers": [
+      {"name": "base",  "keys": ["dual:num: ",  "once:shift",  "a"]},
+      {"name": "num",   "keys": ["transparent", "⌫",           "1"]},
+      {"name": "shift", "keys": ["transparent", "transparent", "A"]}]}
+
+Key 0 is a *dual-role* key, whose character is a space. It may be any one character, even a colon.
+Tapping the key types it, and turns no layer on. Holding the key reaches num, so `1` is hold 0,
+tap 2. Neither the hold nor its release types anything, and the key can't be tapped while it's held.
+
+Key 1 is a *one-shot* key. Tapping it types nothing, and *arms* shift, which is then on in its usual
+place in the order. The next tap or hold of any key gets its meaning with shift on, and uses the
+arming up. A release doesn't. So `A` is tap 1, tap 2, and another tap of key 2 types `a`. Holding
+the key reaches shift too, and arms nothing.
+
+Timing isn't modeled: the typist always gets the tap or the hold that they meant.
+
+Once a version or an edit with either meaning is saved, a build from before them won't start on
+that data.
 
 ## Routes
 
@@ -104,13 +129,19 @@ and a sentence. A 422 for an unsound layout also has `flaws`: `unreachable`, `tr
 ### Proved, for every layout and edit
 
 Typing
-- Each sequence that's found types its character, and no shorter one does. A character is called
-  unreachable only if no sequence types it.
+- Each sequence that's found types its character once and nothing else, and no shorter one types it.
+  A character is called unreachable only if no sequence types it.
 - A trap's sequence leaves no way back, and no shorter one does that.
 - A layout is called too complex only if it's past a limit in NOTES.md.
 - No sequence presses a key between holding it and releasing it. A hold or a release leaves the
-  other held keys and the toggles alone, and a switch key acts only on the layer that it names.
+  other held keys and the toggles alone. Apart from using an arming up, a switch key acts only on
+  the layer that it names.
 - A toggle turns its layer on, and off again unless a key is holding it.
+- Tapping a dual-role key types its character, and turns no layer on. Holding a dual-role or a
+  one-shot key does just what holding a hold key does.
+- A one-shot's layer is on from its tap until the next press, whatever is released between them.
+  After that press it's on only if it's toggled, held or armed again. Arming a layer, and using that
+  up, leave the toggles and the held keys alone.
 
 Changes
 - A set gives a key its meaning, a swap exchanges two, and the last reorder gives the order. Every
