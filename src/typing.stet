@@ -282,9 +282,7 @@ pub proof fn one_shot_lasts_one_press(
   }
 
   if pressed_at < steps.size - 1 {
-    earlier = steps[..steps.size - 1]
-    one_shot_lasts_one_press(layout, start, earlier, pressed_at)
-    prove play(layout, start, earlier[..pressed_at]) == play(layout, start, steps[..pressed_at])
+    one_shot_lasts_one_press(layout, start, steps[..steps.size - 1], pressed_at)
   }
 }
 
