@@ -1,7 +1,9 @@
 # Notes
 
 ## Open questions
-None.
+- May an undo have 2,049 changes? It needs that many to take back an edit that changed all 2,048
+  keys of the largest layout, and the order too. An undo has the same limits as any edit, but
+  refusing this one would break rule 12, so it's allowed.
 
 ## Rules that must always hold
 1. I can type every required character on an accepted layout.
@@ -18,6 +20,10 @@ None.
 10. Someone who was dismissed, or whose ownership was handed over, can't decide on anyone's held
     edit, put a layout or appoint until they're given that right again.
 11. A one-shot acts on my next press, and on no later one.
+12. If I undo the edit that made the current version, I get exactly the layout of the version before
+    it.
+13. An undo only adds to the history. The edit that it names stays accepted, and every earlier
+    version reads as it did.
 
 ## Other rules
 Accounts
@@ -77,6 +83,14 @@ Merging
   gets no turn within about 25 seconds gets 503 `busy`, saves nothing, and can be sent again.
 - A maintainer may decide on their own edit. An accepted edit's version is credited to its author.
 
+Undoing
+- An undo takes back what the named edit's version changed, which may not be what its author sent.
+  That includes repairs, and leaves out whatever lost a conflict or was already there.
+- An undo is made on the named edit's version, which is its `based_on`. So by rule 5 it's held if it
+  would overwrite what a later version changed, even if that was changed back. Its `changes` include
+  any key that already has its old meaning again.
+- An undo that gets 404 or `not_accepted` still counts toward the 300 an hour.
+
 Limits
 - A layout has at most 128 keys, 16 layers and 1,000 required characters. A layer's name is 1 to 32
   lower-case letters, digits, - or _.
@@ -85,6 +99,8 @@ Limits
   above the base, each with two hold keys and a toggle, can be accepted. Six can't, nor eight with
   one of each.
 - An edit has at most 2,048 changes and a title of 200 characters. A note has at most 2,000.
+- An undo may have 2,048 sets and then a reorder. So may a preview, so that any held undo can be
+  previewed.
 - A new edit's title gets 400 if it's only white space, which includes Unicode's spaces and the
   zero-width ones. Any other is kept as it was sent. Older edits may have blank titles, and can
   still be decided.
