@@ -118,6 +118,21 @@ fn reordered(layers: [Layer], order: [LayerName]) -> List<Layer>? {
   moved
 }
 
+// Returns a set for each key that's different in `wanted`, and then a reorder if its order is.
+// The layouts have the same keys and layers.
+pub fn between(layout: Layout, wanted: Layout) -> List<Change> {
+  var changes = List<Change>()
+  for layer in wanted.layers {
+    for key, meaning in layer.keys {
+      at = Place { layer: layer.name, key }
+      if meaning_at(layout.layers, at) != meaning { changes.push(:set(SetKey { at, meaning })) }
+    }
+  }
+
+  if layout.order() != wanted.order() { changes.push(:reorder(Reorder { layers: wanted.order() })) }
+  changes
+}
+
 // The words in which claims speak of changes.
 
 // Each key means the same on the layer of each name, so each switch key has the same target.

@@ -1,4 +1,5 @@
-import ./samples { layout_of, reorder, set_key, steps_of, swap_keys }
+import random
+import ./samples { layout_of, reorder, set_key, small_layout, steps_of, swap_keys }
 import ./verdict
 
 const base = "base a hold:num toggle:nav"
@@ -57,4 +58,20 @@ test "a change is read from JSON by its type" {
     `
   expect json.decode<List<Change>>(text)
     == [set_key("num.1", "_"), swap_keys("base.0", "num.2"), reorder("base nav num")]
+}
+
+test "between two layouts, each key that differs is set, and then the layers are reordered" {
+  first = changed([])
+  expect between(first, first) == []
+  expect between(first, changed([reorder("base nav num")])) == [reorder("base nav num")]
+  expect between(first, changed([reorder("base nav num"), swap_keys("base.0", "num.0")]))
+    == [set_key("base.0", "1"), set_key("num.0", "a"), reorder("base nav num")]
+}
+
+test "the changes between two layouts turn one into the other" (seed: u64) {
+  var rng = random.new(seed)
+  order = reorder(each("base x y z", "base z x y"))
+  layout = small_layout(edit rng, "dual:x:a once:y")
+  wanted = apply(small_layout(edit rng, "dual:x:b once:y"), [order])
+  expect apply(layout, between(layout, wanted)) == wanted
 }
