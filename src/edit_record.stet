@@ -33,7 +33,7 @@ pub data Decision { by: Text, at: Moment, note: Note, settlement: Settlement? = 
 pub Decision is Json
 
 // `version` is the one that the edit became. `hold` and `decision` are none if it was accepted at
-// once.
+// once. `undoes` is the id of the edit that this one takes back, if it's an undo.
 pub data EditRecord {
   author_id: Text,
   author: Text,
@@ -44,4 +44,5 @@ pub data EditRecord {
   version: Int? = none,
   hold: Hold? = none,
   decision: Decision? = none,
+  undoes: Text? = none,
 } where (status is :accepted) == (version is not none)

@@ -1,4 +1,4 @@
-// The routes by which members send edits, and anyone reads them.
+// The routes by which members send and undo edits, and anyone reads them.
 import error
 import json { Json }
 import server/http { Anyone, Created, Reply, Request, Response, SignedIn }
@@ -19,6 +19,7 @@ pub fn add_routes(edit router: http.Router<Text>) {
   router.read("GET /edits", list_edits)
   router.read("GET /edits/:id", show_edit)
   router.write("POST /edits", submit)
+  router.write("POST /edits/:id/undo", undo)
 }
 
 pub data EditView {
@@ -32,6 +33,7 @@ pub data EditView {
   version: Int?,
   hold: Hold?,
   decision: Decision?,
+  undoes: Text?,
 }
 
 pub EditView is Json { writes_null = true }
@@ -48,6 +50,7 @@ pub fn view(id: Str, record: EditRecord) -> EditView {
     version: record.version,
     hold: record.hold,
     decision: record.decision,
+    undoes: record.undoes,
   }
 }
 
@@ -89,10 +92,29 @@ type NewTitle = Title where not it.is_blank(), "can't be blank"
 
 data NewEdit is Json { title: NewTitle, based_on: Int, changes: Changes }
 
-// A review can take a second, so it's done before the write, where it doesn't hold up the store.
 fn submit(caller: SignedIn<Text>, request: Request, new: NewEdit) -> Response {
   rate.enforce(review_rate, caller.id)
-  proposal = Proposal { based_on: new.based_on, changes: new.changes }
+  send(caller, request, new.title, Proposal { based_on: new.based_on, changes: new.changes })
+}
+
+data NewUndo is Json { title: NewTitle }
+
+// An accepted edit and its versions never change, so they can be read before the caller's turn.
+fn undo(caller: SignedIn<Text>, request: Request, id: Str, new: NewUndo) -> Response {
+  rate.enforce(review_rate, caller.id)
+  proposal = database.read(request, state => state.undo_of(state.find_edit(id)))
+    else fail error.conflict("only an accepted edit can be undone", code: "not_accepted")
+  send(caller, request, new.title, proposal, undoes: id)
+}
+
+// A review can take a second, so it's done before the write, where it doesn't hold up the store.
+fn send(
+  caller: SignedIn<Text>,
+  request: Request,
+  title: NewTitle,
+  proposal: Proposal,
+  undoes: Text? = none,
+) -> Response {
   turns.in_turn(caller.id, () => {
     (against, reviewed) = database.read(request, state => {
       (state.latest(), review.review(state, proposal, state.latest()))
@@ -102,7 +124,7 @@ fn submit(caller: SignedIn<Text>, request: Request, new: NewEdit) -> Response {
       // A write that ran out of time on a slow disk may have been saved after its turn.
       if state.latest() != against { fail turns.busy() }
 
-      record = admit(edit state, tx, new.title, proposal, reviewed else fail reshaped())
+      record = admit(edit state, tx, title, proposal, undoes, reviewed else fail reshaped())
       id = tx.new_id()
       state.edits.insert(id, record)
       Created(view(id, record)).respond()
@@ -116,6 +138,7 @@ fn admit(
   tx: Tx,
   title: Title,
   proposal: Proposal,
+  undoes: Text?,
   reviewed: Review,
 ) -> EditRecord {
   // It's refused only if it would change nothing.
@@ -143,6 +166,7 @@ fn admit(
     proposal,
     submitted_at: tx.now,
     status: :held,
+    undoes,
   }
 
   if reviewed.uncontested() is some(sound) {

@@ -21,6 +21,7 @@ import ./versions
 
 // A request explores one layout at most, so a member's limit on reviews is a limit on their work.
 claim before verdict.judge(_) inside edits.submit,
+    edits.undo,
     preview.preview,
     decisions.accept,
     versions.replace_layout {

@@ -1155,6 +1155,94 @@ test "a member has room to rewrite a large layout 20 times, and be held 20 times
   })
 }
 
+// Undoes the edit that a reply shows.
+fn undo(client: TestClient, named: Reply, title: Str = "An undo") -> Reply {
+  client.post("/edits/{named.text_at("id")}/undo", json.object().put("title", title).finish())
+}
+
+fn shown_again(named: Reply) -> Reply { anonymous().get("/edits/{named.text_at("id")}") }
+
+fn changes_of(reply: Reply) -> List<Change> { json.decode<List<Change>>(reply.json_at("changes")) }
+
+fn layout_at(number: Int) -> Layout {
+  json.decode<Layout>(anonymous().get("/versions/{number}").json_at("layout"))
+}
+
+fn expect_accepted(reply: Reply, version: Int) {
+  expect reply.status() == 201 and reply.text_at("status") == "accepted"
+  expect reply.int_at("version") == version and current_version() == version
+}
+
+fn expect_conflict(reply: Reply, code: Str) {
+  expect reply.status() == 409 and reply.text_at("error") == code
+}
+
+test "members undo swaps, undos, reorders and repairs, one after another" with scenarios {
+  with_server(() => {
+    (olga, ann, bob) = (log_in("olga"), sign_up("ann"), sign_up("bob"))
+    _ = put_layout(olga, 0, layout_of("ab1", ["base hold:num a b c", "num _ _ 1 _", "sym _ _ _ _"]))
+
+    // An undo is a new edit in its sender's name.
+    swapped = submit(ann, 1, [swap_keys("base.1", "base.2")])
+    expect_accepted(swapped, 2)
+    put_back = undo(bob, swapped, "Put a back")
+    expect_accepted(put_back, 3)
+    expect put_back.text_at("title") == "Put a back" and put_back.text_at("author") == "bob"
+    expect put_back.text_at("undoes") == swapped.text_at("id")
+    expect changes_of(put_back) == [set_key("base.1", "a"), set_key("base.2", "b")]
+    expect anonymous().get("/versions/3").text_at("author") == "bob"
+    expect layout_at(3) == layout_at(1)
+    expect shown_again(swapped).body == swapped.body and swapped.json_at("undoes") == "null"
+
+    // Sending it twice does nothing, and it can be undone itself.
+    expect_conflict(undo(bob, swapped), "no_effect")
+    expect_accepted(undo(ann, put_back), 4)
+    expect layout_at(4) == layout_at(2)
+
+    // It takes a reorder back, and keeps what came later.
+    reordered = submit(ann, 4, [reorder("base sym num")])
+    expect_accepted(reordered, 5)
+    expect_accepted(submit(bob, 5, [set_key("base.3", "d")]), 6)
+    order_back = undo(ann, reordered)
+    expect_accepted(order_back, 7)
+    expect changes_of(order_back) == [reorder("base num sym")]
+    expect layout_at(7) == layout_of("ab1", ["base hold:num b a d", "num _ _ 1 _", "sym _ _ _ _"])
+
+    // A held edit can be undone once it's accepted, and its repairs go with it.
+    blocked = submit(ann, 7, [set_key("num.2", "#")])
+    expect blocked.text_at("status") == "held"
+    expect blocked.json_at("hold.flaws.unreachable") == `["1"]`
+    expect_conflict(undo(bob, blocked), "not_accepted")
+    repairs: List<Change> = [set_key("num.3", "1")]
+    body = json.object().put("against", 7).put("repairs", repairs).finish()
+    expect olga.post("/edits/{blocked.text_at("id")}/accept", body).int_at("version") == 8
+    kill()
+    start([])
+    expect_accepted(undo(bob, blocked), 9)
+    expect layout_at(9) == layout_at(7)
+    expect shown_again(put_back).text_at("undoes") == swapped.text_at("id")
+
+    // It's held if it would lose a character.
+    doubled = submit(ann, 9, [set_key("num.1", "1")])
+    expect_accepted(doubled, 10)
+    expect_accepted(submit(bob, 10, [set_key("num.2", "2")]), 11)
+    held = undo(ann, doubled)
+    expect held.status() == 201 and held.text_at("status") == "held" and current_version() == 11
+    expect held.json_at("hold.flaws.unreachable") == `["1"]`
+    expect held.json_at("hold.conflicts") == "[]"
+
+    // A refused undo saves nothing.
+    listed = anonymous().get("/edits").body
+    expect ann.post("/edits/nothing/undo", `{"title":"An undo"}`).status() == 404
+    expect undo(anonymous(), swapped).status() == 401
+    expect undo(ann, swapped, " ").status() == 400
+    without_sym = layout_of("ab1", ["base hold:num b a d", "num _ 1 2 _"])
+    expect put_layout(olga, 11, without_sym).int_at("version") == 12
+    expect_conflict(undo(ann, swapped), "reshaped")
+    expect anonymous().get("/edits").body == listed
+  })
+}
+
 // Sends each route a request that works, for the next two tests to copy and vary.
 fn set_up_member(name: Str) -> Customer {
   (member, spare, olga) = (sign_up(name), log_in(name), log_in("olga"))
@@ -1173,6 +1261,10 @@ fn set_up_member(name: Str) -> Customer {
   // The first is held, so it can be sent again. The second would then have no effect.
   _ = submit(member, current_version(), list + [set_key("nav.4", "x")])
   _ = submit(member, current_version(), list)
+
+  // Once the first layout is back, this undo conflicts with it, so it can be sent again too.
+  _ = undo(member, submit(member, current_version(), [set_key("base.2", "y")]))
+
   _ = member.post("{submit_trap(member, current_version())}/withdraw", `{}`)
   _ = olga.post("{submit_trap(member, current_version())}/reject", `{"note":"No"}`)
 
@@ -1201,7 +1293,9 @@ test "members can't use a maintainer's routes, or withdraw each other's edits" w
     :shared("GET /versions/:number"),
     :shared("GET /edits"),
     :shared("GET /edits/:id"),
-    :shared_reply("POST /preview"),  // It shows the layout, which is everyone's.
+    :shared_reply("POST /preview"),               // It shows the layout, which is everyone's.
+    :shared_input("POST /edits", "based_on"),     // An edit may be made on anyone's version.
+    :shared_input("POST /edits/:id/undo", "id"),  // A member may undo anyone's edit.
   ])
 }
 

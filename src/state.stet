@@ -128,6 +128,15 @@ pub fn State.publish(edit self, sound: Sound, author: Str, now: Moment) -> Int {
   number
 }
 
+// Returns a proposal that takes back all that an edit's version changed, or none if it has no
+// version. It's made on that version, so it conflicts with what later ones did to the same keys.
+pub fn State.undo_of(self, record: EditRecord) -> Proposal? {
+  number = try record.version
+  made = @versions.get(number) else panic("an accepted edit has its version")
+  previous = @versions.get(number - 1) else panic("the first version isn't from an edit")
+  Proposal { based_on: number, changes: changes.between(made.layout, previous.layout) }
+}
+
 // Returns none if the proposal doesn't fit its version, or can't be merged into the current one.
 fn State.merged(self, proposal: Proposal, keep: Side) -> Merged? {
   original = (try @versions.get(proposal.based_on)).layout
