@@ -8,11 +8,22 @@ import ./verdict { Flaws }
 pub type Title = Text where 1 <= it.char_count() <= 200, "must have 1 to 200 characters"
 
 // There's room to set every key of the largest layout.
-pub type Changes = List<Change>
-  where it.size <= max_keys * max_layers, "must have at most 2048 changes"
+const max_changes = max_keys * max_layers
+
+pub type Changes = List<Change> where it.size <= max_changes, "must have at most 2048 changes"
+
+pub type ProposedChanges = List<Change>
+  where it.size <= max_changes or is_longest_undo(it), "must have at most 2048 changes"
+
+// An undo may have to set every one of those keys, and then reorder the layers as well.
+fn is_longest_undo(changes: [Change]) -> Bool {
+  changes.size == max_changes + 1
+    and changes[..max_changes].all(change => change is :set(_))
+    and changes[max_changes] is :reorder(_)
+}
 
 // Some changes, and the version that their author made them on.
-pub data Proposal { based_on: Int, changes: Changes }
+pub data Proposal { based_on: Int, changes: ProposedChanges }
 
 // Why an edit was held when it was merged into the version `against`. The flaws are those of the
 // layout in which the edit wins each conflict.

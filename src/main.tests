@@ -1243,6 +1243,41 @@ test "members undo swaps, undos, reorders and repairs, one after another" with s
   })
 }
 
+test "an edit that changed every key of the largest layout, and its order, can be undone"
+    with scenarios {
+  with_layout(olga => {
+    names = List.filled_by(16, layer => "l{layer}")
+    rows = names.map(name => name + " a b".repeat(64))
+    largest = layout_of("", rows.map(row => row[..]))
+    _ = put_layout(olga, 1, largest)
+    swaps = names.flat_map(name => {
+      List.filled_by(64, i => swap_keys("{name}.{2 * i}", "{name}.{2 * i + 1}"))
+    })
+
+    named = submit(olga, 2, swaps + [reorder("l0 " + names[1..].reversed().join(" "))])
+    list = changes_of(undo(olga, named))
+    expect list.size == 2_049 and current_layout() == largest
+
+    // A held one can be previewed and accepted, even after a restart.
+    expect_accepted(submit(olga, 4, [set_key("l0.0", "x")]), 5)
+    held = undo(olga, named)
+    kill()
+    start([])
+    shown = olga.post("/preview", json.object().put("based_on", 3).put("changes", list).finish())
+    expect shown.json_at("conflicts") == held.json_at("hold.conflicts")
+    path = "/edits/{held.text_at("id")}/accept"
+    expect olga.post(path, `{"against":5,"keep":"proposed"}`).status() == 200
+    expect current_layout() == largest
+
+    // Nothing else may be that long.
+    expect submit(olga, 3, list).text_at("field") == "changes"
+    for other in [list[..2_048] + [list[0]], list[1..] + [list[2_048]], list + [list[2_048]]] {
+      body = json.object().put("based_on", 3).put("changes", other).finish()
+      expect olga.post("/preview", body).text_at("field") == "changes"
+    }
+  })
+}
+
 // Sends each route a request that works, for the next two tests to copy and vary.
 fn set_up_member(name: Str) -> Customer {
   (member, spare, olga) = (sign_up(name), log_in(name), log_in("olga"))

@@ -4,7 +4,7 @@ import server/http { Request, SignedIn }
 import server/rate
 import server/verbs { Verbs }
 import ./analysis { Sequence }
-import ./edit_record { Changes, Proposal, Settlement }
+import ./edit_record { Changes, Proposal, ProposedChanges, Settlement }
 import ./edits
 import ./layout { Layout }
 import ./merge { Conflict, Side }
@@ -20,7 +20,12 @@ pub fn add_routes(edit router: http.Router<Text>) {
 }
 
 // With `keep` and `repairs`, a maintainer can try out a way to accept a held edit.
-data Trial is Json { based_on: Int, changes: Changes, keep: Side? = none, repairs: Changes = [] }
+data Trial is Json {
+  based_on: Int,
+  changes: ProposedChanges,
+  keep: Side? = none,
+  repairs: Changes = [],
+}
 
 // It has either flaws or sequences.
 data Preview {
