@@ -288,6 +288,14 @@ pub State is saved_state.Stored {
 
     tx.guard_rule("an edit is accepted or held by its merge with the current version", is_merged)
 
+    takes_back = edits.all_changes(before.edits, (_, old_row, new_row) => {
+      (none, some(sent)) = (old_row, new_row) else return true
+      id = sent.undoes else return true
+      before.edits.get(id) is some(named) and before.undo_of(named) == sent.proposal
+    })
+
+    tx.guard_rule("an undo takes back just what an accepted edit's version changed", takes_back)
+
     // A request may break the next two, so they have a message for the client, who gets 409.
     tx.guard_rule(
       "a member has at most 20 held edits",

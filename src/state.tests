@@ -52,7 +52,7 @@ fn accepted_at_once() -> EditRecord {
   EditRecord { ..held_edit(), status: :accepted, version: 3, hold: none }
 }
 
-// Returns the first rule that a change breaks, or "". It starts from two versions and three of
+// Returns the first rule that a change breaks, or "". It starts from two versions and four of
 // Ann's edits. Mia is the only maintainer.
 fn broken_rule(user: Str, change: fn(edit State)) -> Text {
   var before = State {}
@@ -61,6 +61,11 @@ fn broken_rule(user: Str, change: fn(edit State)) -> Text {
   before.edits.put("held", held_edit())
   before.edits.put("clashing", clashing_edit())
   before.edits.put("rejected", decided_edit(:rejected))
+  before.edits.put("accepted", EditRecord {
+    ..accepted_at_once(),
+    proposal: Proposal { based_on: 1, changes: [set_key("base.1", "y")] },
+    version: 2,
+  })
 
   role = if user == "mia" { maintainer_role } else { 0 }
   var after = copy before, tx = saved_state.fake_tx(user, Moment.epoch(), role)
@@ -136,6 +141,7 @@ test "a decision is recorded, and leaves the edit as it was sent" {
     EditRecord { ..rejected, title: "Another" },
     EditRecord { ..rejected, author: "bo" },
     EditRecord { ..rejected, hold: none },
+    EditRecord { ..rejected, undoes: "accepted" },
     EditRecord { ..rejected, proposal: Proposal { based_on: 2, changes: [] } },
   )
 
@@ -242,4 +248,18 @@ test "an edit is held only with its reasons, against the current version" {
   )
 
   expect broken_rule("ann", state => state.save("new", bad)) == is_merged
+}
+
+// The same as `broken_rule`, for a held undo that gives key 1 this meaning.
+fn undoing(id: Str, based_on: Int, meaning: Str) -> Text {
+  proposal = Proposal { based_on, changes: [set_key("base.1", meaning)] }
+  broken_rule("ann", state => state.save("new", EditRecord { ..held_edit(), proposal, undoes: id }))
+}
+
+test "an undo takes back just what an accepted edit's version changed" {
+  expect undoing("accepted", 2, "b") == ""
+
+  rule = "an undo takes back just what an accepted edit's version changed"
+  expect undoing(each("held", "rejected", "nothing"), 2, "b") == rule
+  expect undoing("accepted", 2, "z") == rule and undoing("accepted", 1, "b") == rule
 }
