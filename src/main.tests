@@ -792,6 +792,7 @@ test "stored edits with blank titles still open, and can be decided" with scenar
       olga.post("/edits/third/withdraw", `{}`),
     ] {
       expect reply.status() == 200 and reply.text_at("title") == " "
+      expect reply.json_at("undoes") == "null"
     }
   })
 }
@@ -966,11 +967,12 @@ test "whoever is refused, by whichever route, is told more than a code" with sce
     path = submit_trap(sign_up("cy"))
     paths = ["/join", "/login", "/layout", "/versions/9", "/edits", "/preview", "/maintainers"]
       + ["olga", "ann", "nobody"].map(name => "/maintainers/{name}")
-      + ["withdraw", "accept", "reject"].map(verb => "{path}/{verb}")
+      + ["undo", "withdraw", "accept", "reject"].map(verb => "{path}/{verb}")
     bodies = [
       "",
       `{}`,
       `{"against":0}`,
+      `{"title":"x"}`,
       `{"name":"ann","password":"a wrong password"}`,
       `{"based_on":9,"changes":[]}`,
       `{"title":"x","based_on":1,"changes":[]}`,
@@ -1133,6 +1135,7 @@ test "a hold can be ended when its author has no room left" with scenarios {
     body = json.object().put("against", current_version()).put("repairs", repairs).finish()
     expect olga.post("{first}/accept", body).status() == 200
     expect submit(ann, 1, [set_key("base.2", "x")]).contains("20 MB")
+    expect ann.post("{first}/undo", `{"title":"An undo"}`).contains("20 MB")
     expect olga.post("{second}/reject", `{}`).status() == 200
     expect ann.post("{third}/withdraw", `{}`).status() == 200
   })
@@ -1240,6 +1243,112 @@ test "members undo swaps, undos, reorders and repairs, one after another" with s
     expect put_layout(olga, 11, without_sym).int_at("version") == 12
     expect_conflict(undo(ann, swapped), "reshaped")
     expect anonymous().get("/edits").body == listed
+  })
+}
+
+test "an undo is held if it would overwrite a later change, even one that was taken back"
+    with scenarios {
+  later: List<Text> = each(["y"], ["y", "x"])
+  with_layout(olga => {
+    ann = sign_up("ann")
+    named = submit(ann, 1, [set_key("base.2", "x"), reorder("base nav num")])
+    for meaning in later {
+      _ = submit(olga, current_version(), [set_key("base.2", meaning)])
+    }
+
+    (against, held) = (current_version(), undo(ann, named))
+    expect held.text_at("status") == "held" and current_version() == against
+    expect held.int_at("based_on") == 2 and held.int_at("hold.conflicts.size") == 1
+    expect held.text_at("hold.conflicts.0.proposed") == "c"
+
+    body = json.object().put("against", against).put("keep", "current").finish()
+    accepted = olga.post("/edits/{held.text_at("id")}/accept", body)
+    expect accepted.text_at("undoes") == named.text_at("id")
+    expect current_layout()
+      == changes.apply(first_layout(), [set_key("base.2", later[later.size - 1])])
+  })
+}
+
+test "an undo leaves alone what the named edit asked for, but found already done" with scenarios {
+  with_layout(olga => {
+    ann = sign_up("ann")
+    shared_changes: List<Change> = [set_key("base.2", "x"), reorder("base nav num")]
+    _ = submit(olga, 1, shared_changes)
+    reply = undo(ann, submit(ann, 1, shared_changes + [set_key("nav.0", "y")]))
+    expect changes_of(reply) == [set_key("nav.0", "<")] and current_layout() == layout_at(2)
+  })
+}
+
+test "a rejected or withdrawn edit can't be undone" with scenarios {
+  verb = each("reject", "withdraw")
+  with_layout(olga => {
+    closed = olga.post("{submit_trap(olga)}/{verb}", `{}`)
+    expect_conflict(undo(olga, closed), "not_accepted")
+    expect anonymous().get("/edits").int_at("edits.size") == 1
+  })
+}
+
+test "an undo's body has only a title, under the rules for any new edit's" with scenarios {
+  with_layout(olga => {
+    named = submit(olga, 1, [set_key("base.2", "x")])
+    for title in ["", "\u{200b}", "x".repeat(201)] {
+      refusal = undo(olga, named, title)
+      expect refusal.status() == 400 and refusal.text_at("field") == "title"
+    }
+
+    for body in [`{}`, `{"title":"x","based_on":2}`] {
+      expect olga.post("/edits/{named.text_at("id")}/undo", body).status() == 400
+    }
+
+    expect undo(olga, named, "x".pad_start(200)).text_at("title") == "x".pad_start(200)
+  })
+}
+
+test "undos count toward a member's held edits and reviews" with scenarios {
+  with_layout(olga => {
+    (ann, named) = (sign_up("ann"), submit(olga, 1, [set_key("base.2", "x")]))
+    later = submit(olga, 2, [set_key("base.2", "y")])
+    for _ in 0..20 { expect undo(ann, named).text_at("status") == "held" }
+    expect undo(ann, named).contains("20 held edits")
+
+    for _ in 21..300 {
+      expect ann.post("/preview", `{"based_on":1,"changes":[]}`).status() == 200
+    }
+
+    expect undo(ann, later).status() == 429
+    expect anonymous().get("/edits?status=held").int_at("edits.size") == 20
+  })
+}
+
+test "of two undos that arrive with another edit, one counts, and that edit is kept"
+    with scenarios {
+  with_layout(olga => {
+    (members, change) = ([sign_up("ann"), sign_up("bo")], set_key("nav.0", "y"))
+    named = submit(olga, 1, [set_key("base.2", "x")])
+    statuses = simulate(only: [], () => {
+      tasks.map_index(3, i => match i {
+        2 => submit(olga, 2, [change]).status()
+        else => undo(members[i], named).status()
+      })
+    })
+
+    expect statuses is [201, 409, 201] | [409, 201, 201]
+    expect current_layout() == changes.apply(first_layout(), [change]) and current_version() == 4
+  })
+}
+
+test "whatever fails, an acknowledged undo is kept and a retry doesn't save it twice"
+    with scenarios {
+  with_layout(olga => {
+    named = submit(olga, 1, [set_key("base.2", "x")])
+    retrying = olga.with_header("idempotency-key", "undo")
+    first = simulate(() => undo(retrying, named))
+
+    again = undo(retrying, named)
+    expect_accepted(again, 3)
+    if first.end is :status(201) { expect again.body == first.body }
+    expect current_layout() == first_layout()
+    expect anonymous().get("/edits").int_at("edits.size") == 2
   })
 }
 
