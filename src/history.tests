@@ -1,6 +1,6 @@
 // A plain model of the versions and edits, written from README.md and NOTES.md. It calls none of
 // the code that it checks.
-import ./changes { Change }
+import ./changes { Change, Reorder, SetKey }
 import ./layout { Layer, LayerName, Layout, Meaning, Place }
 import ./merge { Conflict, KeyConflict, OrderConflict, Side }
 import ./model
@@ -54,6 +54,7 @@ pub data Edit {
   changes: List<Change>,
   status: Text,
   version: Int? = none,
+  undoes: Text? = none,
 }
 
 pub data Published { layout: Layout, author: Text }
@@ -94,6 +95,18 @@ pub fn History.outcome(self, sent: Edit, keep: Side? = none, repairs: [Change] =
   layout = merged.layout(@current().required)
   unreachable = layout.required.char_list().filter(it => model.fewest_to_type(layout, it) is none)
   Outcome { layout, conflicts, unreachable, trap_size: model.fewest_to_trap(layout) }
+}
+
+// Returns the changes that give back what a version changed.
+pub fn History.taking_back(self, number: Int) -> List<Change> {
+  (older, newer) = (board_of(@versions[number - 2].layout), board_of(@versions[number - 1].layout))
+  var list = List<Change>()
+  for at, meaning in older.keys {
+    if newer.keys[at] != meaning { list.push(:set(SetKey { at, meaning })) }
+  }
+
+  if newer.order != older.order { list.push(:reorder(Reorder { layers: older.order })) }
+  list
 }
 
 // Returns whether this layout would overwrite anything that a version after `seen` changed.

@@ -1476,8 +1476,9 @@ fn expect_sequences(shown: Str, layout: Layout) {
   }
 }
 
-fn send_to_both(edit plain: History, client: TestClient, sent: Edit) {
-  (reply, outcome) = (submit(client, sent.based_on, sent.changes), plain.outcome(sent))
+// Adds an edit to the model, and expects that the server's reply to it agrees.
+fn expect_sent(edit plain: History, sent: Edit, reply: Reply) {
+  outcome = plain.outcome(sent)
   var saved = copy sent
   if outcome.conflicts.is_empty() and outcome.is_sound() {
     saved = plain.accept(sent, outcome.layout) else {
@@ -1492,6 +1493,19 @@ fn send_to_both(edit plain: History, client: TestClient, sent: Edit) {
 
   expect reply.text_at("status") == saved.status
   plain.edits.push(Edit { ..saved, id: reply.text_at("id") })
+}
+
+fn undo_in_both(edit plain: History, bo: TestClient, at: Size) {
+  named = plain.edits[at]
+  reply = bo.post("/edits/{named.id}/undo", `{"title":"An undo"}`)
+  based_on = named.version else return expect_conflict(reply, "not_accepted")
+  if based_on == plain.versions.size {
+    expect current_layout() == plain.versions[based_on - 2].layout
+  }
+
+  list = plain.taking_back(based_on)
+  sent = Edit { id: "", author: "bo", based_on, changes: list, status: "held", undoes: named.id }
+  expect_sent(edit plain, sent, reply)
 }
 
 data Choice is json.Json { keep: Side?, repairs: List<Change> }
@@ -1553,6 +1567,7 @@ fn expect_history(plain: History) {
     shown = anonymous().get("/edits/{sent.id}")
     expect shown.text_at("status") == sent.status
       and shown.json_at("version") == json.encode(sent.version)
+      and shown.json_at("undoes") == json.encode(sent.undoes)
     expect shown.int_at("based_on") == sent.based_on
       and shown.json_at("changes") == json.encode(sent.changes)
   }
@@ -1561,7 +1576,7 @@ fn expect_history(plain: History) {
 test "the server agrees with a plain model of edits and decisions" (seed: u64) with scenarios {
   set_time_limit(120s)
   with_server(() => {
-    (olga, ann) = (log_in("olga"), sign_up("ann"))
+    (olga, ann, bo) = (log_in("olga"), sign_up("ann"), sign_up("bo"))
     first = layout_of("ab", ["base a hold:x toggle:y", "x b _ _", "y _ c _", "z b _ a"])
     _ = put_layout(olga, 0, first)
 
@@ -1569,6 +1584,11 @@ test "the server agrees with a plain model of edits and decisions" (seed: u64) w
     var plain = History { versions: [Published { layout: first, author: "olga" }] }
     for _ in 0..40 {
       has_room = plain.edits.count(it => it.status == "held") < 20
+      if has_room and not plain.edits.is_empty() and rng.below(3) == 0 {
+        recent = max(plain.edits.size - 1 - rng.below(6), 0)
+        undo_in_both(edit plain, bo, recent)
+      }
+
       if plain.edits.is_empty() or (has_room and rng.below(2) == 0) {
         based_on = 1 + rng.below(plain.versions.size)
         sent = Edit {
@@ -1579,7 +1599,7 @@ test "the server agrees with a plain model of edits and decisions" (seed: u64) w
           status: "held",
         }
 
-        send_to_both(edit plain, ann, sent)
+        expect_sent(edit plain, sent, submit(ann, based_on, sent.changes))
         continue
       }
 
@@ -1593,7 +1613,10 @@ test "the server agrees with a plain model of edits and decisions" (seed: u64) w
 
       match rng.below(8) {
         0 => close_in_both(edit plain, olga, at, "reject", "rejected")
-        1 => close_in_both(edit plain, ann, at, "withdraw", "withdrawn")
+        1 => {
+          author = if plain.edits[at].author == "bo" { bo } else { ann }
+          close_in_both(edit plain, author, at, "withdraw", "withdrawn")
+        }
         else => {
           keep = Side.all.get(rng.below(3))
           repairs = if rng.below(2) == 0 { small_changes(edit rng) } else { [] }

@@ -161,6 +161,13 @@ fn main() {
     panic("an edit is lost")
   }
 
+  // It takes back both the edit and its repairs.
+  undo = call(api, "POST", "/edits/{held.at("id").text()}/undo", `{"title":"Shift back"}`)
+  if undo.at("changes").items().count() != 113 * layer_count
+      or json.parse(api.get("/layout").body).at("layout").decode<Layout>() != largest_layout(1) {
+    panic("the undo is wrong")
+  }
+
   put_thumb_keys(api)
   race_slow_edit(api, url)
 
