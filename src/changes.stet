@@ -1,8 +1,10 @@
 // The changes that an edit is made of.
+part proofs/changes
+
 import error
 import json { Json }
 import ./layout { Layer, LayerName, Layout, Meaning, Place }
-import ./layout { has_valid_target, meaning_at, position_of }
+import ./layout { has_valid_target, meaning_at, position_of, same_parts }
 
 pub data SetKey { at: Place, meaning: Meaning }
 pub data Swap { first: Place, second: Place }
@@ -121,15 +123,49 @@ fn reordered(layers: [Layer], order: [LayerName]) -> List<Layer>? {
 // Returns a set for each key that's different in `wanted`, and then a reorder if its order is.
 // The layouts have the same keys and layers.
 pub fn between(layout: Layout, wanted: Layout) -> List<Change> {
+  claim every change: Change { result.has(change) == is_needed(layout, wanted, change) }
+  claim result.all_distinct(change => change)
+  claim every i in 1..result.size { result[i - 1] is :set(_) }
+
+  // Making them gives every key the meaning that's wanted, and the layers their order.
+  claim order_after(layout.layers, result) == names(wanted.layers)
+  claim every place: Place {
+    meaning_after(layout.layers, result, place)
+      == (meaning_at(wanted.layers, place) else meaning_at(layout.layers, place))
+  } by {
+    if meaning_at(wanted.layers, place) is some(meaning) {
+      prove result.has(:set(SetKey { at: place, meaning }))
+        == (meaning_at(layout.layers, place) != meaning)
+    }
+  }
+
   var changes = List<Change>()
-  for layer in wanted.layers {
+  for done, layer in wanted.layers {
+    invariant changes.all_distinct(change => change)
+    invariant every change: Change {
+      changes.has(change)
+        == (is_needed(layout, wanted, change)
+          and change is :set(set)
+          and names(wanted.layers)[..done].has(set.at.layer))
+    }
+
     for key, meaning in layer.keys {
+      invariant changes.all_distinct(change => change)
+      invariant every change: Change {
+        changes.has(change)
+          == (is_needed(layout, wanted, change)
+            and change is :set(set)
+            and (names(wanted.layers)[..done].has(set.at.layer)
+              or (set.at.layer == layer.name and set.at.key < key)))
+      }
+
       at = Place { layer: layer.name, key }
       if meaning_at(layout.layers, at) != meaning { changes.push(:set(SetKey { at, meaning })) }
     }
   }
 
   if layout.order() != wanted.order() { changes.push(:reorder(Reorder { layers: wanted.order() })) }
+  proof needed_changes_made(layout, wanted, changes)
   changes
 }
 
@@ -195,6 +231,16 @@ spec fn is_order_of(layers: [Layer], order: [LayerName]) -> Bool {
     and order[0] == layers[0].name
     and (every layer in layers { order.has(layer.name) })
     and every name in order { names(layers).has(name) }
+}
+
+// The change gives a key, or the order, what `wanted` has there and `layout` doesn't.
+spec fn is_needed(layout: Layout, wanted: Layout, change: Change) -> Bool {
+  match change {
+    :set(set) => meaning_at(wanted.layers, set.at) == set.meaning
+      and meaning_at(layout.layers, set.at) != set.meaning
+    :swap(_) => false
+    :reorder(order) => order.layers == wanted.order() and order.layers != layout.order()
+  }
 }
 
 pub spec fn touches(change: Change, place: Place) -> Bool {

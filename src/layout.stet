@@ -137,3 +137,18 @@ pub fn meaning_at(layers: [Layer], place: Place) -> Meaning? {
 
   layers[try position_of(layers, place.layer)].keys.get(place.key)
 }
+
+// There's nothing more to a layout than its order, its keys' meanings and its required characters.
+pub proof fn same_parts(a: Layout, b: Layout) {
+  require a.order() == b.order() and a.required == b.required
+  require every place: Place { meaning_at(a.layers, place) == meaning_at(b.layers, place) }
+  claim a == b
+
+  prove every i in 0..a.layers.size { a.layers[i] == b.layers[i] } by {
+    prove every key: Key { a.layers[i].keys.get(key) == b.layers[i].keys.get(key) } by {
+      place = Place { layer: a.layers[i].name, key }
+      prove meaning_at(a.layers, place) == a.layers[i].keys.get(key)
+      prove meaning_at(b.layers, place) == b.layers[i].keys.get(key)
+    }
+  }
+}

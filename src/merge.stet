@@ -114,7 +114,7 @@ pub fn merge(
   Merged { layout, conflicts }
 }
 
-fn has_same_shape(a: Layout, b: Layout) -> Bool {
+pub fn has_same_shape(a: Layout, b: Layout) -> Bool {
   // The code and the claims both call this, so only this claim would notice a mistake in it.
   claim result == (a.layers[0].name == b.layers[0].name and have_same_places(a, b))
 

@@ -1,9 +1,11 @@
 // Works out what would come of an edit: merges it into a version, and judges the result.
+part proofs/review
+
 import error
 import ./changes { Change, touches }
-import ./edit_record { Proposal, Settlement }
+import ./edit_record { EditRecord, Proposal, Settlement }
 import ./last_changed { Unseen }
-import ./layout { Layout, Place, meaning_at }
+import ./layout { Layout, Place, meaning_at, same_parts }
 import ./merge { Conflict, undoes_nothing }
 import ./state { State, Version }
 import ./verdict { Flaws, Sound, Verdict, is_verdict_on }
