@@ -234,7 +234,7 @@ spec fn is_order_of(layers: [Layer], order: [LayerName]) -> Bool {
 }
 
 // The change gives a key, or the order, what `wanted` has there and `layout` doesn't.
-spec fn is_needed(layout: Layout, wanted: Layout, change: Change) -> Bool {
+pub spec fn is_needed(layout: Layout, wanted: Layout, change: Change) -> Bool {
   match change {
     :set(set) => meaning_at(wanted.layers, set.at) == set.meaning
       and meaning_at(layout.layers, set.at) != set.meaning

@@ -4,7 +4,7 @@ import error
 import server/saved_state { Tx }
 import server/store
 import ./analysis { Sequence }
-import ./changes
+import ./changes { Change }
 import ./edit_record { EditRecord, Proposal, Settlement }
 import ./last_changed { LastChanged, Unseen }
 import ./layout { Layout }
@@ -131,6 +131,15 @@ pub fn State.publish(edit self, sound: Sound, author: Str, now: Moment) -> Int {
 // Returns a proposal that takes back all that an edit's version changed, or none if it has no
 // version. It's made on that version, so it conflicts with what later ones did to the same keys.
 pub fn State.undo_of(self, record: EditRecord) -> Proposal? {
+  claim result?.based_on == record.version
+  claim if result is some(undo) {
+    @versions.row(undo.based_on) is some(newer)
+      and @versions.row(undo.based_on - 1) is some(older)
+      and every change: Change {
+        undo.changes.has(change) == changes.is_needed(newer.layout, older.layout, change)
+      }
+  }
+
   number = try record.version
   made = @versions.get(number) else panic("an accepted edit has its version")
   previous = @versions.get(number - 1) else panic("the first version isn't from an edit")
