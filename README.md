@@ -63,6 +63,12 @@ The owner repairs the held edit and accepts it.
     curl 127.0.0.1:8080/edits/$id/accept -H "$olga" --json '{"against": 2,
       "repairs": [{"type": "set", "at": {"layer": "num", "key": 0}, "meaning": "1"}]}'
 
+Any member can undo an accepted edit. This takes back that one and its repair, so version 4 has the
+layout of version 2. An undo is a new edit, which is merged and judged like any other. So it's held
+if it would lose a character, make a trap or overwrite a later change.
+
+    curl 127.0.0.1:8080/edits/$id/undo -H "$ann" --json '{"title": "Put the digit back"}'
+
 ## Layouts and changes
 
 Layers are listed from the bottom up, and the first is the base layer. Keys are numbered from 0. The
@@ -107,7 +113,8 @@ that data.
 
 Bodies are JSON, and fields in brackets are optional. A refusal is `{"error", "message"}`, a code
 and a sentence. A 422 for an unsound layout also has `flaws`: `unreachable`, `trap` and
-`too_complex`.
+`too_complex`. An edit's `undoes` is the id of the edit that it takes back, or null if it isn't an
+undo.
 
 | Route | Who | What it takes or gives |
 |-|-|-|
@@ -115,6 +122,7 @@ and a sentence. A 422 for an unsound layout also has `flaws`: `unreachable`, `tr
 | `GET /layout`, `GET /versions/:number` | anyone | A version, with its `layout` and `sequences` |
 | `GET /edits`, `GET /edits/:id` | anyone | Edits, oldest first. Query: [`status`], [`limit`], [`from`, a page's `next`] |
 | `POST /edits` | members | `title`, `based_on`, `changes`. Gives 201, with the `status` accepted or held |
+| `POST /edits/:id/undo` | members | `title`. Sends an edit that sets each key, and then the order, back to what it was before the named edit's version changed it. Replies as `POST /edits` does, or with 409 `not_accepted` |
 | `POST /preview` | members | `based_on`, `changes`, [`keep`], [`repairs`]. Gives the merged layout, its conflicts, and its flaws or sequences. Saves nothing |
 | `POST /edits/:id/withdraw` | its author | [`note`] |
 | `POST /edits/:id/reject` | maintainers | [`note`] |
@@ -123,6 +131,8 @@ and a sentence. A 422 for an unsound layout also has `flaws`: `unreachable`, `tr
 | `GET /maintainers` | maintainers | `maintainers`: everyone who may decide on a held edit, each with a `name` and whether they're the `owner`, in the code point order of their names |
 | `PUT /maintainers/:name` | the owner | Appoints a member |
 | `DELETE /maintainers/:name` | the owner | Dismisses a maintainer |
+
+Once an undo is saved, a build from before there were undos won't start on that data.
 
 ## What's proved, and what isn't
 
@@ -164,6 +174,14 @@ Merging
 - A new edit whose review is clean and sound is published, unless it would change nothing. Any other
   that merges is held, with the review's conflicts and flaws. The limits on a member still apply.
 
+Undoing
+- An undo has one set for each key that the named edit's version changed, with the meaning from the
+  version before, then a reorder if the order changed, and nothing else.
+- If the named edit made the current version, the undo's review gives exactly the layout of the
+  version before. That takes it that the two have the same keys, layers and required characters,
+  which follows from a check on every write. That the undo is then accepted at once is only tested.
+- The review leaves every key that the named edit's version didn't change as it is now.
+
 Requests
 - A request explores one layout at most, however many others arrive with it.
 - A version is only added in a request's turn. That turns don't overlap, and are fair, is only
@@ -181,6 +199,7 @@ Requests
 - A new edit has its sender's id, a title that isn't blank, and no decision.
 - Only a maintainer accepts or rejects a held edit, and only its author withdraws it. The decision
   is recorded, leaves the edit as it was sent, and is final.
+- An edit that's accepted never changes, so it stays accepted when it's undone.
 
 All but the first are also checked on every write. The proofs are about writes: they trust Stet's
 store and its sign-in, and nothing judges a stored version again when it's read.
@@ -190,13 +209,15 @@ store and its sign-in, and nothing judges a stored version again when it's read.
 - An accepted edit's version is its merge with the version before, with the recorded repairs, and a
   maintainer chose a side if there was a conflict.
 - A new hold has the conflicts of the edit's merge with the current version, or else some flaw.
+- An undo names an accepted edit, is made on that edit's version, and has the changes that take it
+  back.
 - A member has at most 20 held edits, and a new edit fits in their 20 MB for the day.
 
 ### Only tested
 
 - That the routes use what was asked for, and send what was found or stored. The server is compared
-  with a separate, plain model on random edits, previews and decisions, and so is the search on
-  random layouts.
+  with a separate, plain model on random edits, undos, previews and decisions, and so is the search
+  on random layouts.
 - That a layout past a limit is refused, and that a maintainer's stale request is.
 - That a review ends in time, and doesn't panic. The proofs are about calls that return.
 - Accounts, and the limit on reviews.
