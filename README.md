@@ -136,6 +136,9 @@ Once an undo is saved, a build from before there were undos won't start on that 
 
 ## What's proved, and what isn't
 
+A *review* works out what would come of an edit: it merges the edit, and judges whether the result
+is sound.
+
 ### Proved, for every layout and edit
 
 Typing
@@ -164,28 +167,29 @@ Merging
 - Layouts are merged just when they have the same keys, layers and base layer.
 - The conflicts are exactly where both sides changed a key, or the order, to different things, and
   each is reported once. `keep` decides those alone, and all else that either side changed is kept.
-- A new version records which keys it changes, and whether it changes the order. It keeps the last
-  version's record of the rest.
-- A review makes the edit on the version that it names, merges that into the version that it's
-  against, and then makes the repairs. Its verdict is about the layout that comes of that.
-- Without a conflict or a repair, a review keeps all that's different between those two versions,
-  and all that's recorded as changed since the first, even if it changed back. Reading that record,
-  and that it has every change in the versions between them, are only tested.
-- A new edit whose review is clean and sound is published, unless it would change nothing. Any other
-  that merges is held, with the review's conflicts and flaws. The limits on a member still apply.
+- A review makes the edit's changes on the version that it's based on, merges that into the version
+  that it's `against`, and then makes any repairs. The resulting layout is the one that's judged.
+- Unless there's a conflict or a repair, a review keeps all that has changed in the layout since the
+  version that the edit is based on.
+- A new edit that has no conflicts and gives a sound layout is accepted, unless it would change
+  nothing. Any other that merges is held, with its conflicts and flaws. The limits on a member still
+  apply.
+- Each new version correctly updates a record of when each key, and the order, last changed. The
+  rules above need that record to notice a change that was later taken back. That they do notice one
+  is only tested.
 
 Undoing
-- An undo has one set for each key that the named edit's version changed, with the meaning from the
-  version before, then a reorder if the order changed, and nothing else.
-- If the named edit made the current version, the undo's review gives exactly the layout of the
-  version before. That takes it that the two have the same keys, layers and required characters,
-  which follows from a check on every write. That the undo is then accepted at once is only tested.
-- The review leaves every key that the named edit's version didn't change as it is now.
+- An undo sets each key that the named edit's version changed back to its meaning in the version
+  before, and does the same for the order. It has no other changes.
+- Merging an undo leaves every other key as it is now.
+- If the named edit made the current version, merging its undo gives exactly the layout of the
+  version before. The proof assumes that the edit added or removed no key, layer or required
+  character, which is checked on every write. That the undo is then accepted at once is only tested.
 
 Requests
 - A request explores one layout at most, however many others arrive with it.
-- A version is only added in a request's turn. That turns don't overlap, and are fair, is only
-  tested.
+- A request waits for its turn before it adds a version. That turns don't overlap, and are fair, is
+  only tested.
 - Only an owner can make a member a maintainer, and nobody can make a member an owner. That's also
   checked on every write. That everyone joins as a plain member is only tested.
 
@@ -194,9 +198,9 @@ Requests
 - Every version has a shortest sequence for each required character, in their order, and a way back
   to its base layer after any key sequence.
 - Versions are added one at a time, and never change. Each is from one edit, or from a maintainer.
-- An edit is accepted just when a new version in its author's name is added with it. A hold, a
-  rejection or a withdrawal publishes nothing.
-- A new edit has its sender's id, a title that isn't blank, and no decision.
+- An edit is accepted just when a new version in its author's name is added with it. Holding,
+  rejecting or withdrawing an edit publishes nothing.
+- A new edit belongs to its sender's account, and has a title that isn't blank, and no decision.
 - Only a maintainer accepts or rejects a held edit, and only its author withdraws it. The decision
   is recorded, leaves the edit as it was sent, and is final.
 - An edit that's accepted never changes, so it stays accepted when it's undone.
@@ -208,7 +212,7 @@ store and its sign-in, and nothing judges a stored version again when it's read.
 
 - An accepted edit's version is its merge with the version before, with the recorded repairs, and a
   maintainer chose a side if there was a conflict.
-- A new hold has the conflicts of the edit's merge with the current version, or else some flaw.
+- A newly held edit lists the conflicts of its merge with the current version, or else some flaw.
 - An undo names an accepted edit, is made on that edit's version, and has the changes that take it
   back.
 - A member has at most 20 held edits, and a new edit fits in their 20 MB for the day.
@@ -218,6 +222,7 @@ store and its sign-in, and nothing judges a stored version again when it's read.
 - That the routes use what was asked for, and send what was found or stored. The server is compared
   with a separate, plain model on random edits, undos, previews and decisions, and so is the search
   on random layouts.
+- That the name shown as an `author`, or as a decision's `by`, is that of the member who acted.
 - That a layout past a limit is refused, and that a maintainer's stale request is.
 - That a review ends in time, and doesn't panic. The proofs are about calls that return.
 - Accounts, and the limit on reviews.
