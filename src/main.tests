@@ -14,9 +14,11 @@ import ./changes { Change }
 import ./edit_record { EditRecord, Proposal }
 import ./history { Edit, History, Outcome, Published }
 import ./layout { Layout }
-import ./merge { Conflict, Side }
+import ./merge { Conflict, KeyConflict, Side }
 import ./model
-import ./samples { layout_of, reorder, set_key, small_changes, steps_of, swap_keys }
+import ./samples {
+  layout_of, meaning_of, place_of, reorder, set_key, small_changes, steps_of, swap_keys,
+}
 import ./verdict { Flaws }
 
 const first_owner: [Str] = ["OWNER_NAME=olga", "OWNER_PASSWORD=olga password"]
@@ -560,6 +562,68 @@ test "a maintainer has to choose which side of a conflict to keep" with scenario
     expect olga.post("/edits/{id}/accept", body).status() == 200
     expect current_layout()
       == changes.apply(first_layout(), [set_key("base.2", kept), set_key("nav.2", "z")])
+  })
+}
+
+// Accepts the edit that a reply shows.
+fn accept(client: TestClient, held: Reply, body: Str) -> Reply {
+  client.post("/edits/{held.text_at("id")}/accept", body)
+}
+
+fn conflict_at(place: Str, current: Str, proposed: Str) -> Conflict {
+  :key(KeyConflict {
+    at: place_of(place),
+    current: meaning_of(current),
+    proposed: meaning_of(proposed),
+  })
+}
+
+fn expect_new_conflicts(reply: Reply, conflicts: List<Conflict>) {
+  expect_conflict(reply, "new_conflicts")
+  expect reply.json_at("conflicts") == json.encode(conflicts)
+}
+
+test "a conflict that arose after an edit was held is settled only if that's confirmed"
+    with scenarios {
+  with_server(() => {
+    (olga, ann, bob) = (log_in("olga"), sign_up("ann"), sign_up("bob"))
+    _ = put_layout(olga, 0, layout_of("ab1", ["base hold:num a b c", "num _ _ 1 _"]))
+
+    // Another of its keys has changed since.
+    expect_accepted(submit(ann, 1, [set_key("base.3", "x")]), 2)
+    first = submit(bob, 1, [set_key("base.3", "y"), set_key("num.1", "7")])
+    expect first.text_at("status") == "held" and first.int_at("hold.conflicts.size") == 1
+    expect_accepted(submit(ann, 2, [set_key("num.1", "2")]), 3)
+    expect_conflict(accept(olga, first, `{"against":3}`), "conflicts")
+    both = [conflict_at("base.3", "x", "y"), conflict_at("num.1", "2", "7")]
+    expect_new_conflicts(accept(olga, first, `{"against":3,"keep":"proposed"}`), both)
+    expect_new_conflicts(accept(olga, first, `{"against":3,"keep":"current"}`), both)
+    expect current_version() == 3 and shown_again(first).body == first.body
+
+    // Confirming skips no other refusal, and leaves the hold as it was.
+    expect_conflict(accept(olga, first, `{"against":2,"keep":"proposed","confirm":true}`), "stale")
+    expect_conflict(accept(olga, first, `{"against":3,"confirm":true}`), "conflicts")
+    confirmed = accept(olga, first, `{"against":3,"keep":"proposed","confirm":true}`)
+    expect confirmed.int_at("version") == 4 and confirmed.json_at("hold") == first.json_at("hold")
+    expect current_layout() == layout_of("ab1", ["base hold:num a b y", "num _ 7 1 _"])
+
+    // The key that its hold lists has changed again.
+    expect_accepted(submit(ann, 4, [set_key("base.3", "d")]), 5)
+    second = submit(bob, 4, [set_key("base.3", "e")])
+    expect_accepted(submit(ann, 5, [set_key("base.3", "f")]), 6)
+    kill()
+    start([])
+    refusal = accept(olga, second, `{"against":6,"keep":"proposed"}`)
+    expect_new_conflicts(refusal, [conflict_at("base.3", "f", "e")])
+    expect accept(olga, second, `{"against":6,"keep":"proposed","confirm":true}`).int_at("version")
+      == 7
+
+    // Only a key that it leaves alone has changed.
+    expect_accepted(submit(ann, 7, [set_key("base.3", "g")]), 8)
+    third = submit(bob, 7, [set_key("base.3", "h")])
+    expect_accepted(submit(ann, 8, [set_key("num.3", "3")]), 9)
+    expect accept(olga, third, `{"against":9,"keep":"proposed"}`).int_at("version") == 10
+    expect current_layout() == layout_of("ab1", ["base hold:num a b h", "num _ 7 1 3"])
   })
 }
 
