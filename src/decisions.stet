@@ -8,7 +8,7 @@ import ./accounts
 import ./edit_record { Changes, Decision, EditRecord, Note, Settlement, Status }
 import ./edits
 import ./merge { Side }
-import ./review
+import ./review { Review }
 import ./state { database, maintainer_role, State }
 import ./turns
 import ./versions
@@ -20,30 +20,58 @@ pub fn add_routes(edit router: http.Router<Text>) {
 }
 
 // `against` is the version that the maintainer looked at, which has to be the current one still.
-data Acceptance is Json { against: Int, keep: Side? = none, repairs: Changes = [], note: Note = "" }
+// With `confirm`, `keep` also settles conflicts that the edit's hold doesn't list.
+data Acceptance is Json {
+  against: Int,
+  keep: Side? = none,
+  confirm: Bool = false,
+  repairs: Changes = [],
+  note: Note = "",
+}
+
+fn Acceptance.settlement(self) -> Settlement { Settlement { keep: @keep, repairs: @repairs } }
 
 fn accept(caller: Staff<Text>, request: Request, id: Str, given: Acceptance) -> Response {
-  settlement = Settlement { keep: given.keep, repairs: given.repairs }
   outcome = database.read(request, state => {
-    review.review(state, state.find_edit(id).proposal, given.against, settlement)
+    review.review(state, state.find_edit(id).proposal, given.against, given.settlement())
   })
 
   turns.in_turn(caller.id, () => database.write(request, caller, (state, tx) => {
-    held = held_edit(state, tx, id, :accepted)
-    state.check_is_current(given.against)
-    reviewed = outcome else fail edits.reshaped()
-    if given.keep is none and not reviewed.conflicts.is_empty() {
-      fail error.conflict("the edit has conflicts, so say which side to keep", code: "conflicts")
-    }
-
-    version = match reviewed.verdict {
-      :sound(sound) => state.publish(sound, held.author, tx.now)
-      :flawed(flaws) => return versions.refuse_unsound(flaws)
-    }
-
-    decision = Decision { by: accounts.caller_name(tx), at: tx.now, note: given.note, settlement }
-    save(edit state, id, EditRecord { ..held, status: :accepted, version, decision })
+    settle(edit state, tx, id, given, outcome)
   }))
+}
+
+// Accepts a held edit, given its review against the version that the maintainer named.
+fn settle(edit state: State, tx: Tx, id: Str, given: Acceptance, outcome: Review?) -> Response {
+  // Unless it's confirmed, a version is added only if the hold lists each conflict just as it is.
+  claim if state.latest() != (old state).latest() and not given.confirm {
+    outcome is some(found)
+      and (old state).edits.row(id) is some(record)
+      and every conflict in found.conflicts {
+        record.hold is some(hold) and hold.conflicts.has(conflict)
+      }
+  }
+
+  held = held_edit(state, tx, id, :accepted)
+  state.check_is_current(given.against)
+  reviewed = outcome else fail edits.reshaped()
+  if given.keep is none and not reviewed.conflicts.is_empty() {
+    fail error.conflict("the edit has conflicts, so say which side to keep", code: "conflicts")
+  }
+
+  version = match reviewed.verdict {
+    :sound(sound) => state.publish(sound, held.author, tx.now)
+    :flawed(flaws) => return versions.refuse_unsound(flaws)
+  }
+
+  decision = Decision {
+    by: accounts.caller_name(tx),
+    at: tx.now,
+    note: given.note,
+    settlement: given.settlement(),
+  }
+
+  save(edit state, id, EditRecord { ..held, status: :accepted, version, decision })
 }
 
 data Remark is Json { note: Note = "" }

@@ -47,6 +47,7 @@ pub data Outcome {
 
 pub fn Outcome.is_sound(self) -> Bool { @unreachable.is_empty() and @trap_size is none }
 
+// `listed` has the conflicts that it was held with.
 pub data Edit {
   id: Text,
   author: Text,
@@ -55,6 +56,7 @@ pub data Edit {
   status: Text,
   version: Int? = none,
   undoes: Text? = none,
+  listed: List<Conflict> = [],
 }
 
 pub data Published { layout: Layout, author: Text }
@@ -109,16 +111,25 @@ pub fn History.taking_back(self, number: Int) -> List<Change> {
   list
 }
 
-// Returns whether this layout would overwrite anything that a version after `seen` changed.
-pub fn History.would_undo(self, seen: Int, layout: Layout) -> Bool {
+// Returns whatever a version after `seen` changed that this layout would overwrite, and with what.
+pub fn History.overwritten(self, seen: Int, layout: Layout) -> List<Conflict> {
   (current, next) = (board_of(@current()), board_of(layout))
-  any at in seen..@versions.size {
-    (older, newer) = (board_of(@versions[at - 1].layout), board_of(@versions[at].layout))
-    (older.order != newer.order and next.order != current.order)
-      or newer.keys.any((place, meaning) => {
-        meaning != older.keys[place] and next.keys[place] != current.keys[place]
-      })
+  var found = List<Conflict>()
+  for number in seen..@versions.size {
+    (older, newer) = (board_of(@versions[number - 1].layout), board_of(@versions[number].layout))
+    if older.order != newer.order and next.order != current.order {
+      found.push_unique(:order(OrderConflict { current: current.order, proposed: next.order }))
+    }
+
+    for at, meaning in newer.keys {
+      if meaning != older.keys[at] and next.keys[at] != current.keys[at] {
+        lost = KeyConflict { at, current: current.keys[at], proposed: next.keys[at] }
+        found.push_unique(:key(lost))
+      }
+    }
   }
+
+  found
 }
 
 // Returns the edit with its new status, or none if it would change nothing.

@@ -1553,6 +1553,7 @@ fn expect_sent(edit plain: History, sent: Edit, reply: Reply) {
     expect reply.int_at("hold.against") == plain.versions.size
     expect_conflicts(reply.json_at("hold.conflicts"), outcome)
     expect_flaws(reply.json_at("hold.flaws"), outcome)
+    saved.listed = outcome.conflicts
   }
 
   expect reply.text_at("status") == saved.status
@@ -1574,10 +1575,10 @@ fn undo_in_both(edit plain: History, bo: TestClient, at: Size) {
 
 data Choice is json.Json { keep: Side?, repairs: List<Change> }
 data Trial is json.Json { based_on: Int, changes: List<Change>, choice: format.Flat<Choice> }
-data Acceptance is json.Json { against: Int, choice: format.Flat<Choice> }
+data Acceptance is json.Json { against: Int, confirm: Bool, choice: format.Flat<Choice> }
 
 // A maintainer previews an edit, and then tries to accept it.
-fn accept_in_both(edit plain: History, olga: TestClient, at: Size, choice: Choice) {
+fn accept_in_both(edit plain: History, olga: TestClient, at: Size, choice: Choice, confirm: Bool) {
   sent = plain.edits[at]
   (against, outcome) = (plain.versions.size, plain.outcome(sent, choice.keep, choice.repairs))
   shown = olga.post("/preview", json.encode(Trial {
@@ -1594,6 +1595,7 @@ fn accept_in_both(edit plain: History, olga: TestClient, at: Size, choice: Choic
 
   reply = olga.post("/edits/{sent.id}/accept", json.encode(Acceptance {
     against,
+    confirm,
     choice: format.Flat(choice),
   }))
 
@@ -1601,6 +1603,9 @@ fn accept_in_both(edit plain: History, olga: TestClient, at: Size, choice: Choic
     expect reply.text_at("error") == "not_held"
   } else if choice.keep is none and not outcome.conflicts.is_empty() {
     expect reply.text_at("error") == "conflicts"
+  } else if not confirm and outcome.conflicts.any(it => not sent.listed.has(it)) {
+    expect_conflict(reply, "new_conflicts")
+    expect reply.json_at("conflicts") == shown.json_at("conflicts")
   } else if not outcome.is_sound() {
     expect_flaws(reply.json_at("flaws"), outcome)
   } else if plain.accept(sent, outcome.layout) is some(accepted) {
@@ -1684,7 +1689,7 @@ test "the server agrees with a plain model of edits and decisions" (seed: u64) w
         else => {
           keep = Side.all.get(rng.below(3))
           repairs = if rng.below(2) == 0 { small_changes(edit rng) } else { [] }
-          accept_in_both(edit plain, olga, at, Choice { keep, repairs })
+          accept_in_both(edit plain, olga, at, Choice { keep, repairs }, confirm: rng.below(3) == 0)
         }
       }
     }
@@ -1716,12 +1721,49 @@ test "no edit that's accepted at once undoes a change that its author hadn't see
       } else {
         based_on = 1 + rng.below(latest)
         _ = submit(olga, based_on, [change])
-        expect not plain.would_undo(based_on, current_layout())
+        expect plain.overwritten(based_on, current_layout()) == []
       }
 
       if current_version() > latest {
         plain.versions.push(Published { layout: current_layout(), author: "olga" })
       }
+    }
+  })
+}
+
+test "an acceptance that isn't confirmed overwrites only what its hold lists" (seed: u64)
+    with scenarios {
+  set_time_limit(120s)
+  with_server(() => {
+    olga = log_in("olga")
+    first = layout_of("a", ["base a a", "x # #", "y # #", "z # #"])
+    _ = put_layout(olga, 0, first)
+
+    // There are so few choices that a held edit's conflicts often come, go and change.
+    choices = ["base x y z", "base y x z", "base z y x", "base x z y"].map(it => reorder(it))
+      + ["a", "b", "c", "d"].flat_map(to => [set_key("base.0", to), set_key("base.1", to)])
+
+    var rng = random.new(seed)
+    var plain = History { versions: [Published { layout: first, author: "olga" }] }
+    for _ in 0..30 {
+      held =
+        List.filled_by(plain.edits.size, at => at).filter(at => plain.edits[at].status == "held")
+      if held.is_empty() or (held.size < 5 and rng.below(3) > 0) {
+        based_on = max(plain.versions.size - rng.below(3), 1)
+        list = List.filled_by(2, _ => choices[rng.below(choices.size)])
+        sent = Edit { id: "", author: "olga", based_on, changes: list, status: "held" }
+        expect_sent(edit plain, sent, submit(olga, based_on, list))
+        continue
+      }
+
+      (at, earlier, confirm) = (held[0], copy plain, rng.below(3) == 0)
+      choice = Choice { keep: Side.all[rng.below(2)], repairs: [] }
+      accept_in_both(edit plain, olga, at, choice, confirm)
+
+      sent = plain.edits[at]
+      lost = earlier.overwritten(sent.based_on, current_layout())
+      expect confirm or lost.all(it => sent.listed.has(it))
+      close_in_both(edit plain, olga, at, "reject", "rejected")
     }
   })
 }
