@@ -24,6 +24,7 @@
     it.
 13. An undo only adds to the history. The edit that it names stays accepted, and every earlier
     version reads as it did.
+14. Accepting a held edit never settles a conflict that its hold doesn't list, unless I confirm it.
 
 ## Other rules
 Accounts
@@ -77,6 +78,10 @@ Merging
   preview shows how it would merge now.
 - If an edit has conflicts, its flaws are those of the layout in which it wins them all.
 - `keep` settles all of an edit's conflicts the same way, and `repairs` are made after that.
+- A conflict is new if the edit has it now, and its hold doesn't list it with the same `current` and
+  `proposed`. So one whose key has since changed and changed back isn't new.
+- An acceptance gets `conflicts` before `new_conflicts`, and that before `unsound` and `no_effect`.
+  `confirm` skips only `new_conflicts`, and isn't recorded in the decision.
 - A maintainer who names a version that's no longer current gets 409 `stale`, unless their layout is
   unsound or their repairs don't fit that version.
 - Edits, acceptances and whole layouts are saved one at a time, and members take turns. One that

@@ -109,6 +109,13 @@ Timing isn't modeled: the typist always gets the tap or the hold that they meant
 Once a version or an edit with either meaning is saved, a build from before them won't start on
 that data.
 
+### Settling conflicts
+
+A hold lists the conflicts that its edit had when it was sent, and later versions may bring more. If
+the edit now has one that its hold doesn't list with the same `current` and `proposed`, accepting it
+gets 409 `new_conflicts` and saves nothing. That refusal has all of the edit's present `conflicts`.
+Check them, and then send the acceptance again with `"confirm": true`.
+
 ## Routes
 
 Bodies are JSON, and fields in brackets are optional. A refusal is `{"error", "message"}`, a code
@@ -126,7 +133,7 @@ undo.
 | `POST /preview` | members | `based_on`, `changes`, [`keep`], [`repairs`]. Gives the merged layout, its conflicts, and its flaws or sequences. Saves nothing |
 | `POST /edits/:id/withdraw` | its author | [`note`] |
 | `POST /edits/:id/reject` | maintainers | [`note`] |
-| `POST /edits/:id/accept` | maintainers | `against` (the current version), [`repairs`], [`note`], and if there are conflicts, which side to `keep`: `current` or `proposed` |
+| `POST /edits/:id/accept` | maintainers | `against` (the current version), [`repairs`], [`note`], and if there are conflicts, which side to `keep`: `current` or `proposed`. [`confirm`] lets that settle new conflicts too |
 | `PUT /layout` | maintainers | `based_on` (the current version, or 0), `layout`. This is how to change the required characters, or add or remove keys and layers |
 | `GET /maintainers` | maintainers | `maintainers`: everyone who may decide on a held edit, each with a `name` and whether they're the `owner`, in the code point order of their names |
 | `PUT /maintainers/:name` | the owner | Appoints a member |

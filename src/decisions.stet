@@ -7,7 +7,7 @@ import server/verbs { Verbs }
 import ./accounts
 import ./edit_record { Changes, Decision, EditRecord, Note, Settlement, Status }
 import ./edits
-import ./merge { Side }
+import ./merge { Conflict, Side }
 import ./review { Review }
 import ./state { database, maintainer_role, State }
 import ./turns
@@ -59,6 +59,10 @@ fn settle(edit state: State, tx: Tx, id: Str, given: Acceptance, outcome: Review
     fail error.conflict("the edit has conflicts, so say which side to keep", code: "conflicts")
   }
 
+  if not given.confirm and not held.lists_all(reviewed.conflicts) {
+    return refuse_new_conflicts(reviewed.conflicts)
+  }
+
   version = match reviewed.verdict {
     :sound(sound) => state.publish(sound, held.author, tx.now)
     :flawed(flaws) => return versions.refuse_unsound(flaws)
@@ -72,6 +76,17 @@ fn settle(edit state: State, tx: Tx, id: Str, given: Acceptance, outcome: Review
   }
 
   save(edit state, id, EditRecord { ..held, status: :accepted, version, decision })
+}
+
+data NewConflicts is Json {
+  error: Text = "new_conflicts",
+  message: Text,
+  conflicts: List<Conflict>,
+}
+
+fn refuse_new_conflicts(conflicts: List<Conflict>) -> Response {
+  message = "the edit has conflicts that its hold doesn't list, so check them, and then confirm"
+  http.json(409, json.encode(NewConflicts { message, conflicts }))
 }
 
 data Remark is Json { note: Note = "" }

@@ -57,3 +57,13 @@ pub data EditRecord {
   decision: Decision? = none,
   undoes: Text? = none,
 } where (status is :accepted) == (version is not none)
+
+// Returns whether the edit's hold has each of these conflicts, with the same two sides.
+pub fn EditRecord.lists_all(self, conflicts: [Conflict]) -> Bool {
+  claim result
+    == every conflict in conflicts { @hold is some(hold) and hold.conflicts.has(conflict) }
+
+  hold = @hold else return conflicts.is_empty()
+  listed = Set.of(hold.conflicts)
+  conflicts.all(conflict => listed.has(conflict))
+}

@@ -14,7 +14,7 @@ import ./changes { Change }
 import ./edit_record { EditRecord, Proposal }
 import ./history { Edit, History, Outcome, Published }
 import ./layout { Layout }
-import ./merge { Conflict, KeyConflict, Side }
+import ./merge { Conflict, KeyConflict, OrderConflict, Side }
 import ./model
 import ./samples {
   layout_of, meaning_of, place_of, reorder, set_key, small_changes, steps_of, swap_keys,
@@ -624,6 +624,47 @@ test "a conflict that arose after an edit was held is settled only if that's con
     expect_accepted(submit(ann, 8, [set_key("num.3", "3")]), 9)
     expect accept(olga, third, `{"against":9,"keep":"proposed"}`).int_at("version") == 10
     expect current_layout() == layout_of("ab1", ["base hold:num a b h", "num _ 7 1 3"])
+  })
+}
+
+test "a new conflict in the order is refused before a flaw is, and can be confirmed on a retry"
+    with scenarios {
+  with_server(() => {
+    olga = log_in("olga")
+    _ = put_layout(olga, 0, layout_of("a", ["base a", "x _", "y _", "z _"]))
+    held = submit(olga, 1, [reorder("base z y x"), set_key("base.0", "b")])
+    expect held.json_at("hold.conflicts") == "[]"
+    expect_accepted(submit(olga, 1, [reorder("base y x z")]), 2)
+
+    retrying = olga.with_header("idempotency-key", "accept")
+    refusal = accept(retrying, held, `{"against":2,"keep":"proposed"}`)
+    order = OrderConflict { current: ["base", "y", "x", "z"], proposed: ["base", "z", "y", "x"] }
+    expect_new_conflicts(refusal, [:order(order)])
+    expect unexplained([refusal]) == []
+
+    confirmed = `{"against":2,"keep":"proposed","confirm":true`
+    expect accept(retrying, held, confirmed + "\}").text_at("error") == "unsound"
+    repairs = `,"repairs":[` + json.encode(set_key("base.0", "a")) + "]\}"
+    expect accept(retrying, held, confirmed + repairs).int_at("version") == 3
+  })
+}
+
+test "an edit that arrives with an acceptance is never overwritten by it" with scenarios {
+  with_layout(olga => {
+    ann = sign_up("ann")
+    _ = submit(ann, 1, [set_key("base.2", "x")])
+    held = submit(ann, 1, [set_key("base.2", "y"), set_key("nav.0", "y")])
+    replies = simulate(only: [], () => {
+      tasks.map_index(3, i => match i {
+        0 => submit(ann, 2, [set_key("nav.0", "z")])
+        else =>
+          accept(olga, held, json.object().put("against", i + 1).put("keep", "proposed").finish())
+      })
+    })
+
+    // Whichever came second was held or refused.
+    expect current_version() == 3
+    expect (replies[0].text_at("status") == "accepted") == (replies[1].status() == 409)
   })
 }
 
