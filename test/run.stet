@@ -1,39 +1,13 @@
 // Sends the largest layout and the largest edits through the built server, and then kills it. It
 // also races a slow edit with quick ones, since a review takes no time in a scenario test.
 import exec
-import json { Json }
-import settings
+import json
 import tasks
 import web
+import ./built { Layer, Layout, Place, SetKey, sign_in, start }
 
 const key_count = 128
 const layer_count = 16
-const password = "a long password"
-
-data Login is Json { name: Text, password: Text }
-data Layer is Json { name: Text, keys: List<Text> }
-data Layout is Json { layers: List<Layer>, required: Text }
-data Place is Json { layer: Text, key: Int }
-data SetKey { kind: Text = "set", at: Place, meaning: Text }
-SetKey is Json { kind as "type" }
-
-// Starts the server, and waits until it says that it's ready.
-fn start() -> exec.Child {
-  program = settings.program("PROGRAM") else panic("PROGRAM isn't set")
-  options = exec.Start {
-    output: :pipe,
-    error: :inherit,
-    overrides: exec.any_environment(),
-    settings: [
-      exec.EnvVar { name: "OWNER_NAME", value: "olga" },
-      exec.EnvVar { name: "OWNER_PASSWORD", value: password },
-    ],
-  }
-
-  :started(server) = exec.start(program, options) else panic("the server didn't start")
-  if Exec.stream(server, :output)?.next() is none { panic("the server didn't start") }
-  server
-}
 
 fn layer_name(layer: Int) -> Text { "layer-{layer}".pad_end(32, '_') }
 
@@ -84,11 +58,8 @@ fn set_base_keys(api: web.Client, based_on: Int, count: Int, to: Str) -> json.Do
 }
 
 // An edit that's slow to review doesn't have to wait until everyone else has stopped editing.
-fn race_slow_edit(owner: web.Client, url: Url) {
-  var member = web.Client { site: web.site(url), timeout: 60s }
-  joined = call(member, "POST", "/join", json.encode(Login { name: "ann", password }))
-  member.auth = web.bearer_from_secret(copy joined.at("token").text(), url)
-
+fn race_slow_edit(owner: web.Client) {
+  member = sign_in("/join", "ann")
   keys = List.filled_by<Text>(key_count, _ => "transparent")
   layout = Layout { layers: ["base", "num"].map(name => Layer { name, keys }), required: "" }
   replaced = json.parse(owner.get("/layout").body).at("version").int()
@@ -121,10 +92,8 @@ fn put_thumb_keys(owner: web.Client) {
 }
 
 fn main() {
-  url = settings.url("URL") else panic("URL isn't set")
-  var api = web.Client { site: web.site(url), timeout: 60s }, server = start()
-  login = call(api, "POST", "/login", json.encode(Login { name: "olga", password }))
-  api.auth = web.bearer_from_secret(copy login.at("token").text(), url)
+  var server = start()
+  api = sign_in("/login", "olga")
 
   first = json.object().put("based_on", 0).put("layout", largest_layout(0)).finish()
   if call(api, "PUT", "/layout", first).at("sequences").items().count() != 1_000 {
@@ -169,7 +138,7 @@ fn main() {
   }
 
   put_thumb_keys(api)
-  race_slow_edit(api, url)
+  race_slow_edit(api)
 
   if exec.stop(server, :term, 10s) is not :exited(0) { panic("the server didn't stop cleanly") }
 }
