@@ -36,9 +36,13 @@ fn accept(caller: Staff<Text>, request: Request, id: Str, given: Acceptance) -> 
     review.review(state, state.find_edit(id).proposal, given.against, given.settlement())
   })
 
-  turns.in_turn(caller.id, () => database.write(request, caller, (state, tx) => {
-    settle(edit state, tx, id, given, outcome)
-  }))
+  turns.in_queue(
+    :writes,
+    caller.id,
+    () => turns.in_turn(() => database.write(request, caller, (state, tx) => {
+      settle(edit state, tx, id, given, outcome)
+    })),
+  )
 }
 
 // Accepts a held edit, given its review against the version that the maintainer named.

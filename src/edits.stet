@@ -115,7 +115,7 @@ fn send(
   proposal: Proposal,
   undoes: Text? = none,
 ) -> Response {
-  turns.in_turn(caller.id, () => {
+  turns.in_queue(:writes, caller.id, () => turns.in_turn(() => {
     (against, reviewed) = database.read(request, state => {
       (state.latest(), review.review(state, proposal, state.latest()))
     })
@@ -129,7 +129,7 @@ fn send(
       state.edits.insert(id, record)
       Created(view(id, record)).respond()
     })
-  })
+  }))
 }
 
 // Publishes or holds an edit that was reviewed against the current version.

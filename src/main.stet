@@ -28,6 +28,12 @@ claim before verdict.judge(_) inside edits.submit,
   not verdict.judge called
 }
 
+// A member's requests explore their layouts one after another, so they can't use up the memory.
+claim before verdict.judge(_) inside turns.in_queue { true }
+
+// So a member has one place at most among those who wait for a turn.
+claim before turns.in_turn(_) inside turns.in_queue { true }
+
 // No route adds a version while an edit is being reviewed.
 claim before state.State.publish(_, _, _, _) inside turns.in_turn { true }
 

@@ -1,17 +1,23 @@
 // Requests that may add a version take turns, so that an edit's review is still true when it's
-// saved.
+// saved. Each member's requests also wait for each other, since exploring a layout takes memory.
 import error
 import server/http { Response }
 import server/slots
 
-// Runs `f` while nobody else can add a version. A member has one place in the queue at a time, so
-// however many requests they send, they hold up each other member for only one.
-pub fn in_turn(member_id: Str, f: fn() -> Response fails error.Error) -> Response {
-  alone("requests of {member_id}", () => alone("versions", f))
+// A member has one of each, so that their previews don't hold up their edits.
+pub type Queue = previews | writes
+
+// Runs `f` once the member's earlier requests in this queue have ended.
+pub fn in_queue(queue: Queue, member_id: Str, f: fn() -> Response fails error.Error) -> Response {
+  alone("{queue.name} of {member_id}", f)
 }
 
-fn alone(queue: Str, f: fn() -> Response fails error.Error) -> Response {
-  slots.run_when_free(queue, () => 1, 25s, f) else fail busy()
+// Runs `f` while nobody else can add a version. It's called from a member's queue, so however many
+// requests they send, they hold up each other member for only one.
+pub fn in_turn(f: fn() -> Response fails error.Error) -> Response { alone("versions", f) }
+
+fn alone(key: Str, f: fn() -> Response fails error.Error) -> Response {
+  slots.run_when_free(key, () => 1, 25s, f) else fail busy()
 }
 
 // Nothing was saved, and the request can be sent again.

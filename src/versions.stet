@@ -57,9 +57,13 @@ fn replace_layout(caller: Staff<Text>, request: Request, new: Replacement) -> Re
     :flawed(flaws) => return refuse_unsound(flaws)
   }
 
-  turns.in_turn(caller.id, () => database.write(request, caller, (state, tx) => {
-    state.check_is_current(new.based_on)
-    number = state.publish(sound, accounts.caller_name(tx), tx.now)
-    http.json_of(200, view(state, number))
-  }))
+  turns.in_queue(
+    :writes,
+    caller.id,
+    () => turns.in_turn(() => database.write(request, caller, (state, tx) => {
+      state.check_is_current(new.based_on)
+      number = state.publish(sound, accounts.caller_name(tx), tx.now)
+      http.json_of(200, view(state, number))
+    })),
+  )
 }

@@ -16,11 +16,8 @@ fn layout_with(base: List<Text>) -> Layout {
 }
 
 // They make 19 keys `hold:num`, which is too complex, and takes some 30 MB to find out.
-fn slow_changes(count: Int) -> List<SetKey> {
-  List.filled_by(count, i => SetKey {
-    at: Place { layer: "base", key: i % 19 },
-    meaning: "hold:num",
-  })
+fn slow_changes() -> List<SetKey> {
+  List.filled_by(19, key => SetKey { at: Place { layer: "base", key }, meaning: "hold:num" })
 }
 
 fn send(client: web.Client, method: Str, path: Url, body: Str) -> web.Response {
@@ -60,13 +57,39 @@ fn expect_little_memory(server: exec.Child, cause: Literal) {
   if peak >= max_memory { panic("{cause} took too much memory") }
 }
 
+// These are quick to review, but the server can't keep all of their bodies while they wait.
+fn send_largest_previews(server: exec.Child) {
+  member = sign_in("/join", "cy")
+  list = List.filled(2_048, SetKey { at: Place { layer: "num", key: 0 }, meaning: "x" })
+  trial = json.object().put("based_on", 1).put("changes", list).put("repairs", list)
+  body = trial.finish().pad_end(1 << 20)
+  statuses = tasks.map_index(300, _ => send(member, "POST", "/preview", body).status)
+  expect_little_memory(server, "the largest previews")
+  if statuses.any(status => status != 200) { panic("one of the largest previews was refused") }
+}
+
+// An acceptance and a whole layout are explored too.
+fn send_as_maintainer(server: exec.Child, owner: web.Client) {
+  slow = json.object().put("title", "Slow").put("based_on", 1).put("changes", slow_changes())
+  id = json.parse(send(owner, "POST", "/edits", slow.finish()).body).at("id").text()
+  acceptances = tasks.map_index(30, _ => send(owner, "POST", "/edits/{id}/accept", `{"against":2}`))
+  expect_little_memory(server, "acceptances")
+  expect_too_complex(acceptances, 422)
+
+  layout = layout_with(List.filled_by<Text>(19, _ => "hold:num") + ["a"])
+  body = json.object().put("based_on", 2).put("layout", layout).finish()
+  layouts = tasks.map_index(30, _ => send(owner, "PUT", "/layout", body))
+  expect_little_memory(server, "whole layouts")
+  expect_too_complex(layouts, 422)
+}
+
 fn main() {
   server = start()
   (olga, ann, bob) = (sign_in("/login", "olga"), sign_in("/join", "ann"), sign_in("/join", "bob"))
   first = layout_with(List.filled_by(20, _ => "a"))
   _ = send(olga, "PUT", "/layout", json.object().put("based_on", 0).put("layout", first).finish())
 
-  slow = json.object().put("based_on", 1).put("changes", slow_changes(19)).finish()
+  slow = json.object().put("based_on", 1).put("changes", slow_changes()).finish()
   quick = `"based_on":1,"changes":[{"type":"set","at":{"layer":"num","key":1},"meaning":"z"}]}`
   (previews, _) = tasks.all(
     () => tasks.map_index(300, _ => send(ann, "POST", "/preview", slow)),
@@ -79,6 +102,8 @@ fn main() {
 
   expect_little_memory(server, "previews")
   expect_too_complex(previews, 200)
+  send_largest_previews(server)
+  send_as_maintainer(server, olga)
 
   if exec.stop(server, :term, 10s) is not :exited(0) { panic("the server didn't stop cleanly") }
 }
