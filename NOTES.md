@@ -86,6 +86,8 @@ Merging
   unsound or their repairs don't fit that version.
 - Edits, acceptances and whole layouts are saved one at a time, and members take turns. One that
   gets no turn within about 25 seconds gets 503 `busy`, saves nothing, and can be sent again.
+- A member's previews run one at a time, and one that waits about 25 seconds gets 503 `busy`. They
+  don't hold up that member's edits, or anyone else's previews.
 - A maintainer may decide on their own edit. An accepted edit's version is credited to its author.
 
 Undoing
@@ -111,6 +113,8 @@ Limits
   still be decided.
 - A request's body has at most 512 KiB, or 1 MiB for a preview. A larger one gets 413.
 - A member has at most 20 held edits, and can send 300 edits and previews an hour.
+- A preview counts toward those 300 as it arrives, even if it then gets `busy` or its body can't be
+  read.
 - A member's new edit gets 409 if their edits and versions of that day, in UTC, would then take over
   20 MB of memory. That's about 900 small edits to an ordinary layout. A hold can still be ended,
   and a maintainer can still put a layout.

@@ -14,7 +14,7 @@ import ./turns
 import ./versions
 
 pub fn add_routes(edit router: http.Router<Text>) {
-  router.write("POST /edits/:id/accept", accept)
+  router.with(turns.queued, group => group.write("POST /edits/:id/accept", accept))
   router.write("POST /edits/:id/reject", reject)
   router.write("POST /edits/:id/withdraw", withdraw)
 }
@@ -32,17 +32,15 @@ data Acceptance is Json {
 fn Acceptance.settlement(self) -> Settlement { Settlement { keep: @keep, repairs: @repairs } }
 
 fn accept(caller: Staff<Text>, request: Request, id: Str, given: Acceptance) -> Response {
-  outcome = database.read(request, state => {
-    review.review(state, state.find_edit(id).proposal, given.against, given.settlement())
-  })
+  turns.in_queue(:writes, caller.id, () => {
+    outcome = database.read(request, state => {
+      review.review(state, state.find_edit(id).proposal, given.against, given.settlement())
+    })
 
-  turns.in_queue(
-    :writes,
-    caller.id,
-    () => turns.in_turn(() => database.write(request, caller, (state, tx) => {
+    turns.in_turn(() => database.write(request, caller, (state, tx) => {
       settle(edit state, tx, id, given, outcome)
-    })),
-  )
+    }))
+  })
 }
 
 // Accepts a held edit, given its review against the version that the maintainer named.

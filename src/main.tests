@@ -343,6 +343,23 @@ test "what's armed counts toward the limit on combinations" with scenarios {
   })
 }
 
+test "a preview and an acceptance have time to explore that many combinations" with scenarios {
+  set_time_limit(120s)
+  with_server(() => {
+    (olga, layout) = (log_in("olga"), toggles_and_one_shots(14, 1))
+    repairs = List.filled_by(14, i => set_key("base.{i}", "toggle:l{i}"))
+    blocks = List.filled_by(14, i => set_key("base.{i}", "#"))
+    _ = put_layout(olga, 0, changes.apply(layout, blocks))
+
+    trial = json.object().put("based_on", 1).put("changes", repairs).finish()
+    expect olga.post("/preview", trial).json_at("flaws") == "null"
+
+    held = submit(olga, 1, [set_key("base.0", "toggle:l0"), set_key("l0.0", "#")])
+    acceptance = json.object().put("against", 1).put("repairs", repairs + [set_key("l0.0", "_")])
+    expect accept(olga, held, acceptance.finish()).status() == 200 and current_layout() == layout
+  })
+}
+
 test "a symbol for a key such as Backspace is required like any character" with scenarios {
   with_server(() => {
     _ = put_layout(log_in("olga"), 0, layout_of("⌫", ["base a dual:num:⌫", "num 1 _"]))
@@ -702,6 +719,31 @@ test "a preview shows the merge with the current version, and saves nothing" wit
     expect repaired.text_at("layout.layers.2.keys.0") == "1"
 
     expect current_version() == 2 and anonymous().get("/edits").int_at("edits.size") == 1
+  })
+}
+
+test "a member's previews wait for each other for about 25 seconds, and hold up nothing else"
+    with scenarios {
+  with_layout(_ => {
+    (ann, bob, body) = (sign_up("ann"), sign_up("bob"), `{"based_on":1,"changes":[]}`)
+
+    // The first takes 40 seconds, and the last is sent 20 seconds into those.
+    started = Clock.monotonic()
+    outcomes = tasks.map_index(6, i => {
+      wait([0s, 1s, 2s, 2s, 2s, 20s][i])
+      reply = match i {
+        0 => ann.with_slow_body(40s).post("/preview", body)
+        2 => bob.post("/preview", body)
+        3 => submit(bob, 1, [set_key("nav.0", "x")])
+        4 => submit(ann, 1, [set_key("nav.1", "y")])
+        else => ann.post("/preview", body)
+      }
+
+      if reply.status() == 503 { expect reply.text_at("error") == "busy" }
+      (reply.status(), (Clock.monotonic() - started).seconds())
+    })
+
+    expect outcomes == [(200, 40), (503, 26), (200, 2), (201, 2), (201, 2), (200, 40)]
   })
 }
 

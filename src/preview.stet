@@ -1,6 +1,6 @@
 // The route that shows what would come of an edit, and saves nothing.
 import json { Json }
-import server/http { Request, SignedIn }
+import server/http { Later, Request, SignedIn, Stream }
 import server/rate
 import server/verbs { Verbs }
 import ./analysis { Sequence }
@@ -10,13 +10,14 @@ import ./layout { Layout }
 import ./merge { Conflict, Side }
 import ./review
 import ./state { database }
+import ./turns
 import ./verdict { Flaws }
 
 pub fn add_routes(edit router: http.Router<Text>) {
-  // Its body has both an edit's changes and an acceptance's repairs.
-  router.with(http.Options { max_body: 2 * edits.max_body }, group => {
-    group.read("POST /preview", preview)
-  })
+  // Its body has both an edit's changes and an acceptance's repairs. A stream can't go past its
+  // `cpu`, so that's as long as other requests have in all.
+  options = http.Options { max_body: 2 * edits.max_body, stream_body: true, cpu: 30s }
+  router.with(options, group => group.stream("POST /preview", preview))
 }
 
 // With `keep` and `repairs`, a maintainer can try out a way to accept a held edit.
@@ -38,8 +39,17 @@ data Preview {
 
 Preview is Json { writes_null = true }
 
-fn preview(caller: SignedIn<Text>, request: Request, trial: Trial) -> Preview {
+// It's a stream so that its body, which may be large, isn't read until its wait is over.
+fn preview(caller: SignedIn<Text>, edit out: Stream, request: Request, body: Later<Trial>) {
   rate.enforce(edits.review_rate, caller.id)
+  response = turns.in_queue(:previews, caller.id, () => {
+    out.with_full_body(body, trial => http.json_of(200, try_out(request, trial)))
+  })
+
+  out.send(response)
+}
+
+fn try_out(request: Request, trial: Trial) -> Preview {
   proposal = Proposal { based_on: trial.based_on, changes: trial.changes }
   settlement = Settlement { keep: trial.keep, repairs: trial.repairs }
   database.read(request, state => {

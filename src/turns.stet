@@ -1,11 +1,15 @@
 // Requests that may add a version take turns, so that an edit's review is still true when it's
 // saved. Each member's requests also wait for each other, since exploring a layout takes memory.
 import error
-import server/http { Response }
+import server/http { Options, Response }
 import server/slots
 
 // A member has one of each, so that their previews don't hold up their edits.
 pub type Queue = previews | writes
+
+// For a maintainer's routes. A request that holds a place in a queue may compute for only 40 times
+// its `cpu`, so this lets one go on until its time limit.
+pub const queued = Options { cpu: 1s }
 
 // Runs `f` once the member's earlier requests in this queue have ended.
 pub fn in_queue(queue: Queue, member_id: Str, f: fn() -> Response fails error.Error) -> Response {
@@ -22,5 +26,5 @@ fn alone(key: Str, f: fn() -> Response fails error.Error) -> Response {
 
 // Nothing was saved, and the request can be sent again.
 pub fn busy() -> error.Error {
-  error.unavailable("other edits are being saved", code: "busy")
+  error.unavailable("other requests are ahead of this one", code: "busy")
 }

@@ -12,7 +12,7 @@ import ./verdict { Flaws }
 pub fn add_routes(edit router: http.Router<Text>) {
   router.read("GET /layout", show_current)
   router.read("GET /versions/:number", show_version)
-  router.write("PUT /layout", replace_layout)
+  router.with(turns.queued, group => group.write("PUT /layout", replace_layout))
 }
 
 data VersionView is Json {
@@ -52,18 +52,16 @@ pub fn refuse_unsound(flaws: Flaws) -> Response {
 }
 
 fn replace_layout(caller: Staff<Text>, request: Request, new: Replacement) -> Response {
-  sound = match request.compute(() => verdict.judge(new.layout)) {
-    :sound(found) => found
-    :flawed(flaws) => return refuse_unsound(flaws)
-  }
+  turns.in_queue(:writes, caller.id, () => {
+    sound = match request.compute(() => verdict.judge(new.layout)) {
+      :sound(found) => found
+      :flawed(flaws) => return refuse_unsound(flaws)
+    }
 
-  turns.in_queue(
-    :writes,
-    caller.id,
-    () => turns.in_turn(() => database.write(request, caller, (state, tx) => {
+    turns.in_turn(() => database.write(request, caller, (state, tx) => {
       state.check_is_current(new.based_on)
       number = state.publish(sound, accounts.caller_name(tx), tx.now)
       http.json_of(200, view(state, number))
-    })),
-  )
+    }))
+  })
 }
