@@ -853,6 +853,24 @@ test "maintainers are listed in code point order, and names that look alike diff
   })
 }
 
+fn maintainer_path(name: Str) -> Text { "/maintainers/{name.percent_encode()}" }
+
+test "a member whose name is like an email address can be appointed and dismissed" with scenarios {
+  with_layout(olga => {
+    names = ["cy@example.com", "cy@", "cy @ home"]
+    clients = names.map(name => sign_up(name))
+    kill()
+    start([])
+    for name in names { expect olga.put(maintainer_path(name), "").status() == 204 }
+    expect listed_for(clients[0]) == "cy @ home cy@ cy@example.com olga*"
+
+    expect olga.delete("/maintainers/CY@example.com").status() == 204
+    expect listed_for(olga) == "cy @ home cy@ olga*"
+    expect clients[0].get("/maintainers").status() == 403
+    expect olga.put("/maintainers/nobody@example.com", "").status() == 404
+  })
+}
+
 test "a maintainer is listed however many members joined before them" with scenarios {
   set_time_limit(120s)
   with_layout(olga => {
