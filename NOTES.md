@@ -25,11 +25,13 @@
 13. An undo only adds to the history. The edit that it names stays accepted, and every earlier
     version reads as it did.
 14. Accepting a held edit never settles a conflict that its hold doesn't list, unless I confirm it.
+15. The owner can appoint and dismiss any member who isn't an owner, whatever their name.
 
 ## Other rules
 Accounts
 - Anyone may join, and there are no invitations or bans. Names that only look alike are different
   members, and every limit on a member is for each account.
+- A name may look like an email address. Nothing checks that the address is the member's.
 - Only the owner appoints. A maintainer whom another maintainer once appointed is still one.
 - A refused appointment or dismissal is 403 `forbidden` for a plain member, and otherwise
   `outranked`. A maintainer who dismisses a plain member gets 204, since nothing has to change.

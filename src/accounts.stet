@@ -84,7 +84,7 @@ fn list_maintainers(_: Staff<Text>, request: Request) -> Maintainers {
 fn appoint(caller: Staff<Text>, request: Request, name: Str) -> Response {
   database.write(request, caller, (_, tx) => {
     if tx.role < owner_role { fail error.forbidden(code: "outranked") }
-    member = error.found(tx.members.by_name(name))
+    member = named(tx, name)
     give_role(edit tx, member.id, maintainer_role, members.as_staff(caller))
     http.empty(204)
   })
@@ -93,11 +93,15 @@ fn appoint(caller: Staff<Text>, request: Request, name: Str) -> Response {
 // `as_staff` only covers members whose role is lower than the caller's.
 fn dismiss(caller: Staff<Text>, request: Request, name: Str) -> Response {
   database.write(request, caller, (_, tx) => {
-    member = error.found(tx.members.by_name(name))
+    member = named(tx, name)
     give_role(edit tx, member.id, 0, members.as_staff(caller))
     http.empty(204)
   })
 }
+
+// A name is only a name here, even if it looks like an email address. Nothing confirms those, so
+// `by_name` wouldn't find one.
+fn named(tx: Tx, name: Str) -> Member { error.found(tx.members.any_by_name(name)) }
 
 // It's the only way to change a member's role.
 fn give_role(edit tx: Tx, id: Str, role: Int, permission: members.Permission) {

@@ -4,6 +4,7 @@ import format
 import json
 import random
 import tasks
+import unicode
 import server/access_test { Customer }
 import server/request_search
 import server/rules
@@ -868,6 +869,27 @@ test "a member whose name is like an email address can be appointed and dismisse
     expect listed_for(olga) == "cy @ home cy@ olga*"
     expect clients[0].get("/maintainers").status() == 403
     expect olga.put("/maintainers/nobody@example.com", "").status() == 404
+  })
+}
+
+test "whoever can join can be appointed and dismissed, in any case" (seed: u64) with scenarios {
+  set_time_limit(120s)
+  pieces = [
+    "cy", "É", "я", "@", "@", "example.com", ".", " ", "/", "\\", "%", "%40", "+", "?", "#", ":",
+  ]
+  with_server(() => {
+    var rng = random.new(seed)
+    olga = log_in("olga")
+    for _ in 0..20 {
+      name = List.filled_by(1 + rng.below(4), _ => pieces[rng.below(pieces.size)]).join("")
+      body = json.object().put("name", name).put("password", "a long password").finish()
+      if anonymous().post("/join", body).status() != 200 { continue }
+
+      expect olga.put(maintainer_path(unicode.upper(name)), "").status() == 204
+      expect listed_for(olga) == [name, "olga*"].sorted().join(" ")
+      expect olga.delete(maintainer_path(unicode.lower(name))).status() == 204
+      expect listed_for(olga) == "olga*"
+    }
   })
 }
 
