@@ -1142,6 +1142,32 @@ test "a refused withdrawal, appointment or dismissal says who may do it" with sc
   })
 }
 
+fn expect_bad_input(reply: Reply, code: Str, words: Str) {
+  expect reply.status() == 400 and reply.text_at("error") == code
+  expect reply.text_at("message").contains(words)
+}
+
+test "a login or a join that can't be read is told what's wrong with it" with scenarios {
+  path = each("/login", "/join")
+  with_server(() => {
+    for body in [`{"name":"olga","password":"olga password",}`, ""] {
+      expect_bad_input(anonymous().post(path, body), "bad_request", "must be JSON")
+    }
+
+    for (body, code, words) in [
+      (`{"username":"olga","password":"olga password"}`, "bad_name", "name: is needed"),
+      (`{"name":7,"password":"olga password"}`, "bad_name", "name: must be"),
+      (`{"name":"olga"}`, "bad_password", "password"),
+    ] {
+      expect_bad_input(anonymous().post(path, body), code, words)
+    }
+
+    right = `{"name":"olga","password":"olga password","remember":true}`
+    expect anonymous().post("/login", right).text_at("name") == "olga"
+    expect anonymous().post("/login", right.replace("olga p", "wrong p")).status() == 401
+  })
+}
+
 // Returns the codes of the refusals whose message is a single word, and so explains nothing.
 fn unexplained(replies: [Reply]) -> List<Text> {
   refusals = replies.filter(it => it.status() >= 400 and not it.text_at("message").contains(" "))
