@@ -740,7 +740,10 @@ test "a member's previews wait for each other for about 25 seconds, and hold up 
         else => ann.post("/preview", body)
       }
 
-      if reply.status() == 503 { expect reply.text_at("error") == "busy" }
+      if reply.status() == 503 {
+        expect reply.text_at("error") == "busy" and reply.contains("other requests")
+      }
+
       (reply.status(), (Clock.monotonic() - started).seconds())
     })
 
@@ -1168,9 +1171,16 @@ test "a login or a join that can't be read is told what's wrong with it" with sc
   })
 }
 
-// Returns the codes of the refusals whose message is a single word, and so explains nothing.
+// Apart from any field that it's about, the message has several words, which aren't just its code.
+fn is_explained(refusal: Reply) -> Bool {
+  message = refusal.text_at("message")
+  reason = message.cut_text(": ").1 else message
+  reason.contains(" ") and reason.replace(" ", "_") != refusal.text_at("error")
+}
+
+// Returns the codes of the refusals that explain nothing.
 fn unexplained(replies: [Reply]) -> List<Text> {
-  refusals = replies.filter(it => it.status() >= 400 and not it.text_at("message").contains(" "))
+  refusals = replies.filter(it => it.status() >= 400 and not is_explained(it))
   Set.of(refusals.map(it => it.text_at("error"))).keys()
 }
 
@@ -1202,6 +1212,45 @@ test "whoever is refused, by whichever route, is told more than a code" with sce
     }
 
     expect unexplained(replies) == []
+  })
+}
+
+// Replaces up to three bytes of an ASCII body with something that JSON cares about.
+fn damaged(edit rng: random.Rng, body: Str) -> Text {
+  pieces = ["", ",", `"`, `\`, ":", "[", `{`, `}`, "7", " ", `\u0000`, `\ud800`, `"name":null,`]
+  at = rng.below(body.size)
+  body[..at] + pieces[rng.below(pieces.size)] + body[min(at + rng.below(4), body.size)..]
+}
+
+test "whichever route gets a damaged body says what's wrong with it" (seed: u64) with scenarios {
+  set_time_limit(120s)
+  with_layout(olga => {
+    held = submit_trap(olga)
+    sent = `"based_on":1,"changes":[` + json.encode(set_key("nav.0", "x")) + "]\}"
+    requests: List<(Text, Text, Text)> = [
+      ("POST", "/login", `{"name":"olga","password":"olga password"}`),
+      ("POST", "/join", `{"name":"ann","password":"a long password"}`),
+      ("PUT", "/layout", json.object().put("based_on", 0).put("layout", first_layout()).finish()),
+      ("POST", "/preview", "\{" + sent),
+      ("POST", "/edits", `{"title":"x",` + sent),
+      ("POST", "{held}/undo", `{"title":"x"}`),
+      ("POST", "{held}/accept", `{"against":1,"keep":"current","confirm":true}`),
+      ("POST", "{held}/reject", `{"note":"x"}`),
+      ("POST", "{held}/withdraw", `{"note":"x"}`),
+    ]
+
+    var rng = random.new(seed)
+    for (method, path, whole) in requests {
+      for _ in 0..10 {
+        body = damaged(edit rng, whole)
+        reply = olga.call(method, path, body)
+        expect reply.status() < 500 and unexplained([reply]) == []
+        _ = json.parse(body) catch _ {
+          expect reply.status() == 400 and reply.text_at("error") == "bad_request"
+          continue
+        }
+      }
+    }
   })
 }
 
