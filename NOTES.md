@@ -1,6 +1,9 @@
 # Notes
 
 ## Open questions
+- Should a join or a login still take a form, such as `name=olga&password=…`? That used to work,
+  though README.md has always said that bodies are JSON. The ticket gives 400 to any body that isn't
+  JSON, so a form now gets that too.
 - May an undo have 2,049 changes? It needs that many to take back an edit that changed all 2,048
   keys of the largest layout, and the order too. An undo has the same limits as any edit, but
   refusing this one would break rule 12, so it's allowed.
@@ -26,12 +29,16 @@
     version reads as it did.
 14. Accepting a held edit never settles a conflict that its hold doesn't list, unless I confirm it.
 15. The owner can appoint and dismiss any member who isn't an owner, whatever their name.
+16. A refusal's message tells me what's wrong, and never only repeats its code.
 
 ## Other rules
 Accounts
 - Anyone may join, and there are no invitations or bans. Names that only look alike are different
   members, and every limit on a member is for each account.
 - A name may look like an email address. Nothing checks that the address is the member's.
+- A join or a login whose body isn't a JSON object gets 400 `bad_request`. If its `name` or its
+  `password` is missing or isn't text, it gets 400 `bad_name` or `bad_password`. Other fields are
+  ignored.
 - Only the owner appoints. A maintainer whom another maintainer once appointed is still one.
 - A refused appointment or dismissal is 403 `forbidden` for a plain member, and otherwise
   `outranked`. A maintainer who dismisses a plain member gets 204, since nothing has to change.

@@ -1,8 +1,9 @@
 // Signing up, logging in and out, and choosing the maintainers.
 import error
 import json { Json }
+import server/account
 import server/http { Anyone, NoLimit, Request, Response, SignedIn, Staff }
-import server/members { Member, Members }
+import server/members { Login, Member, Members }
 import server/saved_state { Tx }
 import server/verbs { Verbs }
 import ./state { database, maintainer_role, owner_role }
@@ -44,13 +45,31 @@ pub fn caller_name(tx: Tx) -> Text {
   member.name
 }
 
-// server/members limits the rate of these two itself.
-fn join(_: Anyone<NoLimit>, request: Request) -> Response {
-  members.sign_up_by_name(request, database)
+// The whole body has been parsed by now, so a mistake in its JSON is never blamed on a field.
+fn read_login(sent: json.Doc) -> Login {
+  if sent.root().as_object() is none {
+    fail error.bad_request("must be JSON for an object, with a name and a password")
+  }
+
+  name = text_in(sent, "name", code: "bad_name")
+  Login(name, account.Password.new(text_in(sent, "password", code: "bad_password")))
 }
 
-fn log_in(_: Anyone<NoLimit>, request: Request) -> Response {
-  members.log_in_by_name(request, database)
+fn text_in(sent: json.Doc, field: Literal, code: error.Sentence) -> Text {
+  sent.at(field).text() catch e {
+    fail error.with_field(error.bad_request(e.reason_as_sentence(), code), field)
+  }
+}
+
+// server/members limits the rate of these two itself.
+fn join(_: Anyone<NoLimit>, request: Request, body: json.Doc) -> Response {
+  members.sign_up_and_log_in(request, read_login(body), database, (_, added) => {
+    added.to_member().to_response()
+  })
+}
+
+fn log_in(_: Anyone<NoLimit>, request: Request, body: json.Doc) -> Response {
+  members.log_in(request, read_login(body), database, (_, member) => member.to_response())
 }
 
 fn log_out(caller: SignedIn<Text>, request: Request) -> Response {

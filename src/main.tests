@@ -26,14 +26,14 @@ const first_owner: [Str] = ["OWNER_NAME=olga", "OWNER_PASSWORD=olga password"]
 
 fn with_server(scene: fn()) { scenarios.run(main, settings: first_owner, scene) }
 
-fn sign_up(name: Str) -> TestClient {
-  as_user(name).with_login(anonymous().post("/join", "name={name}&password={name}+password", :form))
+fn send_login(path: Str, name: Str) -> Reply {
+  anonymous()
+    .post(path, json.object().put("name", name).put("password", "{name} password").finish())
 }
 
-fn log_in(name: Str) -> TestClient {
-  as_user(name)
-    .with_login(anonymous().post("/login", "name={name}&password={name}+password", :form))
-}
+fn sign_up(name: Str) -> TestClient { as_user(name).with_login(send_login("/join", name)) }
+
+fn log_in(name: Str) -> TestClient { as_user(name).with_login(send_login("/login", name)) }
 
 fn put_layout(client: TestClient, based_on: Int, layout: Layout) -> Reply {
   client.put("/layout", json.object().put("based_on", based_on).put("layout", layout).finish())
@@ -849,7 +849,7 @@ test "maintainers are listed in code point order, and names that look alike diff
   with_layout(olga => {
     // The third begins with a Cyrillic letter, and UTF-16 would put the first before the second.
     for name in ["\u{20000}", "\u{ff5a}", "\u{43e}lga", "émile", "ann", "Zed"] {
-      _ = sign_up(name.percent_encode())
+      _ = sign_up(name)
       expect olga.put("/maintainers/{name.percent_encode()}", "").status() == 204
     }
 
@@ -885,8 +885,7 @@ test "whoever can join can be appointed and dismissed, in any case" (seed: u64) 
     olga = log_in("olga")
     for _ in 0..20 {
       name = List.filled_by(1 + rng.below(4), _ => pieces[rng.below(pieces.size)]).join("")
-      body = json.object().put("name", name).put("password", "a long password").finish()
-      if anonymous().post("/join", body).status() != 200 { continue }
+      if send_login("/join", name).status() != 200 { continue }
 
       expect olga.put(maintainer_path(unicode.upper(name)), "").status() == 204
       expect listed_for(olga) == [name, "olga*"].sorted().join(" ")
@@ -1153,9 +1152,14 @@ fn expect_bad_input(reply: Reply, code: Str, words: Str) {
 test "a login or a join that can't be read is told what's wrong with it" with scenarios {
   path = each("/login", "/join")
   with_server(() => {
-    for body in [`{"name":"olga","password":"olga password",}`, ""] {
+    stray_comma = `{"name":"olga","password":"olga password",}`
+    for body in [stray_comma, "", `{"name":7,}`, `{"name":"\ud800",}`, "null"] {
       expect_bad_input(anonymous().post(path, body), "bad_request", "must be JSON")
     }
+
+    form = anonymous().post(path, "name=olga&password=olga+password", :form)
+    latin1 = anonymous().call_with_bytes("POST", path, concat([`{"name":"`, [0xe9], `"}`]))
+    for reply in [form, latin1] { expect_bad_input(reply, "bad_request", "must be JSON") }
 
     for (body, code, words) in [
       (`{"username":"olga","password":"olga password"}`, "bad_name", "name: is needed"),

@@ -26,5 +26,6 @@ fn alone(key: Str, f: fn() -> Response fails error.Error) -> Response {
 
 // Nothing was saved, and the request can be sent again.
 pub fn busy() -> error.Error {
-  error.unavailable("other requests are ahead of this one", code: "busy")
+  refusal = error.unavailable(code: "busy")
+  error.with_client_message(refusal, "other requests were ahead of this one, so send it again")
 }
