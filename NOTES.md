@@ -4,9 +4,6 @@
 - Should a join or a login still take a form, such as `name=olga&password=…`? That used to work,
   though README.md has always said that bodies are JSON. The ticket gives 400 to any body that isn't
   JSON, so a form now gets that too.
-- May an undo have 2,049 changes? It needs that many to take back an edit that changed all 2,048
-  keys of the largest layout, and the order too. An undo has the same limits as any edit, but
-  refusing this one would break rule 12, so it's allowed.
 
 ## Rules that must always hold
 1. I can type every required character on an accepted layout.
@@ -24,7 +21,7 @@
     edit, put a layout or appoint until they're given that right again.
 11. A one-shot acts on my next press, and on no later one.
 12. If I undo the edit that made the current version, I get exactly the layout of the version before
-    it.
+    it. My limits as a member apply to that undo too, and another member can send it instead.
 13. An undo only adds to the history. The edit that it names stays accepted, and every earlier
     version reads as it did.
 14. Accepting a held edit never settles a conflict that its hold doesn't list, unless I confirm it.
@@ -105,6 +102,7 @@ Undoing
 - An undo is made on the named edit's version, which is its `based_on`. So by rule 5 it's held if it
   would overwrite what a later version changed, even if that was changed back. Its `changes` include
   any key that already has its old meaning again.
+- Setting a key to what it means in the current version isn't a change, so it won't hold up an undo.
 - An undo that gets 404 or `not_accepted` still counts toward the 300 an hour.
 
 Limits
@@ -115,8 +113,8 @@ Limits
   above the base, each with two hold keys and a toggle, can be accepted. Six can't, nor eight with
   one of each.
 - An edit has at most 2,048 changes and a title of 200 characters. A note has at most 2,000.
-- An undo may have 2,048 sets and then a reorder. So may a preview, so that any held undo can be
-  previewed.
+- An undo may have 2,049 changes, which are 2,048 sets and then a reorder. So may a preview, so that
+  any held undo can be previewed.
 - A new edit's title gets 400 if it's only white space, which includes Unicode's spaces and the
   zero-width ones. Any other is kept as it was sent. Older edits may have blank titles, and can
   still be decided.

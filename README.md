@@ -111,6 +111,10 @@ that data.
 
 ### Settling conflicts
 
+`keep` works key by key, even where that splits a swap. Say that one edit changes a `p` to `r`, and
+a held one swaps that `p` with a `q`. Keeping `current` gives `r` and `p`, so the `q` is gone. Send
+the edit to `POST /preview` with your `keep` to see the result first, and add `repairs` to mend it.
+
 A hold lists the conflicts that its edit had when it was sent, and later versions may bring more. If
 the edit now has one that its hold doesn't list with the same `current` and `proposed`, accepting it
 gets 409 `new_conflicts` and saves nothing. That refusal has all of the edit's present `conflicts`.
