@@ -124,8 +124,8 @@ Check them, and then send the acceptance again with `"confirm": true`.
 
 Bodies are JSON, and fields in brackets are optional. A refusal is `{"error", "message"}`, a code
 and a sentence. A 422 for an unsound layout also has `flaws`: `unreachable`, `trap` and
-`too_complex`. An edit's `undoes` is the id of the edit that it takes back, or null if it isn't an
-undo.
+`too_complex`. A 409 `new_conflicts` also has `conflicts`. An edit's `undoes` is the id of the edit
+that it takes back, or null if it isn't an undo.
 
 | Route | Who | What it takes or gives |
 |-|-|-|
@@ -134,7 +134,7 @@ undo.
 | `GET /edits`, `GET /edits/:id` | anyone | Edits, oldest first. Query: [`status`], [`limit`], [`from`, a page's `next`] |
 | `POST /edits` | members | `title`, `based_on`, `changes`. Gives 201, with the `status` accepted or held |
 | `POST /edits/:id/undo` | members | `title`. Sends an edit that sets each key, and then the order, back to what it was before the named edit's version changed it. Replies as `POST /edits` does, or with 409 `not_accepted` |
-| `POST /preview` | members | `based_on`, `changes`, [`keep`], [`repairs`]. Gives the merged layout, its conflicts, and its flaws or sequences. Saves nothing |
+| `POST /preview` | members | `based_on`, `changes`, [`keep`], [`repairs`]. Gives the merged layout, its conflicts, and its flaws or sequences. Saves nothing. A member's previews run one at a time |
 | `POST /edits/:id/withdraw` | its author | [`note`] |
 | `POST /edits/:id/reject` | maintainers | [`note`] |
 | `POST /edits/:id/accept` | maintainers | `against` (the current version), [`repairs`], [`note`], and if there are conflicts, which side to `keep`: `current` or `proposed`. [`confirm`] lets that settle new conflicts too |
@@ -185,6 +185,9 @@ Merging
 - A new edit that has no conflicts and gives a sound layout is accepted, unless it would change
   nothing. Any other that merges is held, with its conflicts and flaws. The limits on a member still
   apply.
+- Unless it's confirmed, accepting a held edit adds a version only if its hold lists each of the
+  review's conflicts, with the same two sides. That it's given the right review, and that only a new
+  conflict gets `new_conflicts`, is only tested.
 - Each new version correctly updates a record of when each key, and the order, last changed. The
   rules above need that record to notice a change that was later taken back. That they do notice one
   is only tested.
@@ -199,6 +202,8 @@ Undoing
 
 Requests
 - A request explores one layout at most, however many others arrive with it.
+- A request explores its layout only from inside a member's queue. That it's the caller's queue, and
+  runs one request at a time, is only tested.
 - A request waits for its turn before it adds a version. That turns don't overlap, and are fair, is
   only tested.
 - Only an owner can make a member a maintainer, and nobody can make a member an owner. That's also
@@ -236,9 +241,13 @@ store and its sign-in, and nothing judges a stored version again when it's read.
 - That the name shown as an `author`, or as a decision's `by`, is that of the member who acted.
 - That a layout past a limit is refused, and that a maintainer's stale request is.
 - That a review ends in time, and doesn't panic. The proofs are about calls that return.
-- Accounts, and the limit on reviews.
+- Accounts, and the limit on reviews. That any member can be appointed and dismissed is tried on
+  random names.
+- That one member's previews take little memory when they're sent together, and don't hold up
+  anyone else. A script measures the built server, and does the same for the memory of a
+  maintainer's acceptances and whole layouts.
 - That a dismissal or a handover ends someone's rights, and that the list of maintainers is exactly
   those who can decide. Those are compared with a plain model on random steps.
-- That a refusal has a sentence, and that a blank title gets 400.
+- That a refusal has a sentence, even for a randomly damaged body, and that a blank title gets 400.
 - That what's counted toward a member's 20 MB is what they really take.
 - What happens when requests race, or the server or its disk fails.
