@@ -84,7 +84,9 @@ highest layer that's on decides what a key means, which is one of these:
 | `dual:NAME:C` | Types the character C if it's tapped, and is `hold:NAME` if it's held |
 | `once:NAME` | Turns that layer on for the next press if it's tapped, and is `hold:NAME` if it's held |
 
-A key such as Backspace can be written as a symbol, such as ⌫, and required like any character.
+A `hold:` key can only be held, a `dual:` or `once:` key can be tapped or held, and any other can
+only be tapped. A key such as Backspace can be written as a symbol, such as ⌫, and required like any
+character.
 
 A change is a `set` or a `swap`, as above, or `{"type": "reorder", "layers": [every name]}`.
 
@@ -102,7 +104,8 @@ tap 2. Neither the hold nor its release types anything, and the key can't be tap
 Key 1 is a *one-shot* key. Tapping it types nothing, and *arms* shift, which is then on in its usual
 place in the order. The next tap or hold of any key gets its meaning with shift on, and uses the
 arming up. A release doesn't. So `A` is tap 1, tap 2, and another tap of key 2 types `a`. Holding
-the key reaches shift too, and arms nothing.
+the key reaches shift too, and arms nothing. One layer at most is armed, and arming it or using that
+up leaves the toggles and the held keys alone.
 
 Timing isn't modeled: the typist always gets the tap or the hold that they meant.
 
@@ -118,7 +121,8 @@ the edit to `POST /preview` with your `keep` to see the result first, and add `r
 A hold lists the conflicts that its edit had when it was sent, and later versions may bring more. If
 the edit now has one that its hold doesn't list with the same `current` and `proposed`, accepting it
 gets 409 `new_conflicts` and saves nothing. That refusal has all of the edit's present `conflicts`.
-Check them, and then send the acceptance again with `"confirm": true`.
+Check them, and then send the acceptance again with `"confirm": true`. A conflict whose key has since
+changed and changed back isn't new.
 
 ## Routes
 
