@@ -20,28 +20,15 @@ import ./model
 import ./samples {
   layout_of, meaning_of, place_of, reorder, set_key, small_changes, steps_of, swap_keys,
 }
+import ./scenes/helpers {
+  accept, current_layout, current_version, expect_accepted, expect_conflict, first_layout, log_in,
+  put_layout, send_login, shown_again, sign_up, submit, submit_trap, undo, unexplained, with_layout,
+}
 import ./verdict { Flaws }
 
 const first_owner: [Str] = ["OWNER_NAME=olga", "OWNER_PASSWORD=olga password"]
 
-fn with_server(scene: fn()) { scenarios.run(main, settings: first_owner, scene) }
-
-fn send_login(path: Str, name: Str) -> Reply {
-  anonymous()
-    .post(path, json.object().put("name", name).put("password", "{name} password").finish())
-}
-
-fn sign_up(name: Str) -> TestClient { as_user(name).with_login(send_login("/join", name)) }
-
-fn log_in(name: Str) -> TestClient { as_user(name).with_login(send_login("/login", name)) }
-
-fn put_layout(client: TestClient, based_on: Int, layout: Layout) -> Reply {
-  client.put("/layout", json.object().put("based_on", based_on).put("layout", layout).finish())
-}
-
-fn first_layout() -> Layout {
-  layout_of("ab12", ["base a b c hold:num toggle:nav", "num 1 2 _ _ _", "nav < > _ _ _"])
-}
+pub fn with_server(scene: fn()) { scenarios.run(main, settings: first_owner, scene) }
 
 test "only a maintainer can put a whole layout" with scenarios {
   with_server(() => {
@@ -108,26 +95,6 @@ test "even a maintainer can't put a layout that's unsound" with scenarios {
     expect anonymous().get("/layout").status() == 404
   })
 }
-
-// Runs a scene in which the first layout is version 1, and passes it the owner.
-fn with_layout(scene: fn(TestClient)) {
-  with_server(() => {
-    olga = log_in("olga")
-    expect put_layout(olga, 0, first_layout()).status() == 200
-    scene(olga)
-  })
-}
-
-fn submit(client: TestClient, based_on: Int, list: List<Change>) -> Reply {
-  body = json.object().put("title", "An edit").put("based_on", based_on).put("changes", list)
-  client.post("/edits", body.finish())
-}
-
-fn current_layout() -> Layout {
-  json.decode<Layout>(anonymous().get("/layout").json_at("layout"))
-}
-
-fn current_version() -> Int { anonymous().get("/layout").int_at("version") }
 
 test "edits that merge into a sound layout are accepted at once" with scenarios {
   with_layout(_ => {
@@ -503,13 +470,6 @@ test "whatever fails, an acknowledged edit is kept and a retry doesn't save it t
   })
 }
 
-// Sends an edit that makes a trap, and returns its path.
-fn submit_trap(client: TestClient, based_on: Int = 1) -> Text {
-  reply = submit(client, based_on, [set_key("nav.4", "x")])
-  expect reply.text_at("status") == "held"
-  "/edits/{reply.text_at("id")}"
-}
-
 test "only a maintainer can reject a held edit, and that's final" with scenarios {
   with_layout(olga => {
     ann = sign_up("ann")
@@ -581,11 +541,6 @@ test "a maintainer has to choose which side of a conflict to keep" with scenario
     expect current_layout()
       == changes.apply(first_layout(), [set_key("base.2", kept), set_key("nav.2", "z")])
   })
-}
-
-// Accepts the edit that a reply shows.
-fn accept(client: TestClient, held: Reply, body: Str) -> Reply {
-  client.post("/edits/{held.text_at("id")}/accept", body)
 }
 
 fn conflict_at(place: Str, current: Str, proposed: Str) -> Conflict {
@@ -1175,19 +1130,6 @@ test "a login or a join that can't be read is told what's wrong with it" with sc
   })
 }
 
-// Apart from any field that it's about, the message has several words, which aren't just its code.
-fn is_explained(refusal: Reply) -> Bool {
-  message = refusal.text_at("message")
-  reason = message.cut_text(": ").1 else message
-  reason.contains(" ") and reason.replace(" ", "_") != refusal.text_at("error")
-}
-
-// Returns the codes of the refusals that explain nothing.
-fn unexplained(replies: [Reply]) -> List<Text> {
-  refusals = replies.filter(it => it.status() >= 400 and not is_explained(it))
-  Set.of(refusals.map(it => it.text_at("error"))).keys()
-}
-
 test "whoever is refused, by whichever route, is told more than a code" with scenarios {
   with_layout(olga => {
     (ann, bob) = (sign_up("ann"), sign_up("bob"))
@@ -1424,26 +1366,10 @@ test "a member has room to rewrite a large layout 20 times, and be held 20 times
   })
 }
 
-// Undoes the edit that a reply shows.
-fn undo(client: TestClient, named: Reply, title: Str = "An undo") -> Reply {
-  client.post("/edits/{named.text_at("id")}/undo", json.object().put("title", title).finish())
-}
-
-fn shown_again(named: Reply) -> Reply { anonymous().get("/edits/{named.text_at("id")}") }
-
 fn changes_of(reply: Reply) -> List<Change> { json.decode<List<Change>>(reply.json_at("changes")) }
 
 fn layout_at(number: Int) -> Layout {
   json.decode<Layout>(anonymous().get("/versions/{number}").json_at("layout"))
-}
-
-fn expect_accepted(reply: Reply, version: Int) {
-  expect reply.status() == 201 and reply.text_at("status") == "accepted"
-  expect reply.int_at("version") == version and current_version() == version
-}
-
-fn expect_conflict(reply: Reply, code: Str) {
-  expect reply.status() == 409 and reply.text_at("error") == code
 }
 
 test "members undo swaps, undos, reorders and repairs, one after another" with scenarios {

@@ -1,0 +1,85 @@
+// What the scenes share: a first layout, the requests that members send, and checks of the replies.
+import json
+import server/scenarios { Reply, TestClient, anonymous, as_user }
+import ../changes { Change }
+import ../layout { Layout }
+import ../main { with_server }
+import ../samples { layout_of, set_key }
+
+pub fn first_layout() -> Layout {
+  layout_of("ab12", ["base a b c hold:num toggle:nav", "num 1 2 _ _ _", "nav < > _ _ _"])
+}
+
+// Runs a scene in which the first layout is version 1, and passes it the owner.
+pub fn with_layout(scene: fn(TestClient)) {
+  with_server(() => {
+    olga = log_in("olga")
+    expect put_layout(olga, 0, first_layout()).status() == 200
+    scene(olga)
+  })
+}
+
+pub fn send_login(path: Str, name: Str) -> Reply {
+  anonymous()
+    .post(path, json.object().put("name", name).put("password", "{name} password").finish())
+}
+
+pub fn sign_up(name: Str) -> TestClient { as_user(name).with_login(send_login("/join", name)) }
+
+pub fn log_in(name: Str) -> TestClient { as_user(name).with_login(send_login("/login", name)) }
+
+pub fn put_layout(client: TestClient, based_on: Int, layout: Layout) -> Reply {
+  client.put("/layout", json.object().put("based_on", based_on).put("layout", layout).finish())
+}
+
+pub fn current_version() -> Int { anonymous().get("/layout").int_at("version") }
+
+pub fn current_layout() -> Layout {
+  json.decode<Layout>(anonymous().get("/layout").json_at("layout"))
+}
+
+pub fn submit(client: TestClient, based_on: Int, list: List<Change>) -> Reply {
+  body = json.object().put("title", "An edit").put("based_on", based_on).put("changes", list)
+  client.post("/edits", body.finish())
+}
+
+// Sends an edit that makes a trap, and returns its path.
+pub fn submit_trap(client: TestClient, based_on: Int = 1) -> Text {
+  reply = submit(client, based_on, [set_key("nav.4", "x")])
+  expect reply.text_at("status") == "held"
+  "/edits/{reply.text_at("id")}"
+}
+
+// Accepts the edit that a reply shows.
+pub fn accept(client: TestClient, held: Reply, body: Str) -> Reply {
+  client.post("/edits/{held.text_at("id")}/accept", body)
+}
+
+// Undoes the edit that a reply shows.
+pub fn undo(client: TestClient, named: Reply, title: Str = "An undo") -> Reply {
+  client.post("/edits/{named.text_at("id")}/undo", json.object().put("title", title).finish())
+}
+
+pub fn shown_again(named: Reply) -> Reply { anonymous().get("/edits/{named.text_at("id")}") }
+
+pub fn expect_accepted(reply: Reply, version: Int) {
+  expect reply.status() == 201 and reply.text_at("status") == "accepted"
+  expect reply.int_at("version") == version and current_version() == version
+}
+
+pub fn expect_conflict(reply: Reply, code: Str) {
+  expect reply.status() == 409 and reply.text_at("error") == code
+}
+
+// Apart from any field that it's about, the message has several words, which aren't just its code.
+fn is_explained(refusal: Reply) -> Bool {
+  message = refusal.text_at("message")
+  reason = message.cut_text(": ").1 else message
+  reason.contains(" ") and reason.replace(" ", "_") != refusal.text_at("error")
+}
+
+// Returns the codes of the refusals that explain nothing.
+pub fn unexplained(replies: [Reply]) -> List<Text> {
+  refusals = replies.filter(it => it.status() >= 400 and not is_explained(it))
+  Set.of(refusals.map(it => it.text_at("error"))).keys()
+}
