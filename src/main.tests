@@ -21,7 +21,7 @@ import ./samples {
   layout_of, meaning_of, place_of, reorder, set_key, small_changes, steps_of, swap_keys,
 }
 import ./scenes/helpers {
-  accept, current_layout, current_version, expect_accepted, expect_conflict, first_layout, log_in,
+  accept, current_layout, current_version, expect_accepted, expect_refusal, first_layout, log_in,
   put_layout, send_login, shown_again, sign_up, submit, submit_trap, undo, unexplained, with_layout,
 }
 import ./verdict { Flaws }
@@ -89,7 +89,7 @@ test "a version has a shortest sequence for each required character" with scenar
 test "even a maintainer can't put a layout that's unsound" with scenarios {
   with_server(() => {
     reply = put_layout(log_in("olga"), 0, layout_of("a!", ["base a toggle:num", "num 1 2"]))
-    expect reply.status() == 422 and reply.text_at("error") == "unsound"
+    expect_refusal(reply, 422, "unsound")
     expect reply.json_at("flaws")
       == `{"unreachable":["!"],"trap":[{"action":"tap","key":1}],"too_complex":false}`
     expect anonymous().get("/layout").status() == 404
@@ -98,12 +98,12 @@ test "even a maintainer can't put a layout that's unsound" with scenarios {
 
 test "edits that merge into a sound layout are accepted at once" with scenarios {
   with_layout(_ => {
-    (ann, bo) = (sign_up("ann"), sign_up("bo"))
+    (ann, bob) = (sign_up("ann"), sign_up("bob"))
     first = submit(ann, 1, [reorder("base nav num")])
     expect first.status() == 201 and first.text_at("status") == "accepted"
-    expect submit(bo, 1, [swap_keys("num.0", "num.2")]).int_at("version") == 3
+    expect submit(bob, 1, [swap_keys("num.0", "num.2")]).int_at("version") == 3
 
-    expect anonymous().get("/layout").text_at("author") == "bo"
+    expect anonymous().get("/layout").text_at("author") == "bob"
     expect current_layout()
       == layout_of("ab12", ["base a b c hold:num toggle:nav", "nav < > _ _ _", "num _ 2 1 _ _"])
   })
@@ -233,23 +233,17 @@ test "a conflict between a one-shot and a dual-role key is settled after a resta
   })
 }
 
-// Sets key 1 of num to any text, whether or not it's a meaning.
-fn submit_text(client: TestClient, meaning: Str) -> Reply {
-  start = `{"title":"x","based_on":1,"changes":[{"type":"set","at":{"layer":"num","key":1},`
-  client.post("/edits", start + `"meaning":` + json.quote(meaning) + `}]}`)
-}
-
 test "a dual-role or one-shot key that's malformed, or has a bad target, gets 400" with scenarios {
   with_thumb_key((_, ann) => {
+    // No Change can have these meanings, so the body is written by hand.
+    opening = `{"title":"x","based_on":1,"changes":[{"type":"set","at":{"layer":"num","key":1},`
     for meaning in ["dual:num", "dual:num:", "dual:num:ab", "once:"] {
-      refusal = submit_text(ann, meaning)
-      expect refusal.status() == 400 and refusal.text_at("error") == "bad_request"
-      expect refusal.text_at("message").contains("toggle:LAYER, dual:LAYER:C or once:LAYER")
+      refusal = ann.post("/edits", opening + `"meaning":` + json.quote(meaning) + `}]}`)
+      expect_refusal(refusal, 400, "bad_request", "toggle:LAYER, dual:LAYER:C or once:LAYER")
     }
 
     for meaning in ["once:base", "dual:nav:a"] {
-      refusal = submit_text(ann, meaning)
-      expect refusal.status() == 400 and refusal.text_at("error") == "bad_change"
+      expect_refusal(submit(ann, 1, [set_key("num.1", meaning)]), 400, "bad_change")
     }
 
     expect current_version() == 1 and anonymous().get("/edits").int_at("edits.size") == 0
@@ -338,25 +332,18 @@ test "a symbol for a key such as Backspace is required like any character" with 
   })
 }
 
-// The edit loses `a`.
-fn submit_titled(client: TestClient, title: Str) -> Reply {
-  list: List<Change> = [set_key("base.0", "#")]
-  body = json.object().put("title", title).put("based_on", 1).put("changes", list)
-  client.post("/edits", body.finish())
-}
-
 test "a blank title gets 400, and any other is kept as it was sent" with scenarios {
   with_layout(_ => {
-    cy = sign_up("cy")
+    (cy, drop_a) = (sign_up("cy"), set_key("base.0", "#"))
     for title in ["", " ", "\t\n", "\u{b}\u{a0}\u{3000}", "\u{200b}", "x".repeat(201)] {
-      refusal = submit_titled(cy, title)
+      refusal = submit(cy, 1, [drop_a], title)
       expect refusal.status() == 400 and refusal.text_at("field") == "title"
     }
 
     expect anonymous().get("/edits").int_at("edits.size") == 0
 
     for title in [" Drop a ", "\n.\u{3000}", "x".pad_start(200)] {
-      reply = submit_titled(cy, title)
+      reply = submit(cy, 1, [drop_a], title)
       expect reply.status() == 201 and reply.json_at("hold.flaws.unreachable") == `["a"]`
       expect anonymous().get("/edits/{reply.text_at("id")}").text_at("title") == title
     }
@@ -408,13 +395,13 @@ test "an edit that arrives with a maintainer's layout is merged into whichever i
 test "a member's backlog doesn't hold up another, and what waits too long isn't saved"
     with scenarios {
   with_layout(_ => {
-    (ann, bo) = (sign_up("ann"), sign_up("bo"))
+    (ann, bob) = (sign_up("ann"), sign_up("bob"))
     set_disk_fault(:slow(2s))
     (backlog, other) = tasks.all(
       () => tasks.map_index(20, _ => submit(ann, 1, [set_key("nav.4", "x")]).status()),
       () => {
         wait(100ms)
-        submit(bo, 1, [set_key("base.2", "x")])
+        submit(bob, 1, [set_key("base.2", "x")])
       },
     )
 
@@ -488,7 +475,7 @@ test "only its author can withdraw a held edit" with scenarios {
   with_layout(olga => {
     ann = sign_up("ann")
     path = submit_trap(ann)
-    for other in [olga, sign_up("bo")] {
+    for other in [olga, sign_up("bob")] {
       expect other.post("{path}/withdraw", `{}`).status() == 403
     }
 
@@ -552,7 +539,7 @@ fn conflict_at(place: Str, current: Str, proposed: Str) -> Conflict {
 }
 
 fn expect_new_conflicts(reply: Reply, conflicts: List<Conflict>) {
-  expect_conflict(reply, "new_conflicts")
+  expect_refusal(reply, 409, "new_conflicts")
   expect reply.json_at("conflicts") == json.encode(conflicts)
 }
 
@@ -567,15 +554,19 @@ test "a conflict that arose after an edit was held is settled only if that's con
     first = submit(bob, 1, [set_key("base.3", "y"), set_key("num.1", "7")])
     expect first.text_at("status") == "held" and first.int_at("hold.conflicts.size") == 1
     expect_accepted(submit(ann, 2, [set_key("num.1", "2")]), 3)
-    expect_conflict(accept(olga, first, `{"against":3}`), "conflicts")
+    expect_refusal(accept(olga, first, `{"against":3}`), 409, "conflicts")
     both = [conflict_at("base.3", "x", "y"), conflict_at("num.1", "2", "7")]
     expect_new_conflicts(accept(olga, first, `{"against":3,"keep":"proposed"}`), both)
     expect_new_conflicts(accept(olga, first, `{"against":3,"keep":"current"}`), both)
     expect current_version() == 3 and shown_again(first).body == first.body
 
     // Confirming skips no other refusal, and leaves the hold as it was.
-    expect_conflict(accept(olga, first, `{"against":2,"keep":"proposed","confirm":true}`), "stale")
-    expect_conflict(accept(olga, first, `{"against":3,"confirm":true}`), "conflicts")
+    expect_refusal(
+      accept(olga, first, `{"against":2,"keep":"proposed","confirm":true}`),
+      409,
+      "stale",
+    )
+    expect_refusal(accept(olga, first, `{"against":3,"confirm":true}`), 409, "conflicts")
     confirmed = accept(olga, first, `{"against":3,"keep":"proposed","confirm":true}`)
     expect confirmed.int_at("version") == 4 and confirmed.json_at("hold") == first.json_at("hold")
     expect current_layout() == layout_of("ab1", ["base hold:num a b y", "num _ 7 1 _"])
@@ -695,10 +686,7 @@ test "a member's previews wait for each other for about 25 seconds, and hold up 
         else => ann.post("/preview", body)
       }
 
-      if reply.status() == 503 {
-        expect reply.text_at("error") == "busy" and reply.contains("other requests")
-      }
-
+      if reply.status() == 503 { expect_refusal(reply, 503, "busy", "other requests") }
       (reply.status(), (Clock.monotonic() - started).seconds())
     })
 
@@ -740,19 +728,19 @@ test "any edit and repairs that fit in their own requests can be previewed" with
 
 test "only the owner can appoint a maintainer, or dismiss one" with scenarios {
   with_layout(olga => {
-    (ann, bo) = (sign_up("ann"), sign_up("bo"))
+    (ann, bob) = (sign_up("ann"), sign_up("bob"))
     (first, second) = (submit_trap(ann), submit_trap(ann))
     expect ann.put("/maintainers/ann", "").status() == 403
     expect olga.put("/maintainers/nobody", "").status() == 404
     expect olga.put("/maintainers/ann", "").status() == 204
-    expect ann.put("/maintainers/bo", "").status() == 403
-    expect olga.put("/maintainers/bo", "").status() == 204
-    expect bo.post("{first}/reject", `{}`).status() == 200
+    expect ann.put("/maintainers/bob", "").status() == 403
+    expect olga.put("/maintainers/bob", "").status() == 204
+    expect bob.post("{first}/reject", `{}`).status() == 200
 
-    for name in ["bo", "olga"] { expect ann.delete("/maintainers/{name}").status() == 403 }
+    for name in ["bob", "olga"] { expect ann.delete("/maintainers/{name}").status() == 403 }
     expect ann.put("/maintainers/olga", "").status() == 403
-    expect olga.delete("/maintainers/bo").status() == 204
-    expect bo.post("{second}/reject", `{}`).status() == 403
+    expect olga.delete("/maintainers/bob").status() == 204
+    expect bob.post("{second}/reject", `{}`).status() == 403
   })
 }
 
@@ -766,8 +754,7 @@ test "a maintainer can't appoint, so one who is dismissed stays dismissed" with 
     expect olga.put("/maintainers/bob", "").status() == 204
     expect olga.delete("/maintainers/ann").status() == 204
     for name in ["ann", "bob", "olga", "nobody"] {
-      refusal = bob.put("/maintainers/{name}", "")
-      expect refusal.status() == 403 and refusal.text_at("error") == "outranked"
+      expect_refusal(bob.put("/maintainers/{name}", ""), 403, "outranked")
     }
 
     expect put_layout(ann, 1, layout_of("x", ["base x"])).status() == 403
@@ -1077,31 +1064,26 @@ test "after any appointments, dismissals and starts, everyone has just their rig
   })
 }
 
-fn expect_forbidden(reply: Reply, code: Str, words: Str) {
-  expect reply.status() == 403 and reply.text_at("error") == code
-  expect reply.text_at("message").contains(words)
-}
-
 test "a refused withdrawal, appointment or dismissal says who may do it" with scenarios {
   with_layout(olga => {
     (ann, bob, cy) = (sign_up("ann"), sign_up("bob"), sign_up("cy"))
     for name in ["ann", "bob"] { _ = olga.put("/maintainers/{name}", "") }
     path = submit_trap(cy)
-    expect_forbidden(bob.post("{path}/withdraw", `{}`), "not_allowed", "only its author may")
+    expect_refusal(bob.post("{path}/withdraw", `{}`), 403, "not_allowed", "only its author may")
     expect anonymous().get(path).text_at("status") == "held"
 
     for (method, verb) in [("PUT", "appoint"), ("DELETE", "dismiss")] {
       words = "only the owner may {verb}"
-      expect_forbidden(ann.call(method, "/maintainers/bob", ""), "outranked", words)
-      expect_forbidden(cy.call(method, "/maintainers/bob", ""), "forbidden", words)
-      expect_forbidden(olga.call(method, "/maintainers/olga", ""), "outranked", "{verb} an owner")
+      expect_refusal(ann.call(method, "/maintainers/bob", ""), 403, "outranked", words)
+      expect_refusal(cy.call(method, "/maintainers/bob", ""), 403, "forbidden", words)
+      expect_refusal(
+        olga.call(method, "/maintainers/olga", ""),
+        403,
+        "outranked",
+        "{verb} an owner",
+      )
     }
   })
-}
-
-fn expect_bad_input(reply: Reply, code: Str, words: Str) {
-  expect reply.status() == 400 and reply.text_at("error") == code
-  expect reply.text_at("message").contains(words)
 }
 
 test "a login or a join that can't be read is told what's wrong with it" with scenarios {
@@ -1109,19 +1091,19 @@ test "a login or a join that can't be read is told what's wrong with it" with sc
   with_server(() => {
     stray_comma = `{"name":"olga","password":"olga password",}`
     for body in [stray_comma, "", `{"name":7,}`, `{"name":"\ud800",}`, "null"] {
-      expect_bad_input(anonymous().post(path, body), "bad_request", "must be JSON")
+      expect_refusal(anonymous().post(path, body), 400, "bad_request", "must be JSON")
     }
 
     form = anonymous().post(path, "name=olga&password=olga+password", :form)
     latin1 = anonymous().call_with_bytes("POST", path, concat([`{"name":"`, [0xe9], `"}`]))
-    for reply in [form, latin1] { expect_bad_input(reply, "bad_request", "must be JSON") }
+    for reply in [form, latin1] { expect_refusal(reply, 400, "bad_request", "must be JSON") }
 
     for (body, code, words) in [
       (`{"username":"olga","password":"olga password"}`, "bad_name", "name: is needed"),
       (`{"name":7,"password":"olga password"}`, "bad_name", "name: must be"),
       (`{"name":"olga"}`, "bad_password", "password"),
     ] {
-      expect_bad_input(anonymous().post(path, body), code, words)
+      expect_refusal(anonymous().post(path, body), 400, code, words)
     }
 
     right = `{"name":"olga","password":"olga password","remember":true}`
@@ -1192,7 +1174,7 @@ test "whichever route gets a damaged body says what's wrong with it" (seed: u64)
         reply = olga.call(method, path, body)
         expect reply.status() < 500 and unexplained([reply]) == []
         _ = json.parse(body) catch _ {
-          expect reply.status() == 400 and reply.text_at("error") == "bad_request"
+          expect_refusal(reply, 400, "bad_request")
           continue
         }
       }
@@ -1245,7 +1227,7 @@ test "a member can have 20 held edits, and still send one that's accepted" with 
     refusal = submit(ann, 1, [set_key("nav.4", "x")])
     expect refusal.status() == 409 and refusal.contains("20 held edits")
     expect submit(ann, 1, [set_key("base.2", "x")]).text_at("status") == "accepted"
-    _ = submit_trap(sign_up("bo"))
+    _ = submit_trap(sign_up("bob"))
 
     _ = ann.post("{paths[0]}/withdraw", `{}`)
     _ = submit_trap(ann)
@@ -1258,7 +1240,7 @@ test "a member can ask for 300 reviews an hour" with scenarios {
     for _ in 0..300 { expect ann.post("/preview", body).status() == 200 }
     expect ann.post("/preview", body).status() == 429
     expect submit(ann, 1, [set_key("base.2", "x")]).status() == 429
-    expect sign_up("bo").post("/preview", body).status() == 200
+    expect sign_up("bob").post("/preview", body).status() == 200
 
     wait(2h)
     expect submit(ann, 1, [set_key("base.2", "x")]).status() == 201
@@ -1325,7 +1307,7 @@ test "whatever makes them large, a member's edits take up to 20 MB a day" with s
     start([])
     another = padding + [set_key(place, "x")]
     expect submit(ann, version, another).status() == 409
-    expect submit(sign_up("bo"), version, padding + [set_key(place, "y")]).status() == 201
+    expect submit(sign_up("bob"), version, padding + [set_key(place, "y")]).status() == 201
     wait(24h)
     expect submit(ann, version, another).status() == 201
   })
@@ -1390,7 +1372,7 @@ test "members undo swaps, undos, reorders and repairs, one after another" with s
     expect shown_again(swapped).body == swapped.body and swapped.json_at("undoes") == "null"
 
     // Sending it twice does nothing, and it can be undone itself.
-    expect_conflict(undo(bob, swapped), "no_effect")
+    expect_refusal(undo(bob, swapped), 409, "no_effect")
     expect_accepted(undo(ann, put_back), 4)
     expect layout_at(4) == layout_at(2)
 
@@ -1407,7 +1389,7 @@ test "members undo swaps, undos, reorders and repairs, one after another" with s
     blocked = submit(ann, 7, [set_key("num.2", "#")])
     expect blocked.text_at("status") == "held"
     expect blocked.json_at("hold.flaws.unreachable") == `["1"]`
-    expect_conflict(undo(bob, blocked), "not_accepted")
+    expect_refusal(undo(bob, blocked), 409, "not_accepted")
     repairs: List<Change> = [set_key("num.3", "1")]
     body = json.object().put("against", 7).put("repairs", repairs).finish()
     expect olga.post("/edits/{blocked.text_at("id")}/accept", body).int_at("version") == 8
@@ -1433,7 +1415,7 @@ test "members undo swaps, undos, reorders and repairs, one after another" with s
     expect undo(ann, swapped, " ").status() == 400
     without_sym = layout_of("ab1", ["base hold:num b a d", "num _ 1 2 _"])
     expect put_layout(olga, 11, without_sym).int_at("version") == 12
-    expect_conflict(undo(ann, swapped), "reshaped")
+    expect_refusal(undo(ann, swapped), 409, "reshaped")
     expect anonymous().get("/edits").body == listed
   })
 }
@@ -1475,7 +1457,7 @@ test "a rejected or withdrawn edit can't be undone" with scenarios {
   verb = each("reject", "withdraw")
   with_layout(olga => {
     closed = olga.post("{submit_trap(olga)}/{verb}", `{}`)
-    expect_conflict(undo(olga, closed), "not_accepted")
+    expect_refusal(undo(olga, closed), 409, "not_accepted")
     expect anonymous().get("/edits").int_at("edits.size") == 1
   })
 }
@@ -1515,7 +1497,7 @@ test "undos count toward a member's held edits and reviews" with scenarios {
 test "of two undos that arrive with another edit, one counts, and that edit is kept"
     with scenarios {
   with_layout(olga => {
-    (members, change) = ([sign_up("ann"), sign_up("bo")], set_key("nav.0", "y"))
+    (members, change) = ([sign_up("ann"), sign_up("bob")], set_key("nav.0", "y"))
     named = submit(olga, 1, [set_key("base.2", "x")])
     statuses = simulate(only: [], () => {
       tasks.map_index(3, i => match i {
@@ -1642,12 +1624,12 @@ test "no sequence of requests breaks a rule or gets a 500" (seed: request_search
 
 // The rest runs the server beside the plain model in history.tests.
 
-fn expect_conflicts(shown: Str, outcome: Outcome) {
+fn expect_same_conflicts(shown: Str, outcome: Outcome) {
   conflicts = json.decode<List<Conflict>>(shown)
   expect conflicts.size == outcome.conflicts.size and outcome.conflicts.all(it => conflicts.has(it))
 }
 
-fn expect_flaws(shown: Str, outcome: Outcome) {
+fn expect_same_flaws(shown: Str, outcome: Outcome) {
   expect (shown == "null") == outcome.is_sound()
   if outcome.is_sound() { return }
   flaws = json.decode<Flaws>(shown)
@@ -1679,8 +1661,8 @@ fn expect_sent(edit plain: History, sent: Edit, reply: Reply) {
     }
   } else {
     expect reply.int_at("hold.against") == plain.versions.size
-    expect_conflicts(reply.json_at("hold.conflicts"), outcome)
-    expect_flaws(reply.json_at("hold.flaws"), outcome)
+    expect_same_conflicts(reply.json_at("hold.conflicts"), outcome)
+    expect_same_flaws(reply.json_at("hold.flaws"), outcome)
     saved.listed = outcome.conflicts
   }
 
@@ -1688,16 +1670,16 @@ fn expect_sent(edit plain: History, sent: Edit, reply: Reply) {
   plain.edits.push(Edit { ..saved, id: reply.text_at("id") })
 }
 
-fn undo_in_both(edit plain: History, bo: TestClient, at: Size) {
+fn undo_in_both(edit plain: History, bob: TestClient, at: Size) {
   named = plain.edits[at]
-  reply = bo.post("/edits/{named.id}/undo", `{"title":"An undo"}`)
-  based_on = named.version else return expect_conflict(reply, "not_accepted")
+  reply = bob.post("/edits/{named.id}/undo", `{"title":"An undo"}`)
+  based_on = named.version else return expect_refusal(reply, 409, "not_accepted")
   if based_on == plain.versions.size {
     expect current_layout() == plain.versions[based_on - 2].layout
   }
 
   list = plain.taking_back(based_on)
-  sent = Edit { id: "", author: "bo", based_on, changes: list, status: "held", undoes: named.id }
+  sent = Edit { id: "", author: "bob", based_on, changes: list, status: "held", undoes: named.id }
   expect_sent(edit plain, sent, reply)
 }
 
@@ -1717,8 +1699,8 @@ fn accept_in_both(edit plain: History, olga: TestClient, at: Size, choice: Choic
 
   expect shown.int_at("against") == against
     and shown.json_at("layout") == json.encode(outcome.layout)
-  expect_conflicts(shown.json_at("conflicts"), outcome)
-  expect_flaws(shown.json_at("flaws"), outcome)
+  expect_same_conflicts(shown.json_at("conflicts"), outcome)
+  expect_same_flaws(shown.json_at("flaws"), outcome)
   if outcome.is_sound() { expect_sequences(shown.json_at("sequences"), outcome.layout) }
 
   reply = olga.post("/edits/{sent.id}/accept", json.encode(Acceptance {
@@ -1732,10 +1714,10 @@ fn accept_in_both(edit plain: History, olga: TestClient, at: Size, choice: Choic
   } else if choice.keep is none and not outcome.conflicts.is_empty() {
     expect reply.text_at("error") == "conflicts"
   } else if not confirm and outcome.conflicts.any(it => not sent.listed.has(it)) {
-    expect_conflict(reply, "new_conflicts")
+    expect_refusal(reply, 409, "new_conflicts")
     expect reply.json_at("conflicts") == shown.json_at("conflicts")
   } else if not outcome.is_sound() {
-    expect_flaws(reply.json_at("flaws"), outcome)
+    expect_same_flaws(reply.json_at("flaws"), outcome)
   } else if plain.accept(sent, outcome.layout) is some(accepted) {
     expect reply.int_at("version") == accepted.version
     plain.edits[at] = accepted
@@ -1773,7 +1755,7 @@ fn expect_history(plain: History) {
 test "the server agrees with a plain model of edits and decisions" (seed: u64) with scenarios {
   set_time_limit(120s)
   with_server(() => {
-    (olga, ann, bo) = (log_in("olga"), sign_up("ann"), sign_up("bo"))
+    (olga, ann, bob) = (log_in("olga"), sign_up("ann"), sign_up("bob"))
     first = layout_of("ab", ["base a hold:x toggle:y", "x b _ _", "y _ c _", "z b _ a"])
     _ = put_layout(olga, 0, first)
 
@@ -1783,7 +1765,7 @@ test "the server agrees with a plain model of edits and decisions" (seed: u64) w
       has_room = plain.edits.count(it => it.status == "held") < 20
       if has_room and not plain.edits.is_empty() and rng.below(3) == 0 {
         recent = max(plain.edits.size - 1 - rng.below(6), 0)
-        undo_in_both(edit plain, bo, recent)
+        undo_in_both(edit plain, bob, recent)
       }
 
       if plain.edits.is_empty() or (has_room and rng.below(2) == 0) {
@@ -1811,7 +1793,7 @@ test "the server agrees with a plain model of edits and decisions" (seed: u64) w
       match rng.below(8) {
         0 => close_in_both(edit plain, olga, at, "reject", "rejected")
         1 => {
-          author = if plain.edits[at].author == "bo" { bo } else { ann }
+          author = if plain.edits[at].author == "bob" { bob } else { ann }
           close_in_both(edit plain, author, at, "withdraw", "withdrawn")
         }
         else => {

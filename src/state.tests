@@ -98,7 +98,7 @@ test "versions are added one at a time, and never changed" {
 
 test "an edit is in the name of the member who sent it" {
   expect broken_rule("mia", state => state.save("new", held_edit("mia"))) == ""
-  expect broken_rule("mia", state => state.save("new", held_edit("bo")))
+  expect broken_rule("mia", state => state.save("new", held_edit("bob")))
     == "an edit is in the name of the member who sent it"
 }
 
@@ -110,7 +110,7 @@ test "only a held edit can change" {
 
 test "a held edit is decided by a maintainer, or withdrawn by its author" {
   rule = "a held edit is decided by a maintainer, or withdrawn by its author"
-  (user, status) = (each("mia", "ann", "bo"), each(Status.accepted, :rejected, :withdrawn))
+  (user, status) = (each("mia", "ann", "bob"), each(Status.accepted, :rejected, :withdrawn))
   decider = if status is :withdrawn { "ann" } else { "mia" }
   expect broken_rule(user, state => state.save("held", decided_edit(status)))
     == if user == decider { "" } else { rule }
@@ -139,7 +139,7 @@ test "a decision is recorded, and leaves the edit as it was sent" {
   bad = each(
     EditRecord { ..rejected, decision: none },
     EditRecord { ..rejected, title: "Another" },
-    EditRecord { ..rejected, author: "bo" },
+    EditRecord { ..rejected, author: "bob" },
     EditRecord { ..rejected, hold: none },
     EditRecord { ..rejected, undoes: "accepted" },
     EditRecord { ..rejected, proposal: Proposal { based_on: 2, changes: [] } },
@@ -160,7 +160,7 @@ test "an accepted edit's version can't be missing, an older one, or someone else
     == has_its_version
   expect has_its_version == broken_rule("ann", state => {
     state.edits.put("new", accepted)
-    state.versions.put(3, version_of("x y c", author: "bo"))
+    state.versions.put(3, version_of("x y c", author: "bob"))
   })
 }
 

@@ -38,8 +38,13 @@ pub fn current_layout() -> Layout {
   json.decode<Layout>(anonymous().get("/layout").json_at("layout"))
 }
 
-pub fn submit(client: TestClient, based_on: Int, list: List<Change>) -> Reply {
-  body = json.object().put("title", "An edit").put("based_on", based_on).put("changes", list)
+pub fn submit(
+  client: TestClient,
+  based_on: Int,
+  list: List<Change>,
+  title: Str = "An edit",
+) -> Reply {
+  body = json.object().put("title", title).put("based_on", based_on).put("changes", list)
   client.post("/edits", body.finish())
 }
 
@@ -67,8 +72,10 @@ pub fn expect_accepted(reply: Reply, version: Int) {
   expect reply.int_at("version") == version and current_version() == version
 }
 
-pub fn expect_conflict(reply: Reply, code: Str) {
-  expect reply.status() == 409 and reply.text_at("error") == code
+// Expects this status and code, and a message that has these words.
+pub fn expect_refusal(reply: Reply, status: Int, code: Str, words: Str = "") {
+  expect reply.status() == status and reply.text_at("error") == code
+  expect reply.text_at("message").contains(words)
 }
 
 // Apart from any field that it's about, the message has several words, which aren't just its code.
