@@ -22,7 +22,8 @@ import ./samples {
 }
 import ./scenes/helpers {
   accept, current_layout, current_version, expect_accepted, expect_refusal, first_layout, log_in,
-  put_layout, send_login, shown_again, sign_up, submit, submit_trap, undo, unexplained, with_layout,
+  put_layout, send_login, id_of, read_edit, reject, withdraw, sign_up, submit, submit_trap, undo,
+  unexplained, with_layout,
 }
 import ./verdict { Flaws }
 
@@ -156,9 +157,8 @@ test "an edit is held if it would redo a change that was taken back" with scenar
     expect reply.text_at("status") == "held" and reply.int_at("hold.conflicts.size") == 1
     expect current_layout() == first_layout()
 
-    path = "/edits/{reply.text_at("id")}/accept"
-    expect olga.post(path, `{"against":3}`).text_at("error") == "conflicts"
-    expect olga.post(path, `{"against":3,"keep":"current"}`).text_at("error") == "no_effect"
+    expect_refusal(accept(olga, id_of(reply), against: 3), 409, "conflicts")
+    expect_refusal(accept(olga, id_of(reply), against: 3, keep: "current"), 409, "no_effect")
 
     // Someone who has seen it taken back may make it again.
     expect submit(ann, 3, [change]).text_at("status") == "accepted"
@@ -226,8 +226,9 @@ test "a conflict between a one-shot and a dual-role key is settled after a resta
     kill()
     start([])
     repairs: List<Change> = [set_key("num.2", "1")]
-    body = json.object().put("against", 2).put("keep", "proposed").put("repairs", repairs).finish()
-    expect olga.post("/edits/{held.text_at("id")}/accept", body).int_at("version") == 3
+    expect accept(olga, id_of(held), against: 2, keep: "proposed", repairs: repairs)
+        .int_at("version")
+      == 3
     expect current_layout() == layout_of("a 1", ["base dual:num:: a ␣", "num 1 _ 1"])
     expect_steps('1', "+0 2")
   })
@@ -317,8 +318,8 @@ test "a preview and an acceptance have time to explore that many combinations" w
     expect olga.post("/preview", trial).json_at("flaws") == "null"
 
     held = submit(olga, 1, [set_key("base.0", "toggle:l0"), set_key("l0.0", "#")])
-    acceptance = json.object().put("against", 1).put("repairs", repairs + [set_key("l0.0", "_")])
-    expect accept(olga, held, acceptance.finish()).status() == 200 and current_layout() == layout
+    accepted = accept(olga, id_of(held), against: 1, repairs: repairs + [set_key("l0.0", "_")])
+    expect accepted.status() == 200 and current_layout() == layout
   })
 }
 
@@ -345,7 +346,7 @@ test "a blank title gets 400, and any other is kept as it was sent" with scenari
     for title in [" Drop a ", "\n.\u{3000}", "x".pad_start(200)] {
       reply = submit(cy, 1, [drop_a], title)
       expect reply.status() == 201 and reply.json_at("hold.flaws.unreachable") == `["a"]`
-      expect anonymous().get("/edits/{reply.text_at("id")}").text_at("title") == title
+      expect read_edit(id_of(reply)).text_at("title") == title
     }
   })
 }
@@ -407,7 +408,7 @@ test "a member's backlog doesn't hold up another, and what waits too long isn't 
 
     set_disk_fault(:ok)
     saved = anonymous().get("/edits")
-    expect saved.text_at("edits.1.id") == other.text_at("id")
+    expect saved.text_at("edits.1.id") == id_of(other)
     expect Set.of(backlog) == Set.of([201, 503])
     expect saved.int_at("edits.size") == backlog.count(status => status == 201) + 1
   })
@@ -416,13 +417,11 @@ test "a member's backlog doesn't hold up another, and what waits too long isn't 
 test "anyone can list edits, oldest first, by status and in pages" with scenarios {
   with_layout(_ => {
     ann = sign_up("ann")
-    ids = ["base.0", "base.2", "base.1"].map(place => {
-      submit(ann, 1, [set_key(place, "x")]).text_at("id")
-    })
+    ids = ["base.0", "base.2", "base.1"].map(place => id_of(submit(ann, 1, [set_key(place, "x")])))
 
     expect anonymous().get("/edits").int_at("edits.size") == 3
-    expect anonymous().get("/edits/{ids[1]}").text_at("status") == "accepted"
-    expect anonymous().get("/edits/nothing").status() == 404
+    expect read_edit(ids[1]).text_at("status") == "accepted"
+    expect read_edit("nothing").status() == 404
 
     first = anonymous().get("/edits?status=held&limit=1")
     second = anonymous().get("/edits?status=held&limit=1&from={first.text_at("next")}")
@@ -444,7 +443,7 @@ test "whatever fails, an acknowledged edit is kept and a retry doesn't save it t
 
     saved = anonymous().get("/edits")
     for reply in replies {
-      if reply.end is :status(201) { expect saved.contains(reply.text_at("id")) }
+      if reply.end is :status(201) { expect saved.contains(id_of(reply)) }
     }
 
     expect current_version() == 1 + saved.int_at("edits.size")
@@ -460,13 +459,13 @@ test "whatever fails, an acknowledged edit is kept and a retry doesn't save it t
 test "only a maintainer can reject a held edit, and that's final" with scenarios {
   with_layout(olga => {
     ann = sign_up("ann")
-    path = submit_trap(ann)
-    expect ann.post("{path}/reject", `{}`).status() == 403
-    expect olga.post("{path}/reject", `{"note":"No way out"}`).text_at("status") == "rejected"
+    id = submit_trap(ann)
+    expect reject(ann, id).status() == 403
+    expect reject(olga, id, "No way out").text_at("status") == "rejected"
 
-    shown = anonymous().get(path)
+    shown = read_edit(id)
     expect shown.text_at("decision.by") == "olga" and shown.text_at("decision.note") == "No way out"
-    expect ann.post("{path}/withdraw", `{}`).text_at("error") == "not_held"
+    expect withdraw(ann, id).text_at("error") == "not_held"
     expect anonymous().get("/edits?status=held").int_at("edits.size") == 0
   })
 }
@@ -474,44 +473,41 @@ test "only a maintainer can reject a held edit, and that's final" with scenarios
 test "only its author can withdraw a held edit" with scenarios {
   with_layout(olga => {
     ann = sign_up("ann")
-    path = submit_trap(ann)
-    for other in [olga, sign_up("bob")] {
-      expect other.post("{path}/withdraw", `{}`).status() == 403
-    }
+    id = submit_trap(ann)
+    for other in [olga, sign_up("bob")] { expect withdraw(other, id).status() == 403 }
 
-    expect ann.post("{path}/withdraw", `{}`).text_at("status") == "withdrawn"
-    expect olga.post("{path}/reject", `{}`).text_at("error") == "not_held"
+    expect withdraw(ann, id).text_at("status") == "withdrawn"
+    expect reject(olga, id).text_at("error") == "not_held"
   })
 }
 
 test "a held edit is accepted only once it's been repaired" with scenarios {
   with_layout(olga => {
     ann = sign_up("ann")
-    path = submit_trap(ann)
-    refusal = olga.post("{path}/accept", `{"against":1}`)
+    id = submit_trap(ann)
+    refusal = accept(olga, id, against: 1)
     expect refusal.status() == 422 and refusal.int_at("flaws.trap.size") == 1
 
     repairs: List<Change> = [set_key("nav.2", "toggle:nav")]
-    body = json.object().put("against", 1).put("repairs", repairs).finish()
-    expect ann.post("{path}/accept", body).status() == 403
-    accepted = olga.post("{path}/accept", body)
+    expect accept(ann, id, against: 1, repairs: repairs).status() == 403
+    accepted = accept(olga, id, against: 1, repairs: repairs)
     expect accepted.int_at("version") == 2
     expect accepted.json_at("decision.settlement.repairs") == json.encode(repairs)
 
     expect anonymous().get("/layout").text_at("author") == "ann"
     expect current_layout() == changes.apply(first_layout(), repairs + [set_key("nav.4", "x")])
-    expect olga.post("{path}/reject", `{}`).text_at("error") == "not_held"
+    expect reject(olga, id).text_at("error") == "not_held"
   })
 }
 
 test "a held edit can be accepted as it is, once a later one has made it sound" with scenarios {
   with_layout(olga => {
     ann = sign_up("ann")
-    path = submit_trap(ann)
+    id = submit_trap(ann)
     _ = submit(ann, 1, [set_key("nav.2", "toggle:nav")])
-    expect olga.post("{path}/accept", `{"against":1}`).text_at("error") == "stale"
-    expect olga.post("{path}/accept", `{"against":3}`).text_at("field") == "against"
-    expect olga.post("{path}/accept", `{"against":2}`).int_at("version") == 3
+    expect accept(olga, id, against: 1).text_at("error") == "stale"
+    expect accept(olga, id, against: 3).text_at("field") == "against"
+    expect accept(olga, id, against: 2).int_at("version") == 3
   })
 }
 
@@ -520,11 +516,10 @@ test "a maintainer has to choose which side of a conflict to keep" with scenario
   with_layout(olga => {
     ann = sign_up("ann")
     _ = submit(ann, 1, [set_key("base.2", "x")])
-    id = submit(ann, 1, [set_key("base.2", "y"), set_key("nav.2", "z")]).text_at("id")
-    expect olga.post("/edits/{id}/accept", `{"against":2}`).text_at("error") == "conflicts"
+    id = id_of(submit(ann, 1, [set_key("base.2", "y"), set_key("nav.2", "z")]))
+    expect_refusal(accept(olga, id, against: 2), 409, "conflicts")
 
-    body = json.object().put("against", 2).put("keep", keep).finish()
-    expect olga.post("/edits/{id}/accept", body).status() == 200
+    expect accept(olga, id, against: 2, keep: keep).status() == 200
     expect current_layout()
       == changes.apply(first_layout(), [set_key("base.2", kept), set_key("nav.2", "z")])
   })
@@ -551,42 +546,38 @@ test "a conflict that arose after an edit was held is settled only if that's con
 
     // Another of its keys has changed since.
     expect_accepted(submit(ann, 1, [set_key("base.3", "x")]), 2)
-    first = submit(bob, 1, [set_key("base.3", "y"), set_key("num.1", "7")])
-    expect first.text_at("status") == "held" and first.int_at("hold.conflicts.size") == 1
+    held = submit(bob, 1, [set_key("base.3", "y"), set_key("num.1", "7")])
+    expect held.text_at("status") == "held" and held.int_at("hold.conflicts.size") == 1
+    first = id_of(held)
     expect_accepted(submit(ann, 2, [set_key("num.1", "2")]), 3)
-    expect_refusal(accept(olga, first, `{"against":3}`), 409, "conflicts")
+    expect_refusal(accept(olga, first, against: 3), 409, "conflicts")
     both = [conflict_at("base.3", "x", "y"), conflict_at("num.1", "2", "7")]
-    expect_new_conflicts(accept(olga, first, `{"against":3,"keep":"proposed"}`), both)
-    expect_new_conflicts(accept(olga, first, `{"against":3,"keep":"current"}`), both)
-    expect current_version() == 3 and shown_again(first).body == first.body
+    expect_new_conflicts(accept(olga, first, against: 3, keep: "proposed"), both)
+    expect_new_conflicts(accept(olga, first, against: 3, keep: "current"), both)
+    expect current_version() == 3 and read_edit(first).body == held.body
 
     // Confirming skips no other refusal, and leaves the hold as it was.
-    expect_refusal(
-      accept(olga, first, `{"against":2,"keep":"proposed","confirm":true}`),
-      409,
-      "stale",
-    )
-    expect_refusal(accept(olga, first, `{"against":3,"confirm":true}`), 409, "conflicts")
-    confirmed = accept(olga, first, `{"against":3,"keep":"proposed","confirm":true}`)
-    expect confirmed.int_at("version") == 4 and confirmed.json_at("hold") == first.json_at("hold")
+    expect_refusal(accept(olga, first, against: 2, keep: "proposed", confirm: true), 409, "stale")
+    expect_refusal(accept(olga, first, against: 3, confirm: true), 409, "conflicts")
+    confirmed = accept(olga, first, against: 3, keep: "proposed", confirm: true)
+    expect confirmed.int_at("version") == 4 and confirmed.json_at("hold") == held.json_at("hold")
     expect current_layout() == layout_of("ab1", ["base hold:num a b y", "num _ 7 1 _"])
 
     // The key that its hold lists has changed again.
     expect_accepted(submit(ann, 4, [set_key("base.3", "d")]), 5)
-    second = submit(bob, 4, [set_key("base.3", "e")])
+    second = id_of(submit(bob, 4, [set_key("base.3", "e")]))
     expect_accepted(submit(ann, 5, [set_key("base.3", "f")]), 6)
     kill()
     start([])
-    refusal = accept(olga, second, `{"against":6,"keep":"proposed"}`)
+    refusal = accept(olga, second, against: 6, keep: "proposed")
     expect_new_conflicts(refusal, [conflict_at("base.3", "f", "e")])
-    expect accept(olga, second, `{"against":6,"keep":"proposed","confirm":true}`).int_at("version")
-      == 7
+    expect accept(olga, second, against: 6, keep: "proposed", confirm: true).int_at("version") == 7
 
     // Only a key that it leaves alone has changed.
     expect_accepted(submit(ann, 7, [set_key("base.3", "g")]), 8)
-    third = submit(bob, 7, [set_key("base.3", "h")])
+    third = id_of(submit(bob, 7, [set_key("base.3", "h")]))
     expect_accepted(submit(ann, 8, [set_key("num.3", "3")]), 9)
-    expect accept(olga, third, `{"against":9,"keep":"proposed"}`).int_at("version") == 10
+    expect accept(olga, third, against: 9, keep: "proposed").int_at("version") == 10
     expect current_layout() == layout_of("ab1", ["base hold:num a b h", "num _ 7 1 3"])
   })
 }
@@ -600,16 +591,17 @@ test "a new conflict in the order is refused before a flaw is, and can be confir
     expect held.json_at("hold.conflicts") == "[]"
     expect_accepted(submit(olga, 1, [reorder("base y x z")]), 2)
 
-    retrying = olga.with_header("idempotency-key", "accept")
-    refusal = accept(retrying, held, `{"against":2,"keep":"proposed"}`)
+    (retrying, id) = (olga.with_header("idempotency-key", "accept"), id_of(held))
+    refusal = accept(retrying, id, against: 2, keep: "proposed")
     order = OrderConflict { current: ["base", "y", "x", "z"], proposed: ["base", "z", "y", "x"] }
     expect_new_conflicts(refusal, [:order(order)])
     expect unexplained([refusal]) == []
 
-    confirmed = `{"against":2,"keep":"proposed","confirm":true`
-    expect accept(retrying, held, confirmed + "\}").text_at("error") == "unsound"
-    repairs = `,"repairs":[` + json.encode(set_key("base.0", "a")) + "]\}"
-    expect accept(retrying, held, confirmed + repairs).int_at("version") == 3
+    confirmed = accept(retrying, id, against: 2, keep: "proposed", confirm: true)
+    expect_refusal(confirmed, 422, "unsound")
+    repairs: List<Change> = [set_key("base.0", "a")]
+    repaired = accept(retrying, id, against: 2, keep: "proposed", confirm: true, repairs: repairs)
+    expect repaired.int_at("version") == 3
   })
 }
 
@@ -617,12 +609,11 @@ test "an edit that arrives with an acceptance is never overwritten by it" with s
   with_layout(olga => {
     ann = sign_up("ann")
     _ = submit(ann, 1, [set_key("base.2", "x")])
-    held = submit(ann, 1, [set_key("base.2", "y"), set_key("nav.0", "y")])
+    id = id_of(submit(ann, 1, [set_key("base.2", "y"), set_key("nav.0", "y")]))
     replies = simulate(only: [], () => {
       tasks.map_index(3, i => match i {
         0 => submit(ann, 2, [set_key("nav.0", "z")])
-        else =>
-          accept(olga, held, json.object().put("against", i + 1).put("keep", "proposed").finish())
+        else => accept(olga, id, against: i + 1, keep: "proposed")
       })
     })
 
@@ -635,12 +626,12 @@ test "an edit that arrives with an acceptance is never overwritten by it" with s
 test "of an acceptance and a withdrawal that arrive together, only one counts" with scenarios {
   with_layout(olga => {
     ann = sign_up("ann")
-    path = submit_trap(ann)
+    id = submit_trap(ann)
     _ = submit(ann, 1, [set_key("nav.2", "toggle:nav")])
     statuses = simulate(only: [], () => {
       tasks.map_index(2, i => match i {
-        0 => olga.post("{path}/accept", `{"against":2}`).status()
-        else => ann.post("{path}/withdraw", `{}`).status()
+        0 => accept(olga, id, against: 2).status()
+        else => withdraw(ann, id).status()
       })
     })
 
@@ -715,13 +706,13 @@ test "any edit and repairs that fit in their own requests can be previewed" with
     (edit_body, sent) = largest_body(`"title":"x","based_on":1,"changes":`, set_key("nav.4", "x"))
     (accept_body, repairs) = largest_body(`"against":1,"repairs":`, set_key("nav.2", "toggle:nav"))
     expect olga.post("/edits", edit_body + " ").status() == 413
-    path = "/edits/{olga.post("/edits", edit_body).text_at("id")}/accept"
+    id = id_of(olga.post("/edits", edit_body))
 
     shown =
       olga.post("/preview", `{"based_on":1,"changes":` + sent + `,"repairs":` + repairs + "\}")
     expect shown.status() == 200
-    expect olga.post(path, accept_body + " ").status() == 413
-    expect olga.post(path, accept_body).status() == 200
+    expect olga.post("/edits/{id}/accept", accept_body + " ").status() == 413
+    expect olga.post("/edits/{id}/accept", accept_body).status() == 200
     expect shown.json_at("layout") == json.encode(current_layout())
   })
 }
@@ -735,12 +726,12 @@ test "only the owner can appoint a maintainer, or dismiss one" with scenarios {
     expect olga.put("/maintainers/ann", "").status() == 204
     expect ann.put("/maintainers/bob", "").status() == 403
     expect olga.put("/maintainers/bob", "").status() == 204
-    expect bob.post("{first}/reject", `{}`).status() == 200
+    expect reject(bob, first).status() == 200
 
     for name in ["bob", "olga"] { expect ann.delete("/maintainers/{name}").status() == 403 }
     expect ann.put("/maintainers/olga", "").status() == 403
     expect olga.delete("/maintainers/bob").status() == 204
-    expect bob.post("{second}/reject", `{}`).status() == 403
+    expect reject(bob, second).status() == 403
   })
 }
 
@@ -917,10 +908,10 @@ test "stored edits with blank titles still open, and can be decided" with scenar
   scenarios.run(main_with_blank_titles, settings: first_owner, () => {
     olga = log_in("olga")
     for reply in [
-      anonymous().get("/edits/first"),
-      olga.post("/edits/first/accept", `{"against":1}`),
-      olga.post("/edits/second/reject", `{}`),
-      olga.post("/edits/third/withdraw", `{}`),
+      read_edit("first"),
+      accept(olga, "first", against: 1),
+      reject(olga, "second"),
+      withdraw(olga, "third"),
     ] {
       expect reply.status() == 200 and reply.text_at("title") == " "
       expect reply.json_at("undoes") == "null"
@@ -937,7 +928,7 @@ test "a start with a new name hands the server over, and no other start does" wi
   with_layout(olga => {
     (_, bob, cy) = (sign_up("ann"), sign_up("bob"), sign_up("cy"))
     _ = olga.put("/maintainers/bob", "")
-    path = submit_trap(cy)
+    id = submit_trap(cy)
     for name in ["cy", "CY", "bob", ""] {
       restart_as(name)
       expect listed_for(bob) == "bob olga*"
@@ -946,19 +937,19 @@ test "a start with a new name hands the server over, and no other start does" wi
     start(["OWNER_NAME=pia", "OWNER_PASSWORD=short"])
     expect listed_for(bob) == "bob olga*"
 
-    history = [path, "/versions/1"].map(it => anonymous().get(it).body)
+    stored = (read_edit(id).body, anonymous().get("/versions/1").body)
     restart_as("pia")
     pia = log_in("pia")
     expect listed_for(pia) == "bob pia*"
-    expect olga.post("{path}/reject", `{}`).status() == 403
+    expect reject(olga, id).status() == 403
     expect put_layout(olga, 1, layout_of("x", ["base x"])).status() == 403
     expect olga.put("/maintainers/ann", "").status() == 403
-    expect [path, "/versions/1"].map(it => anonymous().get(it).body) == history
+    expect (read_edit(id).body, anonymous().get("/versions/1").body) == stored
 
     restart_as("olga")
     expect listed_for(pia) == "bob pia*"
     expect pia.put("/maintainers/olga", "").status() == 204
-    expect olga.post("{path}/reject", `{}`).status() == 200
+    expect reject(olga, id).status() == 200
     expect olga.delete("/maintainers/bob").status() == 403
     expect listed_for(olga) == "bob olga pia*"
   })
@@ -1001,12 +992,12 @@ fn expect_rights(ranks: Map<Text, Rank>, clients: Map<Text, TestClient>) {
   })
 
   for name, client in clients {
-    (path, decides) = (submit_trap(client), ranks[name] is not :member)
+    (id, decides) = (submit_trap(client), ranks[name] is not :member)
     statuses = [
       put_layout(client, 1, first_layout()).status(),
-      client.post("{path}/accept", `{"against":1}`).status(),
-      client.post("{path}/reject", `{}`).status(),
-      client.post("{path}/withdraw", `{}`).status(),
+      accept(client, id, against: 1).status(),
+      reject(client, id).status(),
+      withdraw(client, id).status(),
       client.get("/maintainers").status(),
     ]
 
@@ -1068,9 +1059,9 @@ test "a refused withdrawal, appointment or dismissal says who may do it" with sc
   with_layout(olga => {
     (ann, bob, cy) = (sign_up("ann"), sign_up("bob"), sign_up("cy"))
     for name in ["ann", "bob"] { _ = olga.put("/maintainers/{name}", "") }
-    path = submit_trap(cy)
-    expect_refusal(bob.post("{path}/withdraw", `{}`), 403, "not_allowed", "only its author may")
-    expect anonymous().get(path).text_at("status") == "held"
+    id = submit_trap(cy)
+    expect_refusal(withdraw(bob, id), 403, "not_allowed", "only its author may")
+    expect read_edit(id).text_at("status") == "held"
 
     for (method, verb) in [("PUT", "appoint"), ("DELETE", "dismiss")] {
       words = "only the owner may {verb}"
@@ -1115,10 +1106,10 @@ test "a login or a join that can't be read is told what's wrong with it" with sc
 test "whoever is refused, by whichever route, is told more than a code" with scenarios {
   with_layout(olga => {
     (ann, bob) = (sign_up("ann"), sign_up("bob"))
-    path = submit_trap(sign_up("cy"))
+    id = submit_trap(sign_up("cy"))
     paths = ["/join", "/login", "/layout", "/versions/9", "/edits", "/preview", "/maintainers"]
       + ["olga", "ann", "nobody"].map(name => "/maintainers/{name}")
-      + ["undo", "withdraw", "accept", "reject"].map(verb => "{path}/{verb}")
+      + ["undo", "withdraw", "accept", "reject"].map(verb => "/edits/{id}/{verb}")
     bodies = [
       "",
       `{}`,
@@ -1153,7 +1144,7 @@ fn damaged(edit rng: random.Rng, body: Str) -> Text {
 test "whichever route gets a damaged body says what's wrong with it" (seed: u64) with scenarios {
   set_time_limit(120s)
   with_layout(olga => {
-    held = submit_trap(olga)
+    id = submit_trap(olga)
     sent = `"based_on":1,"changes":[` + json.encode(set_key("nav.0", "x")) + "]\}"
     requests: List<(Text, Text, Text)> = [
       ("POST", "/login", `{"name":"olga","password":"olga password"}`),
@@ -1161,10 +1152,10 @@ test "whichever route gets a damaged body says what's wrong with it" (seed: u64)
       ("PUT", "/layout", json.object().put("based_on", 0).put("layout", first_layout()).finish()),
       ("POST", "/preview", "\{" + sent),
       ("POST", "/edits", `{"title":"x",` + sent),
-      ("POST", "{held}/undo", `{"title":"x"}`),
-      ("POST", "{held}/accept", `{"against":1,"keep":"current","confirm":true}`),
-      ("POST", "{held}/reject", `{"note":"x"}`),
-      ("POST", "{held}/withdraw", `{"note":"x"}`),
+      ("POST", "/edits/{id}/undo", `{"title":"x"}`),
+      ("POST", "/edits/{id}/accept", `{"against":1,"keep":"current","confirm":true}`),
+      ("POST", "/edits/{id}/reject", `{"note":"x"}`),
+      ("POST", "/edits/{id}/withdraw", `{"note":"x"}`),
     ]
 
     var rng = random.new(seed)
@@ -1223,13 +1214,13 @@ test "a maintainer who is dismissed while they wait their turn is told more than
 test "a member can have 20 held edits, and still send one that's accepted" with scenarios {
   with_layout(_ => {
     ann = sign_up("ann")
-    paths = List.filled_by(20, _ => submit_trap(ann))
+    ids = List.filled_by(20, _ => submit_trap(ann))
     refusal = submit(ann, 1, [set_key("nav.4", "x")])
     expect refusal.status() == 409 and refusal.contains("20 held edits")
     expect submit(ann, 1, [set_key("base.2", "x")]).text_at("status") == "accepted"
     _ = submit_trap(sign_up("bob"))
 
-    _ = ann.post("{paths[0]}/withdraw", `{}`)
+    _ = withdraw(ann, ids[0])
     _ = submit_trap(ann)
   })
 }
@@ -1294,7 +1285,7 @@ test "whatever makes them large, a member's edits take up to 20 MB a day" with s
       kept += kept_for(reply)
       expect kept <= 20_000_000
       if bulk is :withdrawn_changes {
-        expect ann.post("/edits/{reply.text_at("id")}/withdraw", `{}`).status() == 200
+        expect withdraw(ann, id_of(reply)).status() == 200
       } else {
         version += 1
       }
@@ -1322,12 +1313,11 @@ test "a hold can be ended when its author has no room left" with scenarios {
       == 201 {}
 
     repairs = padding + [set_key("nav.2", "toggle:nav")]
-    body = json.object().put("against", current_version()).put("repairs", repairs).finish()
-    expect olga.post("{first}/accept", body).status() == 200
+    expect accept(olga, first, against: current_version(), repairs: repairs).status() == 200
     expect submit(ann, 1, [set_key("base.2", "x")]).contains("20 MB")
-    expect ann.post("{first}/undo", `{"title":"An undo"}`).contains("20 MB")
-    expect olga.post("{second}/reject", `{}`).status() == 200
-    expect ann.post("{third}/withdraw", `{}`).status() == 200
+    expect undo(ann, first).contains("20 MB")
+    expect reject(olga, second).status() == 200
+    expect withdraw(ann, third).status() == 200
   })
 }
 
@@ -1362,25 +1352,25 @@ test "members undo swaps, undos, reorders and repairs, one after another" with s
     // An undo is a new edit in its sender's name.
     swapped = submit(ann, 1, [swap_keys("base.1", "base.2")])
     expect_accepted(swapped, 2)
-    put_back = undo(bob, swapped, "Put a back")
+    put_back = undo(bob, id_of(swapped), "Put a back")
     expect_accepted(put_back, 3)
     expect put_back.text_at("title") == "Put a back" and put_back.text_at("author") == "bob"
-    expect put_back.text_at("undoes") == swapped.text_at("id")
+    expect put_back.text_at("undoes") == id_of(swapped)
     expect changes_of(put_back) == [set_key("base.1", "a"), set_key("base.2", "b")]
     expect anonymous().get("/versions/3").text_at("author") == "bob"
     expect layout_at(3) == layout_at(1)
-    expect shown_again(swapped).body == swapped.body and swapped.json_at("undoes") == "null"
+    expect read_edit(id_of(swapped)).body == swapped.body and swapped.json_at("undoes") == "null"
 
     // Sending it twice does nothing, and it can be undone itself.
-    expect_refusal(undo(bob, swapped), 409, "no_effect")
-    expect_accepted(undo(ann, put_back), 4)
+    expect_refusal(undo(bob, id_of(swapped)), 409, "no_effect")
+    expect_accepted(undo(ann, id_of(put_back)), 4)
     expect layout_at(4) == layout_at(2)
 
     // It takes a reorder back, and keeps what came later.
     reordered = submit(ann, 4, [reorder("base sym num")])
     expect_accepted(reordered, 5)
     expect_accepted(submit(bob, 5, [set_key("base.3", "d")]), 6)
-    order_back = undo(ann, reordered)
+    order_back = undo(ann, id_of(reordered))
     expect_accepted(order_back, 7)
     expect changes_of(order_back) == [reorder("base num sym")]
     expect layout_at(7) == layout_of("ab1", ["base hold:num b a d", "num _ _ 1 _", "sym _ _ _ _"])
@@ -1389,33 +1379,32 @@ test "members undo swaps, undos, reorders and repairs, one after another" with s
     blocked = submit(ann, 7, [set_key("num.2", "#")])
     expect blocked.text_at("status") == "held"
     expect blocked.json_at("hold.flaws.unreachable") == `["1"]`
-    expect_refusal(undo(bob, blocked), 409, "not_accepted")
-    repairs: List<Change> = [set_key("num.3", "1")]
-    body = json.object().put("against", 7).put("repairs", repairs).finish()
-    expect olga.post("/edits/{blocked.text_at("id")}/accept", body).int_at("version") == 8
+    expect_refusal(undo(bob, id_of(blocked)), 409, "not_accepted")
+    repaired = accept(olga, id_of(blocked), against: 7, repairs: [set_key("num.3", "1")])
+    expect repaired.int_at("version") == 8
     kill()
     start([])
-    expect_accepted(undo(bob, blocked), 9)
+    expect_accepted(undo(bob, id_of(blocked)), 9)
     expect layout_at(9) == layout_at(7)
-    expect shown_again(put_back).text_at("undoes") == swapped.text_at("id")
+    expect read_edit(id_of(put_back)).text_at("undoes") == id_of(swapped)
 
     // It's held if it would lose a character.
     doubled = submit(ann, 9, [set_key("num.1", "1")])
     expect_accepted(doubled, 10)
     expect_accepted(submit(bob, 10, [set_key("num.2", "2")]), 11)
-    held = undo(ann, doubled)
+    held = undo(ann, id_of(doubled))
     expect held.status() == 201 and held.text_at("status") == "held" and current_version() == 11
     expect held.json_at("hold.flaws.unreachable") == `["1"]`
     expect held.json_at("hold.conflicts") == "[]"
 
     // A refused undo saves nothing.
     listed = anonymous().get("/edits").body
-    expect ann.post("/edits/nothing/undo", `{"title":"An undo"}`).status() == 404
-    expect undo(anonymous(), swapped).status() == 401
-    expect undo(ann, swapped, " ").status() == 400
+    expect undo(ann, "nothing").status() == 404
+    expect undo(anonymous(), id_of(swapped)).status() == 401
+    expect undo(ann, id_of(swapped), " ").status() == 400
     without_sym = layout_of("ab1", ["base hold:num b a d", "num _ 1 2 _"])
     expect put_layout(olga, 11, without_sym).int_at("version") == 12
-    expect_refusal(undo(ann, swapped), 409, "reshaped")
+    expect_refusal(undo(ann, id_of(swapped)), 409, "reshaped")
     expect anonymous().get("/edits").body == listed
   })
 }
@@ -1425,7 +1414,7 @@ test "an undo is held if it would overwrite a later change, even one that was ta
   later: List<Text> = each(["y"], ["y", "x"])
   with_layout(olga => {
     ann = sign_up("ann")
-    named = submit(ann, 1, [set_key("base.2", "x"), reorder("base nav num")])
+    named = id_of(submit(ann, 1, [set_key("base.2", "x"), reorder("base nav num")]))
     for meaning in later {
       _ = submit(olga, current_version(), [set_key("base.2", meaning)])
     }
@@ -1435,9 +1424,7 @@ test "an undo is held if it would overwrite a later change, even one that was ta
     expect held.int_at("based_on") == 2 and held.int_at("hold.conflicts.size") == 1
     expect held.text_at("hold.conflicts.0.proposed") == "c"
 
-    body = json.object().put("against", against).put("keep", "current").finish()
-    accepted = olga.post("/edits/{held.text_at("id")}/accept", body)
-    expect accepted.text_at("undoes") == named.text_at("id")
+    expect accept(olga, id_of(held), against, keep: "current").text_at("undoes") == named
     expect current_layout()
       == changes.apply(first_layout(), [set_key("base.2", later[later.size - 1])])
   })
@@ -1448,30 +1435,32 @@ test "an undo leaves alone what the named edit asked for, but found already done
     ann = sign_up("ann")
     shared_changes: List<Change> = [set_key("base.2", "x"), reorder("base nav num")]
     _ = submit(olga, 1, shared_changes)
-    reply = undo(ann, submit(ann, 1, shared_changes + [set_key("nav.0", "y")]))
+    reply = undo(ann, id_of(submit(ann, 1, shared_changes + [set_key("nav.0", "y")])))
     expect changes_of(reply) == [set_key("nav.0", "<")] and current_layout() == layout_at(2)
   })
 }
 
 test "a rejected or withdrawn edit can't be undone" with scenarios {
-  verb = each("reject", "withdraw")
+  is_rejected = each(true, false)
   with_layout(olga => {
-    closed = olga.post("{submit_trap(olga)}/{verb}", `{}`)
-    expect_refusal(undo(olga, closed), 409, "not_accepted")
+    id = submit_trap(olga)
+    closed = if is_rejected { reject(olga, id) } else { withdraw(olga, id) }
+    expect closed.status() == 200
+    expect_refusal(undo(olga, id), 409, "not_accepted")
     expect anonymous().get("/edits").int_at("edits.size") == 1
   })
 }
 
 test "an undo's body has only a title, under the rules for any new edit's" with scenarios {
   with_layout(olga => {
-    named = submit(olga, 1, [set_key("base.2", "x")])
+    named = id_of(submit(olga, 1, [set_key("base.2", "x")]))
     for title in ["", "\u{200b}", "x".repeat(201)] {
       refusal = undo(olga, named, title)
       expect refusal.status() == 400 and refusal.text_at("field") == "title"
     }
 
     for body in [`{}`, `{"title":"x","based_on":2}`] {
-      expect olga.post("/edits/{named.text_at("id")}/undo", body).status() == 400
+      expect olga.post("/edits/{named}/undo", body).status() == 400
     }
 
     expect undo(olga, named, "x".pad_start(200)).text_at("title") == "x".pad_start(200)
@@ -1480,8 +1469,8 @@ test "an undo's body has only a title, under the rules for any new edit's" with 
 
 test "undos count toward a member's held edits and reviews" with scenarios {
   with_layout(olga => {
-    (ann, named) = (sign_up("ann"), submit(olga, 1, [set_key("base.2", "x")]))
-    later = submit(olga, 2, [set_key("base.2", "y")])
+    (ann, named) = (sign_up("ann"), id_of(submit(olga, 1, [set_key("base.2", "x")])))
+    later = id_of(submit(olga, 2, [set_key("base.2", "y")]))
     for _ in 0..20 { expect undo(ann, named).text_at("status") == "held" }
     expect undo(ann, named).contains("20 held edits")
 
@@ -1498,7 +1487,7 @@ test "of two undos that arrive with another edit, one counts, and that edit is k
     with scenarios {
   with_layout(olga => {
     (members, change) = ([sign_up("ann"), sign_up("bob")], set_key("nav.0", "y"))
-    named = submit(olga, 1, [set_key("base.2", "x")])
+    named = id_of(submit(olga, 1, [set_key("base.2", "x")]))
     statuses = simulate(only: [], () => {
       tasks.map_index(3, i => match i {
         2 => submit(olga, 2, [change]).status()
@@ -1514,7 +1503,7 @@ test "of two undos that arrive with another edit, one counts, and that edit is k
 test "whatever fails, an acknowledged undo is kept and a retry doesn't save it twice"
     with scenarios {
   with_layout(olga => {
-    named = submit(olga, 1, [set_key("base.2", "x")])
+    named = id_of(submit(olga, 1, [set_key("base.2", "x")]))
     retrying = olga.with_header("idempotency-key", "undo")
     first = simulate(() => undo(retrying, named))
 
@@ -1537,7 +1526,7 @@ test "an edit that changed every key of the largest layout, and its order, can b
       List.filled_by(64, i => swap_keys("{name}.{2 * i}", "{name}.{2 * i + 1}"))
     })
 
-    named = submit(olga, 2, swaps + [reorder("l0 " + names[1..].reversed().join(" "))])
+    named = id_of(submit(olga, 2, swaps + [reorder("l0 " + names[1..].reversed().join(" "))]))
     list = changes_of(undo(olga, named))
     expect list.size == 2_049 and current_layout() == largest
 
@@ -1548,8 +1537,7 @@ test "an edit that changed every key of the largest layout, and its order, can b
     start([])
     shown = olga.post("/preview", json.object().put("based_on", 3).put("changes", list).finish())
     expect shown.json_at("conflicts") == held.json_at("hold.conflicts")
-    path = "/edits/{held.text_at("id")}/accept"
-    expect olga.post(path, `{"against":5,"keep":"proposed"}`).status() == 200
+    expect accept(olga, id_of(held), against: 5, keep: "proposed").status() == 200
     expect current_layout() == largest
 
     // Nothing else may be that long.
@@ -1581,14 +1569,12 @@ fn set_up_member(name: Str) -> Customer {
   _ = submit(member, current_version(), list)
 
   // Once the first layout is back, this undo conflicts with it, so it can be sent again too.
-  _ = undo(member, submit(member, current_version(), [set_key("base.2", "y")]))
+  _ = undo(member, id_of(submit(member, current_version(), [set_key("base.2", "y")])))
 
-  _ = member.post("{submit_trap(member, current_version())}/withdraw", `{}`)
-  _ = olga.post("{submit_trap(member, current_version())}/reject", `{"note":"No"}`)
-
-  repairs: List<Change> = [set_key("nav.2", "toggle:nav")]
-  body = json.object().put("against", current_version()).put("repairs", repairs).finish()
-  _ = olga.post("{submit_trap(member, current_version())}/accept", body)
+  against = current_version()
+  _ = withdraw(member, submit_trap(member, against))
+  _ = reject(olga, submit_trap(member, against), "No")
+  _ = accept(olga, submit_trap(member, against), against, repairs: [set_key("nav.2", "toggle:nav")])
   _ = put_layout(olga, current_version(), first_layout())
   _ = submit_trap(member, current_version())
   _ = olga.put("/maintainers/{name}", "")
@@ -1667,12 +1653,12 @@ fn expect_sent(edit plain: History, sent: Edit, reply: Reply) {
   }
 
   expect reply.text_at("status") == saved.status
-  plain.edits.push(Edit { ..saved, id: reply.text_at("id") })
+  plain.edits.push(Edit { ..saved, id: id_of(reply) })
 }
 
 fn undo_in_both(edit plain: History, bob: TestClient, at: Size) {
   named = plain.edits[at]
-  reply = bob.post("/edits/{named.id}/undo", `{"title":"An undo"}`)
+  reply = undo(bob, named.id)
   based_on = named.version else return expect_refusal(reply, 409, "not_accepted")
   if based_on == plain.versions.size {
     expect current_layout() == plain.versions[based_on - 2].layout
@@ -1685,7 +1671,6 @@ fn undo_in_both(edit plain: History, bob: TestClient, at: Size) {
 
 data Choice is json.Json { keep: Side?, repairs: List<Change> }
 data Trial is json.Json { based_on: Int, changes: List<Change>, choice: format.Flat<Choice> }
-data Acceptance is json.Json { against: Int, confirm: Bool, choice: format.Flat<Choice> }
 
 // A maintainer previews an edit, and then tries to accept it.
 fn accept_in_both(edit plain: History, olga: TestClient, at: Size, choice: Choice, confirm: Bool) {
@@ -1703,12 +1688,7 @@ fn accept_in_both(edit plain: History, olga: TestClient, at: Size, choice: Choic
   expect_same_flaws(shown.json_at("flaws"), outcome)
   if outcome.is_sound() { expect_sequences(shown.json_at("sequences"), outcome.layout) }
 
-  reply = olga.post("/edits/{sent.id}/accept", json.encode(Acceptance {
-    against,
-    confirm,
-    choice: format.Flat(choice),
-  }))
-
+  reply = accept(olga, sent.id, against, choice.keep?.name, confirm, choice.repairs)
   if sent.status != "held" {
     expect reply.text_at("error") == "not_held"
   } else if choice.keep is none and not outcome.conflicts.is_empty() {
@@ -1726,8 +1706,9 @@ fn accept_in_both(edit plain: History, olga: TestClient, at: Size, choice: Choic
   }
 }
 
-fn close_in_both(edit plain: History, client: TestClient, at: Size, verb: Str, status: Str) {
-  reply = client.post("/edits/{plain.edits[at].id}/{verb}", `{}`)
+fn close_in_both(edit plain: History, client: TestClient, at: Size, status: Str) {
+  id = plain.edits[at].id
+  reply = if status == "rejected" { reject(client, id) } else { withdraw(client, id) }
   expect reply.status() == if plain.edits[at].status == "held" { 200 } else { 409 }
   if reply.status() == 200 { plain.edits[at].status = status }
 }
@@ -1743,7 +1724,7 @@ fn expect_history(plain: History) {
 
   expect anonymous().get("/edits").int_at("edits.size") == plain.edits.size
   for sent in plain.edits {
-    shown = anonymous().get("/edits/{sent.id}")
+    shown = read_edit(sent.id)
     expect shown.text_at("status") == sent.status
       and shown.json_at("version") == json.encode(sent.version)
       and shown.json_at("undoes") == json.encode(sent.undoes)
@@ -1791,10 +1772,10 @@ test "the server agrees with a plain model of edits and decisions" (seed: u64) w
       }
 
       match rng.below(8) {
-        0 => close_in_both(edit plain, olga, at, "reject", "rejected")
+        0 => close_in_both(edit plain, olga, at, "rejected")
         1 => {
           author = if plain.edits[at].author == "bob" { bob } else { ann }
-          close_in_both(edit plain, author, at, "withdraw", "withdrawn")
+          close_in_both(edit plain, author, at, "withdrawn")
         }
         else => {
           keep = Side.all.get(rng.below(3))
@@ -1873,7 +1854,7 @@ test "an acceptance that isn't confirmed overwrites only what its hold lists" (s
       sent = plain.edits[at]
       lost = earlier.overwritten(sent.based_on, current_layout())
       expect confirm or lost.all(it => sent.listed.has(it))
-      close_in_both(edit plain, olga, at, "reject", "rejected")
+      close_in_both(edit plain, olga, at, "rejected")
     }
   })
 }

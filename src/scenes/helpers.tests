@@ -1,5 +1,5 @@
 // What the scenes share: a first layout, the requests that members send, and checks of the replies.
-import json
+import json { Json }
 import server/scenarios { Reply, TestClient, anonymous, as_user }
 import ../changes { Change }
 import ../layout { Layout }
@@ -48,24 +48,44 @@ pub fn submit(
   client.post("/edits", body.finish())
 }
 
-// Sends an edit that makes a trap, and returns its path.
+// The helpers below name an edit by its id.
+pub fn id_of(reply: Reply) -> Text { reply.text_at("id") }
+
+// Sends an edit that makes a trap, and returns its id.
 pub fn submit_trap(client: TestClient, based_on: Int = 1) -> Text {
   reply = submit(client, based_on, [set_key("nav.4", "x")])
   expect reply.text_at("status") == "held"
-  "/edits/{reply.text_at("id")}"
+  id_of(reply)
 }
 
-// Accepts the edit that a reply shows.
-pub fn accept(client: TestClient, held: Reply, body: Str) -> Reply {
-  client.post("/edits/{held.text_at("id")}/accept", body)
+pub fn read_edit(id: Str) -> Reply { anonymous().get("/edits/{id}") }
+
+// A field that's none isn't sent, so the server's default is used.
+data Acceptance is Json { against: Int, keep: Text?, confirm: Bool?, repairs: List<Change>? }
+data Remark is Json { note: Text? }
+
+pub fn accept(
+  client: TestClient,
+  id: Str,
+  against: Int,
+  keep: Text? = none,
+  confirm: Bool? = none,
+  repairs: List<Change>? = none,
+) -> Reply {
+  client.post("/edits/{id}/accept", json.encode(Acceptance { against, keep, confirm, repairs }))
 }
 
-// Undoes the edit that a reply shows.
-pub fn undo(client: TestClient, named: Reply, title: Str = "An undo") -> Reply {
-  client.post("/edits/{named.text_at("id")}/undo", json.object().put("title", title).finish())
+pub fn reject(client: TestClient, id: Str, note: Text? = none) -> Reply {
+  client.post("/edits/{id}/reject", json.encode(Remark { note }))
 }
 
-pub fn shown_again(named: Reply) -> Reply { anonymous().get("/edits/{named.text_at("id")}") }
+pub fn withdraw(client: TestClient, id: Str, note: Text? = none) -> Reply {
+  client.post("/edits/{id}/withdraw", json.encode(Remark { note }))
+}
+
+pub fn undo(client: TestClient, id: Str, title: Str = "An undo") -> Reply {
+  client.post("/edits/{id}/undo", json.object().put("title", title).finish())
+}
 
 pub fn expect_accepted(reply: Reply, version: Int) {
   expect reply.status() == 201 and reply.text_at("status") == "accepted"
