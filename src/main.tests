@@ -1,6 +1,5 @@
 // These tests run the real server on a simulated network, disk and clock.
 import bytes
-import format
 import json
 import random
 import tasks
@@ -20,6 +19,7 @@ import ./model
 import ./samples {
   layout_of, meaning_of, place_of, reorder, set_key, small_changes, steps_of, swap_keys,
 }
+import ./scenes/helpers
 import ./scenes/helpers {
   accept, current_layout, current_version, expect_accepted, expect_refusal, first_layout, log_in,
   put_layout, send_login, id_of, read_edit, reject, withdraw, sign_up, submit, submit_trap, undo,
@@ -226,9 +226,8 @@ test "a conflict between a one-shot and a dual-role key is settled after a resta
     kill()
     start([])
     repairs: List<Change> = [set_key("num.2", "1")]
-    expect accept(olga, id_of(held), against: 2, keep: "proposed", repairs: repairs)
-        .int_at("version")
-      == 3
+    accepted = accept(olga, id_of(held), against: 2, keep: "proposed", repairs: repairs)
+    expect accepted.int_at("version") == 3
     expect current_layout() == layout_of("a 1", ["base dual:num:: a ␣", "num 1 _ 1"])
     expect_steps('1', "+0 2")
   })
@@ -314,8 +313,7 @@ test "a preview and an acceptance have time to explore that many combinations" w
     blocks = List.filled_by(14, i => set_key("base.{i}", "#"))
     _ = put_layout(olga, 0, changes.apply(layout, blocks))
 
-    trial = json.object().put("based_on", 1).put("changes", repairs).finish()
-    expect olga.post("/preview", trial).json_at("flaws") == "null"
+    expect helpers.preview(olga, 1, repairs).json_at("flaws") == "null"
 
     held = submit(olga, 1, [set_key("base.0", "toggle:l0"), set_key("l0.0", "#")])
     accepted = accept(olga, id_of(held), against: 1, repairs: repairs + [set_key("l0.0", "_")])
@@ -646,13 +644,11 @@ test "a preview shows the merge with the current version, and saves nothing" wit
     _ = submit(ann, 1, [swap_keys("base.2", "base.3")])
 
     list: List<Change> = [swap_keys("num.0", "num.2")]
-    flawed = ann.post("/preview", json.object().put("based_on", 1).put("changes", list).finish())
+    flawed = helpers.preview(ann, 1, list)
     expect flawed.int_at("against") == 2 and flawed.json_at("flaws.unreachable") == `["1"]`
     expect flawed.json_at("sequences") == "null"
 
-    repairs: List<Change> = [set_key("nav.0", "1")]
-    body = json.object().put("based_on", 1).put("changes", list).put("repairs", repairs).finish()
-    repaired = ann.post("/preview", body)
+    repaired = helpers.preview(ann, 1, list, repairs: [set_key("nav.0", "1")])
     expect repaired.json_at("flaws") == "null" and repaired.int_at("sequences.size") == 4
     expect repaired.text_at("layout.layers.2.keys.0") == "1"
 
@@ -663,18 +659,18 @@ test "a preview shows the merge with the current version, and saves nothing" wit
 test "a member's previews wait for each other for about 25 seconds, and hold up nothing else"
     with scenarios {
   with_layout(_ => {
-    (ann, bob, body) = (sign_up("ann"), sign_up("bob"), `{"based_on":1,"changes":[]}`)
+    (ann, bob) = (sign_up("ann"), sign_up("bob"))
 
     // The first takes 40 seconds, and the last is sent 20 seconds into those.
     started = Clock.monotonic()
     outcomes = tasks.map_index(6, i => {
       wait([0s, 1s, 2s, 2s, 2s, 20s][i])
       reply = match i {
-        0 => ann.with_slow_body(40s).post("/preview", body)
-        2 => bob.post("/preview", body)
+        0 => helpers.preview(ann.with_slow_body(40s), 1, [])
+        2 => helpers.preview(bob, 1, [])
         3 => submit(bob, 1, [set_key("nav.0", "x")])
         4 => submit(ann, 1, [set_key("nav.1", "y")])
-        else => ann.post("/preview", body)
+        else => helpers.preview(ann, 1, [])
       }
 
       if reply.status() == 503 { expect_refusal(reply, 503, "busy", "other requests") }
@@ -690,8 +686,7 @@ test "the most swaps can be previewed with the most repairs" with scenarios {
     name = "x".repeat(32)
     _ = put_layout(olga, 1, layout_of("", ["{name} a b"]))
     list = List.filled(2_048, swap_keys("{name}.0", "{name}.1"))
-    body = json.object().put("based_on", 2).put("changes", list).put("repairs", list).finish()
-    expect olga.post("/preview", body).status() == 200
+    expect helpers.preview(olga, 2, list, repairs: list).status() == 200
   })
 }
 
@@ -1067,12 +1062,8 @@ test "a refused withdrawal, appointment or dismissal says who may do it" with sc
       words = "only the owner may {verb}"
       expect_refusal(ann.call(method, "/maintainers/bob", ""), 403, "outranked", words)
       expect_refusal(cy.call(method, "/maintainers/bob", ""), 403, "forbidden", words)
-      expect_refusal(
-        olga.call(method, "/maintainers/olga", ""),
-        403,
-        "outranked",
-        "{verb} an owner",
-      )
+      of_owner = olga.call(method, "/maintainers/olga", "")
+      expect_refusal(of_owner, 403, "outranked", "{verb} an owner")
     }
   })
 }
@@ -1227,11 +1218,11 @@ test "a member can have 20 held edits, and still send one that's accepted" with 
 
 test "a member can ask for 300 reviews an hour" with scenarios {
   with_layout(_ => {
-    (ann, body) = (sign_up("ann"), `{"based_on":1,"changes":[]}`)
-    for _ in 0..300 { expect ann.post("/preview", body).status() == 200 }
-    expect ann.post("/preview", body).status() == 429
+    ann = sign_up("ann")
+    for _ in 0..300 { expect helpers.preview(ann, 1, []).status() == 200 }
+    expect helpers.preview(ann, 1, []).status() == 429
     expect submit(ann, 1, [set_key("base.2", "x")]).status() == 429
-    expect sign_up("bob").post("/preview", body).status() == 200
+    expect helpers.preview(sign_up("bob"), 1, []).status() == 200
 
     wait(2h)
     expect submit(ann, 1, [set_key("base.2", "x")]).status() == 201
@@ -1474,9 +1465,7 @@ test "undos count toward a member's held edits and reviews" with scenarios {
     for _ in 0..20 { expect undo(ann, named).text_at("status") == "held" }
     expect undo(ann, named).contains("20 held edits")
 
-    for _ in 21..300 {
-      expect ann.post("/preview", `{"based_on":1,"changes":[]}`).status() == 200
-    }
+    for _ in 21..300 { expect helpers.preview(ann, 1, []).status() == 200 }
 
     expect undo(ann, later).status() == 429
     expect anonymous().get("/edits?status=held").int_at("edits.size") == 20
@@ -1535,7 +1524,7 @@ test "an edit that changed every key of the largest layout, and its order, can b
     held = undo(olga, named)
     kill()
     start([])
-    shown = olga.post("/preview", json.object().put("based_on", 3).put("changes", list).finish())
+    shown = helpers.preview(olga, 3, list)
     expect shown.json_at("conflicts") == held.json_at("hold.conflicts")
     expect accept(olga, id_of(held), against: 5, keep: "proposed").status() == 200
     expect current_layout() == largest
@@ -1543,8 +1532,7 @@ test "an edit that changed every key of the largest layout, and its order, can b
     // Nothing else may be that long.
     expect submit(olga, 3, list).text_at("field") == "changes"
     for other in [list[..2_048] + [list[0]], list[1..] + [list[2_048]], list + [list[2_048]]] {
-      body = json.object().put("based_on", 3).put("changes", other).finish()
-      expect olga.post("/preview", body).text_at("field") == "changes"
+      expect helpers.preview(olga, 3, other).text_at("field") == "changes"
     }
   })
 }
@@ -1557,12 +1545,7 @@ fn set_up_member(name: Str) -> Customer {
     swap_keys("num.0", "num.1"),
     reorder("base nav num"),
   ]
-  trial = json.object()
-    .put("based_on", current_version())
-    .put("changes", list)
-    .put("repairs", list)
-    .finish()
-  _ = member.post("/preview", trial)
+  _ = helpers.preview(member, current_version(), list, repairs: list)
 
   // The first is held, so it can be sent again. The second would then have no effect.
   _ = submit(member, current_version(), list + [set_key("nav.4", "x")])
@@ -1669,19 +1652,13 @@ fn undo_in_both(edit plain: History, bob: TestClient, at: Size) {
   expect_sent(edit plain, sent, reply)
 }
 
-data Choice is json.Json { keep: Side?, repairs: List<Change> }
-data Trial is json.Json { based_on: Int, changes: List<Change>, choice: format.Flat<Choice> }
+data Choice { keep: Side?, repairs: List<Change> }
 
 // A maintainer previews an edit, and then tries to accept it.
 fn accept_in_both(edit plain: History, olga: TestClient, at: Size, choice: Choice, confirm: Bool) {
   sent = plain.edits[at]
   (against, outcome) = (plain.versions.size, plain.outcome(sent, choice.keep, choice.repairs))
-  shown = olga.post("/preview", json.encode(Trial {
-    based_on: sent.based_on,
-    changes: sent.changes,
-    choice: format.Flat(choice),
-  }))
-
+  shown = helpers.preview(olga, sent.based_on, sent.changes, choice.keep?.name, choice.repairs)
   expect shown.int_at("against") == against
     and shown.json_at("layout") == json.encode(outcome.layout)
   expect_same_conflicts(shown.json_at("conflicts"), outcome)

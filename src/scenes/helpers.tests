@@ -63,6 +63,7 @@ pub fn read_edit(id: Str) -> Reply { anonymous().get("/edits/{id}") }
 // A field that's none isn't sent, so the server's default is used.
 data Acceptance is Json { against: Int, keep: Text?, confirm: Bool?, repairs: List<Change>? }
 data Remark is Json { note: Text? }
+data Trial is Json { based_on: Int, changes: List<Change>, keep: Text?, repairs: List<Change>? }
 
 pub fn accept(
   client: TestClient,
@@ -85,6 +86,16 @@ pub fn withdraw(client: TestClient, id: Str, note: Text? = none) -> Reply {
 
 pub fn undo(client: TestClient, id: Str, title: Str = "An undo") -> Reply {
   client.post("/edits/{id}/undo", json.object().put("title", title).finish())
+}
+
+pub fn preview(
+  client: TestClient,
+  based_on: Int,
+  list: List<Change>,
+  keep: Text? = none,
+  repairs: List<Change>? = none,
+) -> Reply {
+  client.post("/preview", json.encode(Trial { based_on, changes: list, keep, repairs }))
 }
 
 pub fn expect_accepted(reply: Reply, version: Int) {
