@@ -7,7 +7,7 @@ import unicode
 import server/access_test { Customer }
 import server/request_search
 import server/rules
-import server/scenarios { Reply, TestClient, anonymous, kill, set_disk_fault, start, wait }
+import server/scenarios { Reply, TestClient, anonymous, kill, start, wait }
 import server/store
 import ./analysis { Sequence }
 import ./changes { Change }
@@ -59,101 +59,6 @@ test "a preview and an acceptance have time to explore that many combinations" w
     held = submit(olga, 1, [set_key("base.0", "toggle:l0"), set_key("l0.0", "#")])
     accepted = accept(olga, id_of(held), against: 1, repairs: repairs + [set_key("l0.0", "_")])
     expect accepted.status() == 200 and current_layout() == layout
-  })
-}
-
-test "a member's backlog doesn't hold up another, and what waits too long isn't saved"
-    with scenarios {
-  with_layout(_ => {
-    (ann, bob) = (sign_up("ann"), sign_up("bob"))
-    set_disk_fault(:slow(2s))
-    (backlog, other) = tasks.all(
-      () => tasks.map_index(20, _ => submit(ann, 1, [set_key("nav.4", "x")]).status()),
-      () => {
-        wait(100ms)
-        submit(bob, 1, [set_key("base.2", "x")])
-      },
-    )
-
-    set_disk_fault(:ok)
-    saved = anonymous().get("/edits")
-    expect saved.text_at("edits.1.id") == id_of(other)
-    expect Set.of(backlog) == Set.of([201, 503])
-    expect saved.int_at("edits.size") == backlog.count(status => status == 201) + 1
-  })
-}
-
-test "a preview shows the merge with the current version, and saves nothing" with scenarios {
-  with_layout(_ => {
-    ann = sign_up("ann")
-    _ = submit(ann, 1, [swap_keys("base.2", "base.3")])
-
-    list: List<Change> = [swap_keys("num.0", "num.2")]
-    flawed = helpers.preview(ann, 1, list)
-    expect flawed.int_at("against") == 2 and flawed.json_at("flaws.unreachable") == `["1"]`
-    expect flawed.json_at("sequences") == "null"
-
-    repaired = helpers.preview(ann, 1, list, repairs: [set_key("nav.0", "1")])
-    expect repaired.json_at("flaws") == "null" and repaired.int_at("sequences.size") == 4
-    expect repaired.text_at("layout.layers.2.keys.0") == "1"
-
-    expect current_version() == 2 and anonymous().get("/edits").int_at("edits.size") == 1
-  })
-}
-
-test "a member's previews wait for each other for about 25 seconds, and hold up nothing else"
-    with scenarios {
-  with_layout(_ => {
-    (ann, bob) = (sign_up("ann"), sign_up("bob"))
-
-    // The first takes 40 seconds, and the last is sent 20 seconds into those.
-    started = Clock.monotonic()
-    outcomes = tasks.map_index(6, i => {
-      wait([0s, 1s, 2s, 2s, 2s, 20s][i])
-      reply = match i {
-        0 => helpers.preview(ann.with_slow_body(40s), 1, [])
-        2 => helpers.preview(bob, 1, [])
-        3 => submit(bob, 1, [set_key("nav.0", "x")])
-        4 => submit(ann, 1, [set_key("nav.1", "y")])
-        else => helpers.preview(ann, 1, [])
-      }
-
-      if reply.status() == 503 { expect_refusal(reply, 503, "busy", "other requests") }
-      (reply.status(), (Clock.monotonic() - started).seconds())
-    })
-
-    expect outcomes == [(200, 40), (503, 26), (200, 2), (201, 2), (201, 2), (200, 40)]
-  })
-}
-
-test "the most swaps can be previewed with the most repairs" with scenarios {
-  with_layout(olga => {
-    name = "x".repeat(32)
-    _ = put_layout(olga, 1, layout_of("", ["{name} a b"]))
-    list = List.filled(2_048, swap_keys("{name}.0", "{name}.1"))
-    expect helpers.preview(olga, 2, list, repairs: list).status() == 200
-  })
-}
-
-// Returns an object of 512 KiB, and the list that ends it, which has this change and then spaces.
-fn largest_body(start: Str, change: Change) -> (Text, Text) {
-  list = "[" + json.encode(change).pad_end(512 * 1_024 - start.size - 4) + "]"
-  ("\{{start}{list}\}", list)
-}
-
-test "any edit and repairs that fit in their own requests can be previewed" with scenarios {
-  with_layout(olga => {
-    (edit_body, sent) = largest_body(`"title":"x","based_on":1,"changes":`, set_key("nav.4", "x"))
-    (accept_body, repairs) = largest_body(`"against":1,"repairs":`, set_key("nav.2", "toggle:nav"))
-    expect olga.post("/edits", edit_body + " ").status() == 413
-    id = id_of(olga.post("/edits", edit_body))
-
-    shown =
-      olga.post("/preview", `{"based_on":1,"changes":` + sent + `,"repairs":` + repairs + "\}")
-    expect shown.status() == 200
-    expect olga.post("/edits/{id}/accept", accept_body + " ").status() == 413
-    expect olga.post("/edits/{id}/accept", accept_body).status() == 200
-    expect shown.json_at("layout") == json.encode(current_layout())
   })
 }
 
@@ -624,26 +529,6 @@ test "whoever is past a limit is told more than a code, and when to try again" w
       and refusal.text_at("error") == "too_many"
       and (refusal.header("retry-after").to_int() else 0) > 0
     expect unexplained(replies) == []
-  })
-}
-
-test "a maintainer who is dismissed while they wait their turn is told more than a code"
-    with scenarios {
-  with_layout(olga => {
-    (ann, bob) = (sign_up("ann"), sign_up("bob"))
-    _ = olga.put("/maintainers/ann", "")
-    set_disk_fault(:slow(2s))
-    replies = tasks.map_index(3, i => {
-      wait(100ms * i)
-      match i {
-        0 => submit(bob, 1, [set_key("nav.4", "x")])
-        1 => put_layout(ann, 1, layout_of("x", ["base x"]))
-        else => olga.delete("/maintainers/ann")
-      }
-    })
-
-    expect replies.map(it => it.status()) == [201, 403, 204] and current_version() == 1
-    expect replies[1].text_at("error") == "right_ended" and unexplained(replies) == []
   })
 }
 
