@@ -1,5 +1,5 @@
 import random
-import ./model
+import ./keyboard_model
 import ./samples { layout_of, small_layout, steps_of }
 
 fn findings_for(required: Str, rows: [Str]) -> Findings {
@@ -89,16 +89,17 @@ test "the findings agree with a plain model" (seed: u64) {
 
   for character in layout.required.chars {
     steps = found.sequences.first_where(it => it.character == character)?.steps
-    expect steps?.size == model.fewest_to_type(layout, character)
+    expect steps?.size == keyboard_model.fewest_to_type(layout, character)
     expect found.unreachable.has(character) == (steps is none)
     if steps is some(given) {
-      expect model.play(layout, given)?.typed == character
-      expect model.typed(layout, given) == [character]
+      expect keyboard_model.play(layout, given)?.typed == character
+      expect keyboard_model.typed(layout, given) == [character]
     }
   }
 
-  expect found.trap?.size == model.fewest_to_trap(layout)
+  expect found.trap?.size == keyboard_model.fewest_to_trap(layout)
   if found.trap is some(steps) {
-    expect model.play(layout, steps) is some(last) and model.is_trapped(layout, last.keyboard)
+    expect keyboard_model.play(layout, steps) is some(last)
+      and keyboard_model.is_trapped(layout, last.keyboard)
   }
 }

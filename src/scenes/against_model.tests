@@ -1,14 +1,14 @@
-// Runs the server beside the plain model in history.tests, on random requests.
+// Runs the server beside the plain model in history_model.tests, on random requests.
 import json
 import random
 import server/scenarios { Reply, TestClient, anonymous, kill, start }
 import ../analysis { Sequence }
 import ../changes { Change }
-import ../history { Edit, History, Outcome, Published }
+import ../history_model { Edit, History, Outcome, Published }
+import ../keyboard_model
 import ../layout { Layout }
 import ../main { with_server }
 import ../merge { Conflict, Side }
-import ../model
 import ../samples { layout_of, reorder, set_key, small_changes, swap_keys }
 import ../verdict { Flaws }
 import ./helpers {
@@ -29,8 +29,8 @@ fn expect_same_flaws(shown: Str, outcome: Outcome) {
   flaws = json.decode<Flaws>(shown)
   expect flaws.unreachable == outcome.unreachable and flaws.trap?.size == outcome.trap_size
   if flaws.trap is some(steps) {
-    expect model.play(outcome.layout, steps) is some(last)
-      and model.is_trapped(outcome.layout, last.keyboard)
+    expect keyboard_model.play(outcome.layout, steps) is some(last)
+      and keyboard_model.is_trapped(outcome.layout, last.keyboard)
   }
 }
 
@@ -38,9 +38,9 @@ fn expect_sequences(shown: Str, layout: Layout) {
   sequences = json.decode<List<Sequence>>(shown)
   expect sequences.map(it => it.character) == layout.required.char_list()
   for sequence in sequences {
-    expect model.play(layout, sequence.steps)?.typed == sequence.character
-    expect model.typed(layout, sequence.steps) == [sequence.character]
-    expect sequence.steps.size == model.fewest_to_type(layout, sequence.character)
+    expect keyboard_model.play(layout, sequence.steps)?.typed == sequence.character
+    expect keyboard_model.typed(layout, sequence.steps) == [sequence.character]
+    expect sequence.steps.size == keyboard_model.fewest_to_type(layout, sequence.character)
   }
 }
 

@@ -1,4 +1,5 @@
-// A slow keyboard that's written from the spec's words, and calls none of the code that it checks.
+// A plain model of a keyboard, written from the spec's words. It calls none of the code that it
+// checks.
 import ./layout { Layout, Meaning }
 import ./typing { Step }
 

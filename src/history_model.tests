@@ -1,9 +1,9 @@
 // A plain model of the versions and edits, written from README.md and NOTES.md. It calls none of
 // the code that it checks.
 import ./changes { Change, Reorder, SetKey }
+import ./keyboard_model
 import ./layout { Layer, LayerName, Layout, Meaning, Place }
 import ./merge { Conflict, KeyConflict, OrderConflict, Side }
-import ./model
 
 data Board { order: List<LayerName>, keys: Map<Place, Meaning> }
 
@@ -95,8 +95,9 @@ pub fn History.outcome(self, sent: Edit, keep: Side? = none, repairs: [Change] =
 
   merged.make(repairs)
   layout = merged.layout(@current().required)
-  unreachable = layout.required.char_list().filter(it => model.fewest_to_type(layout, it) is none)
-  Outcome { layout, conflicts, unreachable, trap_size: model.fewest_to_trap(layout) }
+  unreachable =
+    layout.required.char_list().filter(it => keyboard_model.fewest_to_type(layout, it) is none)
+  Outcome { layout, conflicts, unreachable, trap_size: keyboard_model.fewest_to_trap(layout) }
 }
 
 // Returns the changes that give back what a version changed.
