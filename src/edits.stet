@@ -11,6 +11,7 @@ import ./edit_record { Changes, Decision, EditRecord, Hold, Proposal, Status, Ti
 import ./review { Review }
 import ./state { database, State }
 import ./turns
+import ./undoing { undo_of }
 
 // In bytes. There's room for the most sets or swaps, with the longest names.
 pub const max_body = 524_288
@@ -102,7 +103,7 @@ data NewUndo is Json { title: NewTitle }
 // An accepted edit and its versions never change, so they can be read before the caller's turn.
 fn undo(caller: SignedIn<Text>, request: Request, id: Str, new: NewUndo) -> Response {
   rate.enforce(review_rate, caller.id)
-  proposal = database.read(request, state => state.undo_of(state.find_edit(id)))
+  proposal = database.read(request, state => undo_of(state, state.find_edit(id)))
     else fail error.conflict("only an accepted edit can be undone", code: "not_accepted")
   send(caller, request, new.title, proposal, undoes: id)
 }

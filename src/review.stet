@@ -8,6 +8,7 @@ import ./last_changed { Unseen }
 import ./layout { Layout, Place, meaning_at, same_parts }
 import ./merge { Conflict, undoes_nothing }
 import ./state { State, Version }
+import ./undoing { undo_of }
 import ./verdict { Flaws, Sound, Verdict, is_verdict_on }
 
 // `layout` is the result of the merge and any repairs.

@@ -13,7 +13,7 @@ pub fn undo_restores(state: State, record: EditRecord) -> Bool {
   if not merge.has_same_shape(current.layout, previous) { return true }
   if current.layout.required != previous.required { return true }
 
-  proposal = state.undo_of(record) else return false
+  proposal = undo_of(state, record) else return false
 
   // These are the review's own steps, which its claim speaks of.
   proof changes.between_gives_wanted(current.layout, previous)
@@ -29,7 +29,7 @@ pub fn undo_restores(state: State, record: EditRecord) -> Bool {
 
 // If the named edit's version didn't change a key, its undo leaves that key as it is now.
 pub proof fn undo_keeps_the_rest(state: State, record: EditRecord, place: Place) {
-  claim if state.undo_of(record) is some(proposal)
+  claim if undo_of(state, record) is some(proposal)
       and record.version is some(number)
       and state.versions.row(number) is some(made)
       and state.versions.row(number - 1) is some(previous)

@@ -1,9 +1,9 @@
 // These tests break each rule in `State.rules` on purpose, which the routes never do.
 import server/members
-import ./edit_record { Decision, Hold, Status }
-import ./merge { KeyConflict }
-import ./samples { layout_of, place_of, set_key }
-import ./verdict { Flaws }
+import ../edit_record { Decision, Hold, Status }
+import ../merge { KeyConflict }
+import ../samples { layout_of, place_of, set_key }
+import ../verdict { Flaws }
 
 fn version_of(keys: Str, author: Str = "ann") -> Version {
   Version {
