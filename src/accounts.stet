@@ -6,7 +6,7 @@ import server/http { Anyone, NoLimit, Request, Response, SignedIn, Staff }
 import server/members { Login, Member, Members }
 import server/saved_state { Tx }
 import server/verbs { Verbs }
-import ./state { database, maintainer_role, owner_role }
+import ./state { database, maintainer_role, member_role, owner_role }
 
 pub fn add_routes(edit router: http.Router<Text>) {
   router.write("POST /logout", log_out)
@@ -32,7 +32,7 @@ pub fn add_owner_from_env() {
     (draft, added) => {
       for owner in with_role(draft.tx.members, owner_role) {
         if owner.id != added.id {
-          give_role(edit draft.tx, owner.id, 0, members.allowed_by_app())
+          give_role(edit draft.tx, owner.id, member_role, members.allowed_by_app())
         }
       }
     },
@@ -113,7 +113,7 @@ fn appoint(caller: Staff<Text>, request: Request, name: Str) -> Response {
 fn dismiss(caller: Staff<Text>, request: Request, name: Str) -> Response {
   database.write(request, caller, (_, tx) => {
     member = named(tx, name)
-    give_role(edit tx, member.id, 0, members.as_staff(caller))
+    give_role(edit tx, member.id, member_role, members.as_staff(caller))
     http.empty(204)
   })
 }
@@ -124,7 +124,7 @@ fn named(tx: Tx, name: Str) -> Member { error.found(tx.members.any_by_name(name)
 
 // It's the only way to change a member's role.
 fn give_role(edit tx: Tx, id: Str, role: Int, permission: members.Permission) {
-  proved require role == 0 or (role == maintainer_role and tx.role >= owner_role)
+  proved require role == member_role or (role == maintainer_role and tx.role >= owner_role)
 
   members.set_role(edit tx, id, role, permission, database)
 }

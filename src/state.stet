@@ -14,6 +14,7 @@ import ./merge { Merged, Side }
 import ./undoing { undo_of }
 import ./verdict { Sound, is_sound }
 
+pub const member_role = 0
 pub const maintainer_role = 1
 
 // The owner is a maintainer who can appoint and dismiss the others.

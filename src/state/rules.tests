@@ -67,7 +67,7 @@ fn broken_rule(user: Str, change: fn(edit State)) -> Text {
     version: 2,
   })
 
-  role = if user == "mia" { maintainer_role } else { 0 }
+  role = if user == "mia" { maintainer_role } else { member_role }
   var after = copy before, tx = saved_state.fake_tx(user, Moment.epoch(), role)
   change(edit after)
   saved_state.run_rules(before, after, edit tx)
