@@ -1,5 +1,4 @@
 // The routes that end an edit's hold.
-import error
 import json { Json }
 import server/http { Request, Response, SignedIn, Staff }
 import server/saved_state { Tx }
@@ -7,11 +6,11 @@ import server/verbs { Verbs }
 import ./accounts
 import ./edit_record { Changes, Decision, EditRecord, Note, Settlement, Status }
 import ./edits
-import ./merge { Conflict, Side }
+import ./merge { Side }
+import ./refusals
 import ./review { Review }
 import ./state { database, maintainer_role, State }
 import ./turns
-import ./versions
 
 pub fn add_routes(edit router: http.Router<Text>) {
   router.with(turns.queued, group => group.write("POST /edits/:id/accept", accept))
@@ -56,18 +55,15 @@ fn settle(edit state: State, tx: Tx, id: Str, given: Acceptance, outcome: Review
 
   held = held_edit(state, tx, id, :accepted)
   state.check_is_current(given.against)
-  reviewed = outcome else fail edits.reshaped()
-  if given.keep is none and not reviewed.conflicts.is_empty() {
-    fail error.conflict("the edit has conflicts, so say which side to keep", code: "conflicts")
-  }
-
+  reviewed = outcome else fail refusals.reshaped()
+  if given.keep is none and not reviewed.conflicts.is_empty() { fail refusals.conflicts() }
   if not given.confirm and not held.lists_all(reviewed.conflicts) {
-    return refuse_new_conflicts(reviewed.conflicts)
+    return refusals.new_conflicts(reviewed.conflicts)
   }
 
   version = match reviewed.verdict {
     :sound(sound) => state.publish(sound, held.author, tx.now)
-    :flawed(flaws) => return versions.refuse_unsound(flaws)
+    :flawed(flaws) => return refusals.unsound(flaws)
   }
 
   decision = Decision {
@@ -78,17 +74,6 @@ fn settle(edit state: State, tx: Tx, id: Str, given: Acceptance, outcome: Review
   }
 
   save(edit state, id, EditRecord { ..held, status: :accepted, version, decision })
-}
-
-data NewConflicts is Json {
-  error: Text = "new_conflicts",
-  message: Text,
-  conflicts: List<Conflict>,
-}
-
-fn refuse_new_conflicts(conflicts: List<Conflict>) -> Response {
-  message = "the edit has conflicts that its hold doesn't list, so check them, and then confirm"
-  http.json(409, json.encode(NewConflicts { message, conflicts }))
 }
 
 data Remark is Json { note: Note = "" }
@@ -111,14 +96,8 @@ fn close(edit state: State, tx: Tx, id: Str, status: Status, note: Note) -> Resp
 // Fails unless the caller may give the edit this status now.
 fn held_edit(state: State, tx: Tx, id: Str, status: Status) -> EditRecord {
   record = state.find_edit(id)
-  if not may_decide(tx, record, status) {
-    fail error.forbidden(
-      "only a maintainer may decide on an edit, and only its author may withdraw it",
-      code: "not_allowed",
-    )
-  }
-
-  if record.status is not :held { fail error.conflict("the edit isn't held", code: "not_held") }
+  if not may_decide(tx, record, status) { fail refusals.not_allowed() }
+  if record.status is not :held { fail refusals.not_held() }
   record
 }
 

@@ -1,5 +1,4 @@
 // The routes by which members send and undo edits, and anyone reads them.
-import error
 import json { Json }
 import server/http { Anyone, Created, Reply, Request, Response, SignedIn }
 import server/rate
@@ -8,6 +7,7 @@ import server/verbs { Verbs }
 import ./accounts
 import ./changes { Change }
 import ./edit_record { Changes, Decision, EditRecord, Hold, Proposal, Status, Title }
+import ./refusals
 import ./review { Review }
 import ./state { database, State }
 import ./turns
@@ -78,13 +78,6 @@ fn list_edits(_: Anyone, request: Request, wanted: Wanted) -> EditPage {
   })
 }
 
-pub fn reshaped() -> error.Error {
-  error.conflict(
-    "the layout's keys or layers have changed since the edit was made",
-    code: "reshaped",
-  )
-}
-
 // Each review takes CPU time, and each edit is kept for good, so a member can only ask for so many.
 pub const review_rate = rate.Rate { name: "reviews", n: 300, per: 1h }
 
@@ -104,7 +97,7 @@ data NewUndo is Json { title: NewTitle }
 fn undo(caller: SignedIn<Text>, request: Request, id: Str, new: NewUndo) -> Response {
   rate.enforce(review_rate, caller.id)
   proposal = database.read(request, state => undo_of(state, state.find_edit(id)))
-    else fail error.conflict("only an accepted edit can be undone", code: "not_accepted")
+    else fail refusals.not_accepted()
   send(caller, request, new.title, proposal, undoes: id)
 }
 
@@ -123,9 +116,10 @@ fn send(
 
     database.write(request, caller, (state, tx) => {
       // A write that ran out of time on a slow disk may have been saved after its turn.
-      if state.latest() != against { fail turns.busy() }
+      if state.latest() != against { fail refusals.busy() }
 
-      record = admit(edit state, tx, title, proposal, undoes, reviewed else fail reshaped())
+      record =
+        admit(edit state, tx, title, proposal, undoes, reviewed else fail refusals.reshaped())
       id = tx.new_id()
       state.edits.insert(id, record)
       Created(view(id, record)).respond()

@@ -8,6 +8,7 @@ import ./edit_record { Changes, Proposal, ProposedChanges, Settlement }
 import ./edits
 import ./layout { Layout }
 import ./merge { Conflict, Side }
+import ./refusals
 import ./review
 import ./state { database }
 import ./turns
@@ -54,7 +55,7 @@ fn try_out(request: Request, trial: Trial) -> Preview {
   settlement = Settlement { keep: trial.keep, repairs: trial.repairs }
   database.read(request, state => {
     against = state.latest()
-    reviewed = review.review(state, proposal, against, settlement) else fail edits.reshaped()
+    reviewed = review.review(state, proposal, against, settlement) else fail refusals.reshaped()
     Preview {
       against,
       conflicts: reviewed.conflicts,

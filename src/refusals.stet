@@ -1,6 +1,63 @@
-// Words the refusals that the server library leaves without an explanation.
+// The ways in which a request is refused. Only a 400 is worded elsewhere, beside the field that
+// it's about.
 import error { Error }
+import json { Json }
 import server/http { Request, Response }
+import ./merge { Conflict }
+import ./verdict { Flaws }
+
+pub fn not_allowed() -> Error {
+  error.forbidden(
+    "only a maintainer may decide on an edit, and only its author may withdraw it",
+    code: "not_allowed",
+  )
+}
+
+pub fn not_held() -> Error { error.conflict("the edit isn't held", code: "not_held") }
+
+pub fn not_accepted() -> Error {
+  error.conflict("only an accepted edit can be undone", code: "not_accepted")
+}
+
+pub fn stale() -> Error {
+  error.conflict("that isn't the current version", code: "stale")
+}
+
+pub fn no_effect() -> Error {
+  error.conflict("that would leave the layout as it is", code: "no_effect")
+}
+
+pub fn reshaped() -> Error {
+  error.conflict(
+    "the layout's keys or layers have changed since the edit was made",
+    code: "reshaped",
+  )
+}
+
+pub fn conflicts() -> Error {
+  error.conflict("the edit has conflicts, so say which side to keep", code: "conflicts")
+}
+
+// Nothing was saved, and the request can be sent again.
+pub fn busy() -> Error {
+  refusal = error.unavailable(code: "busy")
+  error.with_client_message(refusal, "other requests were ahead of this one, so send it again")
+}
+
+pub fn new_conflicts(present: List<Conflict>) -> Response {
+  message = "the edit has conflicts that its hold doesn't list, so check them, and then confirm"
+  with_details(409, "new_conflicts", message, "conflicts", present)
+}
+
+pub fn unsound(flaws: Flaws) -> Response {
+  with_details(422, "unsound", "the layout can't be accepted", "flaws", flaws)
+}
+
+// An Error can't carry another field, so a route returns this refusal, and doesn't fail with it.
+fn with_details<T: Json>(status: u16, code: Str, message: Str, field: Str, details: T) -> Response {
+  body = json.object().put("error", code).put("message", message).put(field, details)
+  http.json(status, body.finish())
+}
 
 // Makes the response to every failure.
 pub fn respond(request: Request, failure: Error) -> Response {

@@ -11,6 +11,7 @@ import ./edit_record { EditRecord, Proposal, Settlement }
 import ./last_changed { LastChanged, Unseen }
 import ./layout { Layout }
 import ./merge { Merged, Side }
+import ./refusals
 import ./undoing { undo_of }
 import ./verdict { Sound, is_sound }
 
@@ -77,9 +78,7 @@ pub fn State.find_edit(self, id: Str) -> EditRecord { error.found(@edits.get(id)
 
 // Whoever replaces a version has to have seen it, or they could undo a change without knowing.
 pub fn State.check_is_current(self, number: Int) {
-  if number != @latest() {
-    fail error.conflict("that isn't the current version", code: "stale")
-  }
+  if number != @latest() { fail refusals.stale() }
 }
 
 pub spec fn State.is_current_layout(self, layout: Layout) -> Bool {
@@ -103,9 +102,7 @@ pub fn State.publish(edit self, sound: Sound, author: Str, now: Moment) -> Int {
   }
 
   previous = @versions.get(@latest())
-  if previous?.layout == sound.layout {
-    fail error.conflict("that would leave the layout as it is", code: "no_effect")
-  }
+  if previous?.layout == sound.layout { fail refusals.no_effect() }
 
   number = @latest() + 1
   last_changed = match previous {

@@ -3,6 +3,7 @@
 import error
 import server/http { Options, Response }
 import server/slots
+import ./refusals
 
 // A member has one of each, so that their previews don't hold up their edits.
 pub type Queue = previews | writes
@@ -21,11 +22,5 @@ pub fn in_queue(queue: Queue, member_id: Str, f: fn() -> Response fails error.Er
 pub fn in_turn(f: fn() -> Response fails error.Error) -> Response { alone("versions", f) }
 
 fn alone(key: Str, f: fn() -> Response fails error.Error) -> Response {
-  slots.run_when_free(key, () => 1, 25s, f) else fail busy()
-}
-
-// Nothing was saved, and the request can be sent again.
-pub fn busy() -> error.Error {
-  refusal = error.unavailable(code: "busy")
-  error.with_client_message(refusal, "other requests were ahead of this one, so send it again")
+  slots.run_when_free(key, () => 1, 25s, f) else fail refusals.busy()
 }

@@ -5,9 +5,10 @@ import server/verbs { Verbs }
 import ./accounts
 import ./analysis { Sequence }
 import ./layout { Layout }
+import ./refusals
 import ./state { database, State }
 import ./turns
-import ./verdict { Flaws }
+import ./verdict
 
 pub fn add_routes(edit router: http.Router<Text>) {
   router.read("GET /layout", show_current)
@@ -45,17 +46,11 @@ fn show_version(_: Anyone, request: Request, number: Int) -> VersionView {
 // `based_on` is the version that's being replaced, or 0 for the first layout.
 data Replacement is Json { based_on: Size, layout: Layout }
 
-data Unsound is Json { error: Text = "unsound", message: Text, flaws: Flaws }
-
-pub fn refuse_unsound(flaws: Flaws) -> Response {
-  http.json(422, json.encode(Unsound { message: "the layout can't be accepted", flaws }))
-}
-
 fn replace_layout(caller: Staff<Text>, request: Request, new: Replacement) -> Response {
   turns.in_queue(:writes, caller.id, () => {
     sound = match request.compute(() => verdict.judge(new.layout)) {
       :sound(found) => found
-      :flawed(flaws) => return refuse_unsound(flaws)
+      :flawed(flaws) => return refusals.unsound(flaws)
     }
 
     turns.in_turn(() => database.write(request, caller, (state, tx) => {
