@@ -1,18 +1,22 @@
 // Signing up, logging in and out, and choosing the maintainers.
-import error
+import error { Error }
 import json { Json }
 import server/account
 import server/http { Anyone, NoLimit, Request, Response, SignedIn, Staff }
 import server/members { Login, Member, Members }
 import server/saved_state { Tx }
 import server/verbs { Verbs }
+import ./refusals
 import ./state { database, maintainer_role, member_role, owner_role }
+
+const appoint_route = "PUT /maintainers/:name"
+const dismiss_route = "DELETE /maintainers/:name"
 
 pub fn add_routes(edit router: http.Router<Text>) {
   router.write("POST /logout", log_out)
   router.read("GET /maintainers", list_maintainers)
-  router.write("PUT /maintainers/:name", appoint)
-  router.write("DELETE /maintainers/:name", dismiss)
+  router.write(appoint_route, appoint)
+  router.write(dismiss_route, dismiss)
 
   // These hash a password, so they get a longer time limit.
   router.with(members.slow, group => {
@@ -100,22 +104,40 @@ fn list_maintainers(_: Staff<Text>, request: Request) -> Maintainers {
   Maintainers { maintainers: maintainers.sorted_by(it => it.name[..]) }
 }
 
+// Here and below, `as_staff` only covers members whose role is lower than the caller's, and refuses
+// the rest with no sentence.
 fn appoint(caller: Staff<Text>, request: Request, name: Str) -> Response {
   database.write(request, caller, (_, tx) => {
-    if tx.role < owner_role { fail error.forbidden(code: "outranked") }
-    member = named(tx, name)
-    give_role(edit tx, member.id, maintainer_role, members.as_staff(caller))
+    if tx.role < owner_role { fail refusals.cannot_appoint("outranked") }
+    (id, permission) = (named(tx, name).id, members.as_staff(caller))
+    give_role(edit tx, id, maintainer_role, permission) catch Error { code: "outranked", .. } {
+      fail refusals.cannot_appoint("outranked")
+    }
+
     http.empty(204)
   })
 }
 
-// `as_staff` only covers members whose role is lower than the caller's.
 fn dismiss(caller: Staff<Text>, request: Request, name: Str) -> Response {
   database.write(request, caller, (_, tx) => {
-    member = named(tx, name)
-    give_role(edit tx, member.id, member_role, members.as_staff(caller))
+    (id, permission) = (named(tx, name).id, members.as_staff(caller))
+    give_role(edit tx, id, member_role, permission) catch Error { code: "outranked", .. } {
+      fail refusals.cannot_dismiss("outranked")
+    }
+
     http.empty(204)
   })
+}
+
+// A plain member gets a bare 403 before either of those runs, and only the server's `errors`
+// function sees it. This adds the route's sentence, and returns any other failure as it is.
+pub fn explain_forbidden(request: Request, failure: Error) -> Error {
+  if failure.status != 403 or failure.code != "" { return failure }
+  match "{request.method} {request.route()}" {
+    accounts.appoint_route => refusals.cannot_appoint("")
+    accounts.dismiss_route => refusals.cannot_dismiss("")
+    else => failure
+  }
 }
 
 // A name is only a name here, even if it looks like an email address. Nothing confirms those, so

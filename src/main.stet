@@ -2,6 +2,7 @@
 // always hold, and README.md says what checks each of them.
 
 import cores
+import error
 import settings
 import system
 import server/auth
@@ -53,6 +54,10 @@ fn sign_in(request: http.SignInRequest) -> auth.SignIn<Text> {
   members.identify_caller(request, database.members())
 }
 
+fn refuse(request: http.Request, failure: error.Error) -> http.Response {
+  refusals.respond(request, accounts.explain_forbidden(request, failure))
+}
+
 fn main() {
   system.private_file_modes()
   host = settings.host("HOST") else "127.0.0.1"
@@ -64,15 +69,7 @@ fn main() {
   with saved_state.Store = database.open() {
     accounts.add_owner_from_env()
     cores.each(config.core_count(port), _ => {
-      http.serve(
-        host,
-        port,
-        http_config,
-        sign_in,
-        refusals.respond,
-        add_routes,
-        store: database.upkeep(),
-      )
+      http.serve(host, port, http_config, sign_in, refuse, add_routes, store: database.upkeep())
     })
   }
 }

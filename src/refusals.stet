@@ -6,6 +6,22 @@ import server/http { Request, Response }
 import ./merge { Conflict }
 import ./verdict { Flaws }
 
+// Makes the response to every failure. The server library gives `too_many` no sentence.
+pub fn respond(request: Request, failure: Error) -> Response {
+  if failure.code != "too_many" { return http.coded_errors(request, failure) }
+  refusal =
+    error.new(429, "there have been too many requests, so try again later", code: "too_many")
+  http.coded_errors(request, error.with_retry_after(refusal, failure.wait()))
+}
+
+pub fn cannot_appoint(code: error.Sentence) -> Error {
+  error.forbidden("only the owner may appoint a maintainer, and nobody may appoint an owner", code)
+}
+
+pub fn cannot_dismiss(code: error.Sentence) -> Error {
+  error.forbidden("only the owner may dismiss a maintainer, and nobody may dismiss an owner", code)
+}
+
 pub fn not_allowed() -> Error {
   error.forbidden(
     "only a maintainer may decide on an edit, and only its author may withdraw it",
@@ -57,34 +73,4 @@ pub fn unsound(flaws: Flaws) -> Response {
 fn with_details<T: Json>(status: u16, code: Str, message: Str, field: Str, details: T) -> Response {
   body = json.object().put("error", code).put("message", message).put(field, details)
   http.json(status, body.finish())
-}
-
-// Makes the response to every failure.
-pub fn respond(request: Request, failure: Error) -> Response {
-  http.coded_errors(request, explained(request, failure))
-}
-
-// Returns the failure with the same status and code, and a sentence if it needs one.
-fn explained(request: Request, failure: Error) -> Error {
-  if failure.code == "too_many" {
-    refusal =
-      error.new(429, "there have been too many requests, so try again later", code: "too_many")
-    return error.with_retry_after(refusal, failure.wait())
-  }
-
-  rule = who_may(request.method, request.route()) else return failure
-  match (failure.status, failure.code[..]) {
-    (403, "outranked") => error.forbidden(rule, code: "outranked")
-    (403, "") => error.forbidden(rule)  // The caller isn't a maintainer at all.
-    else => failure
-  }
-}
-
-fn who_may(method: Str, route: Str) -> error.Sentence? {
-  if route != "/maintainers/:name" { return none }
-  match method {
-    "PUT" => "only the owner may appoint a maintainer, and nobody may appoint an owner"
-    "DELETE" => "only the owner may dismiss a maintainer, and nobody may dismiss an owner"
-    else => none
-  }
 }
