@@ -8,12 +8,16 @@ import ./edit_record { Changes, Decision, EditRecord, Note, Settlement, Status }
 import ./edits
 import ./merge { Side }
 import ./refusals
+import ./request_limits
 import ./review { Review }
 import ./state { database, maintainer_role, State }
 import ./turns
 
 pub fn add_routes(edit router: http.Router<Text>) {
-  router.with(turns.queued, group => group.write("POST /edits/:id/accept", accept))
+  router.with(
+    request_limits.for_maintainers,
+    group => group.write("POST /edits/:id/accept", accept),
+  )
   router.write("POST /edits/:id/reject", reject)
   router.write("POST /edits/:id/withdraw", withdraw)
 }
@@ -30,6 +34,7 @@ data Acceptance is Json {
 
 fn Acceptance.settlement(self) -> Settlement { Settlement { keep: @keep, repairs: @repairs } }
 
+// The review can come before the turn, since it's against a version that the request names.
 fn accept(caller: Staff<Text>, request: Request, id: Str, given: Acceptance) -> Response {
   turns.in_queue(:writes, caller.id, () => {
     outcome = database.read(request, state => {

@@ -8,13 +8,11 @@ import ./accounts
 import ./changes { Change }
 import ./edit_record { Changes, Decision, EditRecord, Hold, Proposal, Status, Title }
 import ./refusals
+import ./request_limits { review_rate }
 import ./review { Review }
 import ./state { database, State }
 import ./turns
 import ./undoing { undo_of }
-
-// In bytes. There's room for the most sets or swaps, with the longest names.
-pub const max_body = 524_288
 
 pub fn add_routes(edit router: http.Router<Text>) {
   router.read("GET /edits", list_edits)
@@ -78,9 +76,6 @@ fn list_edits(_: Anyone, request: Request, wanted: Wanted) -> EditPage {
   })
 }
 
-// Each review takes CPU time, and each edit is kept for good, so a member can only ask for so many.
-pub const review_rate = rate.Rate { name: "reviews", n: 300, per: 1h }
-
 // A stored Title may be blank, since older edits have those.
 type NewTitle = Title where not it.is_blank(), "can't be blank"
 
@@ -101,7 +96,8 @@ fn undo(caller: SignedIn<Text>, request: Request, id: Str, new: NewUndo) -> Resp
   send(caller, request, new.title, proposal, undoes: id)
 }
 
-// A review can take a second, so it's done before the write, where it doesn't hold up the store.
+// The review is inside the turn, so that it's against the version that's current when it's saved.
+// It can take a second, so it's before the write, where it doesn't hold up the store.
 fn send(
   caller: SignedIn<Text>,
   request: Request,

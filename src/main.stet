@@ -15,6 +15,7 @@ import ./decisions
 import ./edits
 import ./preview
 import ./refusals
+import ./request_limits
 import ./state { database, maintainer_role }
 import ./turns
 import ./verdict
@@ -62,7 +63,7 @@ fn main() {
   system.private_file_modes()
   host = settings.host("HOST") else "127.0.0.1"
   port = settings.port("PORT") else 8080
-  http_config = http.Config { max_body: edits.max_body, staff_role: maintainer_role }
+  http_config = http.Config { max_body: request_limits.max_body, staff_role: maintainer_role }
 
   // Check the settings first, since opening the data may upgrade it, and that can't be undone.
   http_config.validate(host)

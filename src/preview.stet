@@ -5,20 +5,17 @@ import server/rate
 import server/verbs { Verbs }
 import ./analysis { Sequence }
 import ./edit_record { Changes, Proposal, ProposedChanges, Settlement }
-import ./edits
 import ./layout { Layout }
 import ./merge { Conflict, Side }
 import ./refusals
+import ./request_limits { review_rate }
 import ./review
 import ./state { database }
 import ./turns
 import ./verdict { Flaws }
 
 pub fn add_routes(edit router: http.Router<Text>) {
-  // Its body has both an edit's changes and an acceptance's repairs. A stream can't go past its
-  // `cpu`, so that's as long as other requests have in all.
-  options = http.Options { max_body: 2 * edits.max_body, stream_body: true, cpu: 30s }
-  router.with(options, group => group.stream("POST /preview", preview))
+  router.with(request_limits.for_previews, group => group.stream("POST /preview", preview))
 }
 
 // With `keep` and `repairs`, a maintainer can try out a way to accept a held edit.
@@ -42,7 +39,7 @@ Preview is Json { writes_null = true }
 
 // It's a stream so that its body, which may be large, isn't read until its wait is over.
 fn preview(caller: SignedIn<Text>, edit out: Stream, request: Request, body: Later<Trial>) {
-  rate.enforce(edits.review_rate, caller.id)
+  rate.enforce(review_rate, caller.id)
   response = turns.in_queue(:previews, caller.id, () => {
     out.with_full_body(body, trial => http.json_of(200, try_out(request, trial)))
   })

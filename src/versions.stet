@@ -6,6 +6,7 @@ import ./accounts
 import ./analysis { Sequence }
 import ./layout { Layout }
 import ./refusals
+import ./request_limits
 import ./state { database, State }
 import ./turns
 import ./verdict
@@ -13,7 +14,7 @@ import ./verdict
 pub fn add_routes(edit router: http.Router<Text>) {
   router.read("GET /layout", show_current)
   router.read("GET /versions/:number", show_version)
-  router.with(turns.queued, group => group.write("PUT /layout", replace_layout))
+  router.with(request_limits.for_maintainers, group => group.write("PUT /layout", replace_layout))
 }
 
 data VersionView is Json {
@@ -46,6 +47,7 @@ fn show_version(_: Anyone, request: Request, number: Int) -> VersionView {
 // `based_on` is the version that's being replaced, or 0 for the first layout.
 data Replacement is Json { based_on: Size, layout: Layout }
 
+// The layout can be explored before the turn, since it's merged with nothing.
 fn replace_layout(caller: Staff<Text>, request: Request, new: Replacement) -> Response {
   turns.in_queue(:writes, caller.id, () => {
     sound = match request.compute(() => verdict.judge(new.layout)) {
