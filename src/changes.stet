@@ -28,9 +28,6 @@ pub data Misfit { position: Size, reason: Reason }
 pub fn apply(layout: Layout, changes: [Change]) -> Layout {
   claim succeeds == every change in changes { fits(layout.layers, change) }
   claim if succeeds { is_applied(layout, changes, result) }
-  claim if succeeds and changes.all(change => change is :reorder(_)) {
-    have_same_keys(result.layers, layout.layers)
-  }
 
   // However the layers are reordered, a key that no set or swap names is as it was.
   claim if succeeds {

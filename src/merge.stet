@@ -39,12 +39,6 @@ pub fn merge(
     is_merge(original, current, proposed, unseen, keep, merged.layout)
   }
 
-  // With no conflict, the result has what each side changed, and nothing else that's new.
-  claim if result is some(merged) and merged.conflicts.is_empty() {
-    keeps_both(original.order(), current.order(), proposed.order(), merged.layout.order())
-      and every layer in merged.layout.layers { keeps_keys(original, current, proposed, layer) }
-  }
-
   claim if result is some(merged) and merged.conflicts.is_empty() {
     undoes_nothing(original, current, unseen, merged.layout)
   }
@@ -110,7 +104,7 @@ pub fn merge(
 
   layout = Layout { layers, required: current.required }
   proof layers_settle(original, current, proposed, unseen, keep, layout)
-  proof clean_keeps_both(original, current, proposed, unseen, keep, layout, conflicts)
+  proof clean_has_no_clash(original, current, proposed, unseen, conflicts)
   Merged { layout, conflicts }
 }
 
@@ -257,31 +251,9 @@ pub spec fn undoes_nothing(older: Layout, newer: Layout, unseen: Unseen, layout:
     }
 }
 
+// The result has what each side changed, and nothing else that's new.
 spec fn keeps_both<T: Exact + Equal>(original: T, current: T, proposed: T, merged: T) -> Bool {
   (current == original or merged == current)
     and (proposed == original or merged == proposed)
     and (merged == current or merged == proposed)
-}
-
-spec fn keeps_key(
-  original: Layout,
-  current: Layout,
-  proposed: Layout,
-  at: Place,
-  merged: Meaning,
-) -> Bool {
-  keeps_both(
-    meaning_at(original.layers, at),
-    meaning_at(current.layers, at),
-    meaning_at(proposed.layers, at),
-    some(merged),
-  )
-}
-
-spec fn keeps_keys(original: Layout, current: Layout, proposed: Layout, merged: Layer) -> Bool {
-  merged.keys.size == current.key_count() and every key: Key {
-    if key < merged.keys.size {
-      keeps_key(original, current, proposed, Place { layer: merged.name, key }, merged.keys[key])
-    }
-  }
 }

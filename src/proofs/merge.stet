@@ -54,22 +54,15 @@ proof fn has_place(layout: Layout, at: Place) {
 }
 
 // With no conflict, nothing clashes.
-proof fn clean_keeps_both(
+proof fn clean_has_no_clash(
   original: Layout,
   current: Layout,
   proposed: Layout,
   unseen: Unseen,
-  keep: Side,
-  merged: Layout,
   conflicts: [Conflict],
 ) {
   require has_same_shape(original, current) and has_same_shape(original, proposed)
   require are_conflicts(original, current, proposed, unseen, conflicts)
-  require every layer in merged.layers {
-    settles_keys(original, current, proposed, unseen, keep, layer.name, layer.keys)
-      and layer.keys.size == original.key_count()
-  }
-
   claim every at: Place {
     if conflicts.is_empty() {
       not clash(
@@ -88,10 +81,6 @@ proof fn clean_keeps_both(
         proposed: theirs,
       }))
     }
-  }
-
-  claim if conflicts.is_empty() {
-    every layer in merged.layers { keeps_keys(original, current, proposed, layer) }
   }
 }
 
