@@ -84,7 +84,7 @@ fn shortest_trap(graph: Graph) -> List<Step>? {
       first is some(at) and graph.nodes[at].distance <= walk.steps.size
     }
   } by {
-    graph.has_every_stance(walk.steps)
+    graph.has_stance_after(walk.steps, searched: graph.nodes.size)
   }
 
   graph.path_to(try first)
@@ -146,7 +146,7 @@ fn sequence_for(graph: Graph, nearest: Map<Char, Tap>, character: Char) -> Seque
       nearest.get(character) is some(found) and graph.nodes[found.node].distance < walk.steps.size
     }
   } by {
-    graph.has_every_stance(walk.steps[..walk.steps.size - 1])
+    graph.has_stance_after(walk.steps[..walk.steps.size - 1], searched: graph.nodes.size)
   }
 
   tap = try nearest.get(character)

@@ -1,14 +1,16 @@
 // The lemmas that graph.stet's claims rest on.
 part of graph
 
-// Every sequence ends at a node, and is no shorter than that node's distance.
-pub proof fn Graph.has_every_stance(self, steps: [Step]) {
-  require @is_complete()
-  claim if play(@layout, at_rest(), steps) is some(stance) {
+// A sequence ends at a node, and is no shorter than that node's distance. That's true of any once
+// all the nodes have been searched, and until then of one that goes no further than the search has.
+pub proof fn Graph.has_stance_after(self, steps: [Step], searched: Size) {
+  require searched <= @nodes.size and @has_followed_up_to(searched)
+  claim if (searched == @nodes.size or steps.size <= @nodes[searched].distance)
+      and play(@layout, at_rest(), steps) is some(stance) {
     @positions.get(stance) is some(at) and @nodes[at].distance <= steps.size
   }
 
-  if steps.last() is some(last) { @has_every_stance(steps[..steps.size - 1]) }
+  if not steps.is_empty() { @has_stance_after(steps[..steps.size - 1], searched) }
 }
 
 // Leaving out the taps that armed a layer gives a way to the same stance with nothing armed.
@@ -78,7 +80,7 @@ proof fn Graph.is_over_if_seen(self, from: Size, limits: Limits) {
         walk.steps.size > limits.steps
       }
     } by {
-      @has_near_stances(from, walk.steps)
+      @has_stance_after(walk.steps, searched: from)
     }
 
     prove is_beyond(@layout, @nodes[from].stance, limits.steps)
@@ -120,14 +122,4 @@ proof fn Graph.reaches(self, at: Size) {
 proof fn reaches_by(layout: Layout, steps: [Step], stance: Stance) {
   require play(layout, at_rest(), steps) == stance
   claim can_reach(layout, stance)
-}
-
-// Like `has_every_stance`, for a search that has only come as far as `from`.
-proof fn Graph.has_near_stances(self, from: Size, steps: [Step]) {
-  require from < @nodes.size and @has_followed_up_to(from)
-  claim if steps.size <= @nodes[from].distance and play(@layout, at_rest(), steps) is some(stance) {
-    @positions.get(stance) is some(at) and @nodes[at].distance <= steps.size
-  }
-
-  if not steps.is_empty() { @has_near_stances(from, steps[..steps.size - 1]) }
 }
