@@ -1,7 +1,11 @@
-// What comes of reviewing an undo. Nothing calls these.
+// What comes of reviewing an undo. Nothing calls these, and they're here only to be proved.
 part of review
 
 // Undoing the edit that made the current version gives exactly the version before it.
+//
+// It isn't a `proof fn`, since its proof uses what `apply` and `merge` return partway through. They
+// aren't proved to return, and a `proof fn` can't suppose that of the calls in its steps. An
+// ordinary function's claim covers just the runs in which they do.
 pub fn undo_restores(state: State, record: EditRecord) -> Bool {
   require record.version == state.latest()
   claim succeeds and result
