@@ -1,4 +1,5 @@
-// What the scripts share: starting the built server, signing in to it, and the JSON that it takes.
+// What the scripts share: running the built server, sending it requests, and the JSON that it
+// takes.
 import exec
 import json { Json }
 import settings
@@ -31,6 +32,10 @@ pub fn start() -> exec.Child {
   server
 }
 
+pub fn stop(take server: exec.Child) {
+  if exec.stop(server, :term, 10s) is not :exited(0) { panic("the server didn't stop cleanly") }
+}
+
 // Joins or logs in, and returns a client that sends the member's token.
 pub fn sign_in(path: Url, name: Str) -> web.Client {
   url = settings.url("URL") else panic("URL isn't set")
@@ -38,4 +43,34 @@ pub fn sign_in(path: Url, name: Str) -> web.Client {
   response = client.post(path, :bytes("application/json", json.encode(Login { name, password })))
   client.auth = web.bearer_from_secret(copy json.parse(response.body).at("token").text(), url)
   client
+}
+
+// Sends a JSON body, and returns the response, whatever its status.
+pub fn send(client: web.Client, method: Str, path: Url, body: Str) -> web.Response {
+  request = web.Request { method, body: :bytes("application/json", body) }
+  :response(response) = client.send(path, request) else panic("a request got no response")
+  response
+}
+
+// The same, for a request that has to succeed. Returns its reply.
+pub fn call(client: web.Client, method: Str, path: Url, body: Str) -> json.Doc {
+  started = Clock.monotonic()
+  response = send(client, method, path, body)
+  Log.line("a call took {Clock.monotonic() - started}")
+  if response.status is not 200 | 201 { panic("a request got {response.status}") }
+  json.parse(response.body)
+}
+
+pub fn put_layout(owner: web.Client, based_on: Int, layout: Layout) -> json.Doc {
+  call(
+    owner,
+    "PUT",
+    "/layout",
+    json.object().put("based_on", based_on).put("layout", layout).finish(),
+  )
+}
+
+pub fn submit(member: web.Client, based_on: Int, list: List<SetKey>) -> json.Doc {
+  body = json.object().put("title", "An edit").put("based_on", based_on).put("changes", list)
+  call(member, "POST", "/edits", body.finish())
 }

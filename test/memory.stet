@@ -5,7 +5,7 @@ import io
 import json
 import tasks
 import web
-import ./built { Layer, Layout, Place, SetKey, sign_in, start }
+import ./built { Layer, Layout, Place, SetKey, put_layout, send, sign_in, start, stop, submit }
 
 // In bytes. The server takes about 50 MB when the same requests come one after another.
 const max_memory = 150_000_000
@@ -18,12 +18,6 @@ fn layout_with(base: List<Text>) -> Layout {
 // They make 19 keys `hold:num`, which is too complex, and takes some 30 MB to find out.
 fn slow_changes() -> List<SetKey> {
   List.filled_by(19, key => SetKey { at: Place { layer: "base", key }, meaning: "hold:num" })
-}
-
-fn send(client: web.Client, method: Str, path: Url, body: Str) -> web.Response {
-  request = web.Request { method, body: :bytes("application/json", body) }
-  :response(response) = client.send(path, request) else panic("a request got no response")
-  response
 }
 
 // Each has this status and a layout that's too complex, unless it waited too long.
@@ -70,8 +64,7 @@ fn send_largest_previews(server: exec.Child) {
 
 // An acceptance and a whole layout are explored too.
 fn send_as_maintainer(server: exec.Child, owner: web.Client) {
-  slow = json.object().put("title", "Slow").put("based_on", 1).put("changes", slow_changes())
-  id = json.parse(send(owner, "POST", "/edits", slow.finish()).body).at("id").text()
+  id = submit(owner, 1, slow_changes()).at("id").text()
   acceptances = tasks.map_index(30, _ => send(owner, "POST", "/edits/{id}/accept", `{"against":2}`))
   expect_little_memory(server, "acceptances")
   expect_too_complex(acceptances, 422)
@@ -86,8 +79,7 @@ fn send_as_maintainer(server: exec.Child, owner: web.Client) {
 fn main() {
   server = start()
   (olga, ann, bob) = (sign_in("/login", "olga"), sign_in("/join", "ann"), sign_in("/join", "bob"))
-  first = layout_with(List.filled_by(20, _ => "a"))
-  _ = send(olga, "PUT", "/layout", json.object().put("based_on", 0).put("layout", first).finish())
+  _ = put_layout(olga, 0, layout_with(List.filled_by(20, _ => "a")))
 
   slow = json.object().put("based_on", 1).put("changes", slow_changes()).finish()
   quick = `"based_on":1,"changes":[{"type":"set","at":{"layer":"num","key":1},"meaning":"z"}]}`
@@ -104,6 +96,5 @@ fn main() {
   expect_too_complex(previews, 200)
   send_largest_previews(server)
   send_as_maintainer(server, olga)
-
-  if exec.stop(server, :term, 10s) is not :exited(0) { panic("the server didn't stop cleanly") }
+  stop(server)
 }
