@@ -1,5 +1,5 @@
-// The ways in which a request is refused. Only a 400 is worded elsewhere, beside the field that
-// it's about.
+// The ways in which this program refuses a request. Two kinds are worded elsewhere: a 400, beside
+// the field that it's about, and a member's limits on held edits and room, in state/rules.stet.
 import error { Error }
 import json { Json }
 import server/http { Request, Response }
